@@ -1,0 +1,3 @@
+// Checks gardeners' control routines before they run.
+
+pub module
