@@ -1,3 +1,19 @@
 // Checks gardeners' control routines before they run.
 
 pub module
+
+import ./src/instruction
+import ./src/routine
+
+pub type Register = instruction.Register
+pub type Sensor = instruction.Sensor
+pub type Actuator = instruction.Actuator
+pub type Buffer = instruction.Buffer
+pub type Operand = instruction.Operand
+pub type Operation = instruction.Operation
+pub type Condition = instruction.Condition
+pub type Instruction = instruction.Instruction
+
+pub type BufferSize = routine.BufferSize
+pub type Routine = routine.Routine
+pub type Malformed = routine.Malformed

@@ -1,0 +1,46 @@
+// A routine that's well formed, though not yet known to be safe.
+
+import ./instruction { Instruction }
+
+// An index is an i32, so no routine could reach the end of a larger buffer.
+pub type BufferSize = Int where 0 <= it <= 1 << 31
+
+pub type Routine {
+  pub readonly buffer_sizes: List<BufferSize>,
+  pub readonly instructions: List<Instruction>,
+}
+  where instructions.all(
+    each => has_valid_target(each, instructions.size) and has_valid_buffer(each, buffer_sizes.size)
+  )
+
+// Each case holds the position of the instruction that's at fault.
+pub type Malformed = unknown_target(Size) | unknown_buffer(Size)
+
+Malformed is Shown {
+  fn text(self) -> Text {
+    match self {
+      :unknown_target(at) => "instruction {at} jumps to a place that isn't in the routine"
+      :unknown_buffer(at) => "instruction {at} uses a buffer that isn't in the routine"
+    }
+  }
+}
+
+pub fn Routine.new(buffer_sizes: [BufferSize], instructions: [Instruction]) -> Routine
+    fails Malformed {
+  for at, instruction in instructions {
+    if not has_valid_target(instruction, instructions.size) { fail :unknown_target(at) }
+    if not has_valid_buffer(instruction, buffer_sizes.size) { fail :unknown_buffer(at) }
+  }
+
+  Routine { buffer_sizes, instructions }
+}
+
+fn has_valid_target(instruction: Instruction, end: Size) -> Bool {
+  target = instruction.target() else return true
+  target <= end
+}
+
+fn has_valid_buffer(instruction: Instruction, buffer_count: Size) -> Bool {
+  (buffer, _) = instruction.access() else return true
+  buffer < buffer_count
+}
