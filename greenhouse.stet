@@ -2,6 +2,7 @@
 
 pub module
 
+import ./src/builder
 import ./src/instruction
 import ./src/routine
 
@@ -17,3 +18,7 @@ pub type Instruction = instruction.Instruction
 pub type BufferSize = routine.BufferSize
 pub type Routine = routine.Routine
 pub type Malformed = routine.Malformed
+
+pub type Builder = builder.Builder
+pub type Label = builder.Label
+pub type LabelError = builder.LabelError

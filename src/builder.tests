@@ -1,0 +1,64 @@
+test "each call adds its instruction, and labels become positions" {
+  var builder = Builder()
+  _ = builder.buffer(2)
+  history = builder.buffer(24)
+  end = builder.label()
+  builder.set(:r0, :number(1))
+  top = builder.label_here()
+  builder.sense(:r1, 7)
+  builder.branch(:r1, :less, :number(0), end)
+  builder.store(history, :register(:r0), :register(:r1))
+  builder.load(:r2, history, :number(3))
+  builder.compute(:r3, :number(9), :subtract, :register(:r2))
+  builder.update(:r0, :add, :number(1))
+  builder.drive(4, :register(:r3))
+  builder.jump(top)
+  builder.stop()
+  builder.place(end)
+
+  routine = builder.finish()
+  expect routine.buffer_sizes == [2, 24]
+  expect routine.instructions == [
+    :set(:r0, :number(1)),
+    :sense(:r1, 7),
+    :branch(:r1, :less, :number(0), 10),
+    :store(1, :register(:r0), :register(:r1)),
+    :load(:r2, 1, :number(3)),
+    :compute(:r3, :number(9), :subtract, :register(:r2)),
+    :compute(:r0, :register(:r0), :add, :number(1)),
+    :drive(4, :register(:r3)),
+    :jump(1),
+    :stop,
+  ]
+}
+
+test "a label has to be placed only if something jumps to it" {
+  var builder = Builder()
+  label = builder.label()
+  expect builder.finish() succeeds
+  builder.jump(label)
+  expect builder.finish() fails LabelError.never_placed(0)
+}
+
+test "a label can't be placed twice" {
+  var builder = Builder()
+  builder.place(builder.label_here())
+  expect builder.finish() fails LabelError.placed_twice(0)
+}
+
+test "a label that this builder hasn't made is refused" {
+  var other = Builder(), builder = Builder()
+  label = other.label()
+  if each(true, false) { builder.jump(label) } else { builder.place(label) }
+  expect builder.finish() fails LabelError.unknown(0)
+}
+
+test "a buffer that this builder hasn't declared is refused" {
+  var builder = Builder()
+  builder.load(:r0, 0, :number(0))
+  expect builder.finish() fails Malformed.unknown_buffer(0)
+}
+
+expect "{LabelError.never_placed(2)}" == "label 2 is jumped to, but was never placed"
+expect "{LabelError.placed_twice(2)}" == "label 2 is placed twice"
+expect "{LabelError.unknown(2)}" == "label 2 belongs to another builder"
