@@ -4,6 +4,7 @@ pub module
 
 import ./src/builder
 import ./src/instruction
+import ./src/machine
 import ./src/routine
 
 pub type Register = instruction.Register
@@ -22,3 +23,7 @@ pub type Malformed = routine.Malformed
 pub type Builder = builder.Builder
 pub type Label = builder.Label
 pub type LabelError = builder.LabelError
+
+pub type Machine = machine.Machine
+pub type Command = machine.Command
+pub type Fault = machine.Fault

@@ -1,0 +1,91 @@
+// The plain interpreter. It runs any routine, verified or not, and tests each index and divisor as
+// it goes, so that the verifier's predictions can be checked against it.
+
+import ./instruction { Actuator, Buffer, Instruction, Operand, Sensor, register_count }
+import ./routine { Routine }
+
+pub type Machine {
+  pub readonly routine: Routine,
+
+  // The position of the next instruction.
+  pub readonly at: Size = 0,
+  pub readonly registers: [i32; register_count] = [0; register_count],
+
+  // Only the cells that were written are kept, so an upload can't use up the memory just by
+  // declaring a huge buffer.
+  cells: Map<(Buffer, i32), i32> = Map(),
+}
+
+pub data Command { actuator: Actuator, level: i32 }
+
+// What an accepted routine never does.
+pub type Fault = division_by_zero | outside_buffer(Buffer, i32)
+
+Fault is Shown {
+  fn text(self) -> Text {
+    match self {
+      :division_by_zero => "division by zero"
+      :outside_buffer(buffer, index) => "index {index} is outside buffer {buffer}"
+    }
+  }
+}
+
+pub fn Machine.new(take routine: Routine) -> Machine { Machine { routine } }
+
+pub fn Machine.has_stopped(self) -> Bool { @at >= @routine.instructions.size }
+
+// Runs until the routine stops, or for `max_steps` instructions. Another call carries on from
+// there.
+pub fn Machine.run<E>(
+  edit self,
+  max_steps: Size,
+  sense: fn(Sensor) -> i32 fails E,
+  drive: fn(Command) fails E,
+) fails Fault | E {
+  for _ in 0..max_steps {
+    next = @routine.instructions.get(@at) else return
+    reading = if next is :sense(_, sensor) { sense(sensor) } else { 0 }
+    if @step(reading) is some(command) { drive(command) }
+  }
+}
+
+// Runs one instruction, unless the routine has stopped, and returns the command that it gave, if
+// any. Only a `sense` uses the reading. A fault leaves the machine at the faulty instruction.
+pub fn Machine.step(edit self, reading: i32) -> Command? fails Fault {
+  instruction = try @routine.instructions.get(@at)
+  var next: Size = @at + 1, command: Command? = none
+  match instruction {
+    :set(into, value) => @registers[Int(into)] = @read(value)
+    :compute(into, left, operation, right) => {
+      value = operation.apply(@read(left), @read(right)) else fail :division_by_zero
+      @registers[Int(into)] = value
+    }
+    :sense(into, _) => @registers[Int(into)] = reading
+    :drive(actuator, level) => command = Command { actuator, level: @read(level) }
+    :load(into, buffer, index) => @registers[Int(into)] = @cells.get(@cell(buffer, index)) else 0
+    :store(buffer, index, value) => @cells[@cell(buffer, index)] = @read(value)
+    :jump(target) => next = target
+    :branch(left, condition, right, target) => {
+      if condition.holds(@registers[Int(left)], @read(right)) { next = target }
+    }
+    :stop => next = @routine.instructions.size
+  }
+
+  @at = next
+  command
+}
+
+pub fn Machine.read(self, operand: Operand) -> i32 {
+  match operand {
+    :register(register) => @registers[Int(register)]
+    :number(number) => number
+  }
+}
+
+fn Machine.cell(self, buffer: Buffer, operand: Operand) -> (Buffer, i32) fails Fault {
+  require buffer < @routine.buffer_sizes.size
+
+  index = @read(operand)
+  if not 0 <= index < @routine.buffer_sizes[buffer] { fail :outside_buffer(buffer, index) }
+  (buffer, index)
+}

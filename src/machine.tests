@@ -1,0 +1,81 @@
+import ./builder { Builder }
+
+test "a loop adds up three readings, and drives an actuator with the total" {
+  var builder = Builder()
+  top = builder.label_here()
+  builder.sense(:r1, 5)
+  builder.update(:r2, :add, :register(:r1))
+  builder.update(:r0, :add, :number(1))
+  builder.branch(:r0, :less, :number(3), top)
+  builder.drive(1, :register(:r2))
+  builder.stop()
+  builder.drive(2, :number(0))
+
+  var machine = Machine(builder.finish()), asked = List<Sensor>(), commands = List<Command>()
+  sense_and_drive(edit machine, 100, edit asked, edit commands)
+  expect machine.has_stopped() and asked == [5, 5, 5]
+  expect commands == [Command { actuator: 1, level: 60 }]
+}
+
+fn sense_and_drive(
+  edit machine: Machine,
+  steps: Size,
+  edit asked: List<Sensor>,
+  edit commands: List<Command>,
+) {
+  machine.run(
+    steps,
+    sensor => {
+      asked.push(sensor)
+      i32(10 * asked.size)
+    },
+    command => commands.push(command),
+  )
+}
+
+test "an endless routine runs for the steps that it's given, and can be resumed" {
+  var machine = Machine(Routine([], [:compute(:r0, :register(:r0), :add, :number(1)), :jump(0)]))
+  machine.run(5, _ => 0, _ => {})
+  expect machine.registers[0] == 3 and machine.at == 1
+  machine.run(4, _ => 0, _ => {})
+  expect machine.registers[0] == 5 and not machine.has_stopped()
+}
+
+test "a cell is 0 until it's written, and buffers are separate" {
+  var machine = Machine(
+    Routine(
+      [4, 1 << 31],
+      [
+        :set(:r1, :number(7)),
+        :store(0, :number(3), :register(:r1)),
+        :load(:r0, 0, :number(3)),
+        :load(:r1, 1, :number(3)),
+      ],
+    )
+  )
+  machine.run(9, _ => 0, _ => {})
+  expect machine.registers[..2] == [7, 0]
+}
+
+test "an index just outside a buffer is a fault" {
+  index: i32 = each(-1, 4)
+  access: Instruction = each(:load(:r0, 0, :number(index)), :store(0, :number(index), :number(1)))
+  var machine = Machine(Routine([4], [access]))
+  expect machine.step(0) fails :outside_buffer(0, index)
+  expect machine.at == 0
+}
+
+test "dividing by zero is a fault" {
+  division: Instruction = :compute(:r1, :number(1), each(:divide, :remainder), :register(:r0))
+  var machine = Machine(Routine([], [division]))
+  expect machine.step(0) fails :division_by_zero
+}
+
+test "a step of a machine that has stopped does nothing" {
+  var machine = Machine(Routine([], []))
+  expect machine.step(1) is none
+  expect machine.at == 0 and machine.has_stopped()
+}
+
+expect "{Fault.division_by_zero}" == "division by zero"
+expect "{Fault.outside_buffer(1, -2)}" == "index -2 is outside buffer 1"
