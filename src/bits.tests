@@ -1,18 +1,7 @@
+import ./samples { pattern }
+
 // Knows the bits of `number` that aren't in `hidden`.
 fn around(number: i32, hidden: u32) -> Bits { Bits.of_pattern(number, ~hidden) }
-
-// Reads a pattern such as "1?0". Its first character also stands for all the bits above it.
-fn pattern(text: Str) -> Bits {
-  var bits = Bits.unknown()
-  for byte in text.pad_start(32, text[0]).bytes {
-    bits = Bits {
-      zeros: (bits.zeros << 1) | u32(byte == '0'),
-      ones: (bits.ones << 1) | u32(byte == '1'),
-    }
-  }
-
-  bits
-}
 
 expect "{pattern("01?0")}" == "000000000000000000000000000001?0"
 expect Bits.of_range(8, 11) == pattern("010??")
