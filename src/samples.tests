@@ -24,3 +24,20 @@ pub fn between(low: i32, high: i32, bits: Str = "?") -> Value {
 pub fn spanning(numbers: [i32; 3]) -> Value {
   Value.exactly(numbers[0]).merge(Value.exactly(numbers[1])).merge(Value.exactly(numbers[2]))
 }
+
+// A few numbers that are close together, around zero or around a place where arithmetic wraps.
+// Generated i32s seldom are, so their intervals would be too wide to show a mistake at one end.
+pub data Cluster { center: Center, offsets: [Offset; 3] }
+
+pub type Offset = i32 where -40 <= it <= 40
+
+pub table Center | number: i32 {
+  zero           | 0
+  square_root    | 46_341
+  half           | 0x4000_0000
+  end            | 0x7fff_ffff
+}
+
+pub fn Cluster.numbers(self) -> [i32; 3] {
+  [@center.number +% @offsets[0], @center.number +% @offsets[1], @center.number +% @offsets[2]]
+}

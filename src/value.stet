@@ -4,6 +4,7 @@ import ./bits { Bits }
 
 // The numbers from `low` to `high` that fit `bits`. Where no number is possible, there's no Value.
 pub type Value { pub readonly low: i32, pub readonly high: i32, pub readonly bits: Bits }
+  where low <= high
 
 // Bits are only shown if they say more than the interval does.
 Value is Shown {
