@@ -1,0 +1,58 @@
+// What a branch's condition says about the numbers that it compares.
+
+import ./bits { Bits }
+import ./instruction { Condition }
+import ./value { Value }
+
+// The condition that holds exactly when this one doesn't.
+pub table opposite(condition: Condition) -> Condition {
+  :equal            => :not_equal
+  :not_equal        => :equal
+  :less             => :greater_or_equal
+  :less_or_equal    => :greater
+  :greater          => :less_or_equal
+  :greater_or_equal => :less
+  :shares_bits      => :shares_no_bits
+  :shares_no_bits   => :shares_bits
+}
+
+// The condition that says the same with its two sides swapped.
+pub table swapped(condition: Condition) -> Condition {
+  :equal            => :equal
+  :not_equal        => :not_equal
+  :less             => :greater
+  :less_or_equal    => :greater_or_equal
+  :greater          => :less
+  :greater_or_equal => :less_or_equal
+  :shares_bits      => :shares_bits
+  :shares_no_bits   => :shares_no_bits
+}
+
+// What `left` may be, given that the condition holds. Returns none if it can't hold.
+pub fn narrow(left: Value, condition: Condition, right: Value) -> Value? {
+  match condition {
+    :equal => (try left.within(right.low, right.high)).with_bits(right.bits)
+    :not_equal => if right.low == right.high { without(left, right.low) } else { left }
+    :less => left.at_most(try right.high.checked_sub(1))
+    :less_or_equal => left.at_most(right.high)
+    :greater => left.at_least(try right.low.checked_add(1))
+    :greater_or_equal => left.at_least(right.low)
+    :shares_bits => sharing_a_bit(left, right.bits)
+    :shares_no_bits => left.with_bits(Bits { zeros: right.bits.ones, ones: 0 })
+  }
+}
+
+// An interval can't have a hole, so a number can only be taken off one of its ends.
+fn without(value: Value, number: i32) -> Value? {
+  if number == value.low { return value.at_least(try number.checked_add(1)) }
+  if number == value.high { return value.at_most(try number.checked_sub(1)) }
+  value
+}
+
+// If there's only one bit that the two could share, then it's set.
+fn sharing_a_bit(value: Value, other: Bits) -> Value? {
+  possible = ~value.bits.zeros & ~other.zeros
+  if possible == 0 { return none }
+  if possible & (possible - 1) != 0 { return value }
+  value.with_bits(Bits { zeros: 0, ones: possible })
+}
