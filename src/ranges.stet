@@ -1,0 +1,82 @@
+// What's known about all the registers at one place, and how one instruction changes that.
+
+import ./arithmetic
+import ./instruction { Condition, Instruction, Operand, Register, register_count }
+import ./narrowing { narrow, opposite, swapped }
+import ./value { Value }
+
+pub data Ranges { values: [Value; register_count] }
+
+pub fn Ranges.at_start() -> Ranges { Ranges { values: [Value.exactly(0); register_count] } }
+
+pub fn Ranges.get(self, register: Register) -> Value { @values[Int(register)] }
+
+pub fn Ranges.read(self, operand: Operand) -> Value {
+  match operand {
+    :register(register) => @get(register)
+    :number(number) => Value.exactly(number)
+  }
+}
+
+// Whether each register's number is one that's predicted for it.
+pub fn Ranges.has(self, registers: [i32; register_count]) -> Bool {
+  every at in 0..register_count { @values[at].has(registers[at]) }
+}
+
+// Adds the numbers of `other`, and returns whether any were new.
+pub fn Ranges.absorb(edit self, other: Ranges) -> Bool {
+  var has_grown = false
+  for at in 0..register_count {
+    has_grown |= not @values[at].covers(other.values[at])
+    @values[at] = @values[at].merge(other.values[at])
+  }
+
+  has_grown
+}
+
+// The ranges when a run goes on from this instruction to the next one, or none if no run does.
+pub fn Ranges.after(self, instruction: Instruction) -> Ranges? {
+  match instruction {
+    :set(into, value) => @with_value(into, @read(value))
+    :compute(into, left, operation, right) =>
+      @with_value(into, try arithmetic.compute(@read(left), operation, @read(right)))
+
+    // Nothing is assumed about a sensor, or about what a buffer holds.
+    :sense(into, _) | :load(into, _, _) => @with_value(into, Value.anything())
+    :drive(_, _) | :store(_, _, _) => self
+    :branch(left, condition, right, _) => @given(left, opposite(condition), right)
+    :jump(_) | :stop => none
+  }
+}
+
+// The ranges when a run jumps from this instruction, or none if no run does. A `stop` counts as a
+// jump to the end.
+pub fn Ranges.on_jump(self, instruction: Instruction) -> Ranges? {
+  match instruction {
+    :branch(left, condition, right, _) => @given(left, condition, right)
+    :jump(_) | :stop => self
+    :set(_, _)
+      | :compute(_, _, _, _)
+      | :sense(_, _)
+      | :drive(_, _)
+      | :load(_, _, _)
+      | :store(_, _, _) => none
+  }
+}
+
+// Narrows both sides of a comparison that's known to hold.
+fn Ranges.given(self, left: Register, condition: Condition, right: Operand) -> Ranges? {
+  left_value = try narrow(@get(left), condition, @read(right))
+  var narrowed = @with_value(left, left_value)
+  if right is :register(other) {
+    narrowed.values[Int(other)] = try narrow(narrowed.get(other), swapped(condition), left_value)
+  }
+
+  narrowed
+}
+
+fn Ranges.with_value(self, register: Register, value: Value) -> Ranges {
+  var changed = self
+  changed.values[Int(register)] = value
+  changed
+}
