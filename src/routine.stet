@@ -35,6 +35,14 @@ pub fn Routine.new(buffer_sizes: [BufferSize], instructions: [Instruction]) -> R
   Routine { buffer_sizes, instructions }
 }
 
+// Where the instruction at this position goes if it jumps. For a `stop`, that's the end.
+pub fn Routine.jump_target(self, at: Size) -> Size {
+  require at < @instructions.size
+  claim result <= @instructions.size
+
+  @instructions[at].target() else @instructions.size
+}
+
 fn has_valid_target(instruction: Instruction, end: Size) -> Bool {
   target = instruction.target() else return true
   target <= end

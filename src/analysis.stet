@@ -1,0 +1,97 @@
+// Follows a routine's control flow until the ranges before each instruction stop growing.
+
+import ./instruction { register_count }
+import ./ranges { Ranges }
+import ./routine { Routine }
+import ./widening { Round }
+
+// What the registers may hold at each place in a routine, in any run.
+pub type Predictions { ranges: List<Ranges?> }
+
+// Returns the ranges just before the instruction at this position, or none if no run gets there.
+// The position just past the last instruction has those at the end of a run.
+pub fn Predictions.before(self, at: Int) -> Ranges? { try @ranges.get(at) }
+
+// Works for any routine, whether or not it's safe.
+pub fn predict(routine: Routine) -> Predictions {
+  end = routine.instructions.size
+  var search = Search(routine), at: Size = 0
+
+  // The earliest pending instruction goes first. So paths are merged before what follows them is
+  // looked at, and an inner loop settles before the loop around it goes on.
+  while at < end {
+    at = if search.is_pending[at] { search.visit(routine, at) } else { at + 1 }
+  }
+
+  Predictions { ranges: take search.ranges }
+}
+
+// Each list has an item for each instruction, and one for the end.
+type Search {
+  ranges: List<Ranges?>,
+
+  // Whether the ranges here have changed since they were last passed on.
+  is_pending: List<Bool>,
+
+  // Whether there's a way to get here other than from the instruction above.
+  is_target: List<Bool>,
+
+  // How many times a backward jump has made each register grow here.
+  rounds: List<[Round; register_count]>,
+}
+
+fn Search.new(routine: Routine) -> Search {
+  count = routine.instructions.size + 1
+  var search = Search {
+    ranges: List.filled(count, none),
+    is_pending: List.filled(count, false),
+    is_target: List.filled(count, false),
+    rounds: List.filled(count, [0; register_count]),
+  }
+
+  for at in 0..routine.instructions.size { search.is_target[routine.jump_target(at)] = true }
+  search.ranges[0] = Ranges.at_start()
+  search.is_pending[0] = true
+  search
+}
+
+// Passes this instruction's ranges on, and returns the first position that may now be pending.
+fn Search.visit(edit self, routine: Routine, at: Size) -> Size {
+  instruction = routine.instructions[at]
+  ranges = @ranges[at] else panic("a pending instruction has ranges")
+  @is_pending[at] = false
+  if ranges.after(instruction) is some(next) { @flow_forward(at + 1, next) }
+
+  jumping = ranges.on_jump(instruction) else return at + 1
+  target = routine.jump_target(at)
+  if target > at {
+    @flow_forward(target, jumping)
+    return at + 1
+  }
+
+  if @flow_backward(target, jumping) { target } else { at + 1 }
+}
+
+fn Search.flow_forward(edit self, to: Size, arriving: Ranges) {
+  // With only one way in, the new ranges stand for all that came before, so there's no merge.
+  if @is_target[to] and edit @ranges[to] is some(known) {
+    if not known.absorb(arriving) { return }
+  } else {
+    @ranges[to] = arriving
+  }
+
+  @is_pending[to] = true
+}
+
+// Returns whether the ranges grew. Every loop has a backward jump, so widening just here is enough
+// to end the search. An outer loop's counter enters an inner loop from above, and is left alone.
+fn Search.flow_backward(edit self, to: Size, arriving: Ranges) -> Bool {
+  if edit @ranges[to] is some(known) {
+    if not widening.widen(edit known, edit @rounds[to], arriving) { return false }
+  } else {
+    @ranges[to] = arriving
+  }
+
+  @is_pending[to] = true
+  true
+}
