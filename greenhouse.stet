@@ -2,10 +2,23 @@
 
 pub module
 
+import ./src/analysis
+import ./src/bits
 import ./src/builder
 import ./src/instruction
 import ./src/machine
+import ./src/ranges
 import ./src/routine
+import ./src/value
+import ./src/verifier
+
+pub type Distance = bits.Distance
+
+// Accepts a routine only if no run of it can index outside a buffer or divide by zero.
+pub fn verify(take candidate: Routine) -> Accepted fails Rejection { verifier.verify(candidate) }
+
+// Works out what the registers may hold at each instruction, even in a routine that isn't safe.
+pub fn predict(candidate: Routine) -> Predictions { analysis.predict(candidate) }
 
 pub type Register = instruction.Register
 pub type Sensor = instruction.Sensor
@@ -27,3 +40,11 @@ pub type LabelError = builder.LabelError
 pub type Machine = machine.Machine
 pub type Command = machine.Command
 pub type Fault = machine.Fault
+
+pub type Accepted = verifier.Accepted
+pub type Rejection = verifier.Rejection
+pub type Hazard = verifier.Hazard
+pub type Predictions = analysis.Predictions
+pub type Ranges = ranges.Ranges
+pub type Value = value.Value
+pub type Bits = bits.Bits

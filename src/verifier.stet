@@ -1,0 +1,51 @@
+// Accepts a routine if its predicted ranges rule out every fault.
+
+import ./analysis { Predictions, predict }
+import ./instruction { Buffer, Instruction }
+import ./ranges { Ranges }
+import ./routine { BufferSize, Routine }
+import ./value { Value }
+
+// Only `verify` makes one of these, so a controller that asks for one can't run an unchecked
+// routine.
+pub type Accepted { pub readonly routine: Routine, pub readonly predictions: Predictions }
+
+// The first instruction that couldn't be proved safe, with the ranges just before it.
+pub data Rejection { at: Size, instruction: Instruction, hazard: Hazard, ranges: Ranges }
+
+pub type Hazard =
+  | divisor(Value)                    // It may be zero.
+  | index(Value, Buffer, BufferSize)  // It may be outside this buffer, which has this size.
+
+Rejection is Shown {
+  fn text(self) -> Text {
+    match @hazard {
+      :divisor(divisor) => "instruction {@at} may divide by zero: its divisor is {divisor}"
+      :index(index, buffer, size) =>
+        "instruction {@at} may index outside buffer {buffer}, of size {size}: its index is {index}"
+    }
+  }
+}
+
+pub fn verify(take routine: Routine) -> Accepted fails Rejection {
+  predictions = predict(routine)
+  for at, instruction in routine.instructions {
+    ranges = predictions.before(at) else continue
+    if hazard_of(instruction, ranges, routine.buffer_sizes) is some(hazard) {
+      fail Rejection { at, instruction, hazard, ranges }
+    }
+  }
+
+  Accepted { routine, predictions }
+}
+
+fn hazard_of(instruction: Instruction, ranges: Ranges, buffer_sizes: [BufferSize]) -> Hazard? {
+  if instruction is :compute(_, _, :divide | :remainder, right) {
+    divisor = ranges.read(right)
+    return if divisor.has(0) { :divisor(divisor) } else { none }
+  }
+
+  (buffer, operand) = try instruction.access()
+  (index, size) = (ranges.read(operand), buffer_sizes[buffer])
+  if index.low < 0 or index.high >= size { :index(index, buffer, size) } else { none }
+}

@@ -1,0 +1,75 @@
+import ./listing { assemble }
+import ./samples { between }
+
+// The routine has one buffer, of 24 cells.
+fn verdict(listing: Str) -> Text {
+  _ = verify(assemble([24], listing)) catch rejection { return "{rejection}" }
+  "accepted"
+}
+
+const bad_index = "may index outside buffer 0, of size 24: its index is"
+const bad_divisor = "may divide by zero: its divisor is"
+
+test verdict {
+  ""                            => "accepted"
+  "store 0 0 1\nr0 = load 0 23" => "accepted"
+  "store 0 24 1"                => "instruction 0 {bad_index} 24"
+  "r0 = load 0 -1"              => "instruction 0 {bad_index} -1"
+  "r0 = 1 / r1"                 => "instruction 0 {bad_divisor} 0"
+  "r0 = 1 % 0"                  => "instruction 0 {bad_divisor} 0"
+  "stop\nr0 = 1 / 0"            => "accepted"
+}
+
+test "a reading has to be bounded on both sides before it's an index" {
+  expect verdict("r0 = sense\nr0 = r0 min 23\nr0 = r0 max 0\nstore 0 r0 1") == "accepted"
+  expect verdict("r0 = sense\nr0 = r0 & 15\nstore 0 r0 1") == "accepted"
+  expect verdict("r0 = sense\nr0 = r0 % 24\nstore 0 r0 1") == "instruction 2 {bad_index} -23 to 23"
+  expect verdict("r0 = load 0 0\nstore 0 r0 1") == "instruction 1 {bad_index} any number"
+}
+
+test "a divisor is cleared by its interval or by its bits" {
+  expect verdict("r0 = sense\nif r0 <= 0 goto end\nr1 = 100 / r0\nend:") == "accepted"
+  expect verdict("r0 = sense\nr0 = r0 | 1\nr1 = 100 / r0") == "accepted"
+  expect verdict("r0 = sense\nr0 = r0 & 7\nr1 = 100 / r0") == "instruction 2 {bad_divisor} 0 to 7"
+}
+
+test "alignment keeps a record's last field inside the buffer" {
+  listing = "r0 = sense\nr0 = r0 << 2\nif r0 < 0 goto end\nif r0 >= 24 goto end\nr0 = r0 + 3\nstore 0 r0 1\nend:"
+  expect verdict(listing) == "accepted"
+}
+
+test "a test that wrapping would get past doesn't count" {
+  // The negative of the least number is itself.
+  absolute =
+    "r0 = sense\nif r0 >= 0 goto plus\nr0 = 0 - r0\nplus:\nif r0 > 23 goto end\nstore 0 r0 1\nend:"
+  expect verdict(absolute) == "instruction 4 {bad_index} -2147483648 to 23"
+
+  // A positive number's square can be zero.
+  square = "r0 = sense\nr0 = r0 max 1\nr0 = r0 * r0\nr1 = 1 / r0"
+  expect verdict(square) == "instruction 3 {bad_divisor} any number"
+}
+
+test "a rejection has the first doubtful instruction, and all the ranges there" {
+  routine =
+    assemble([24, 8], "r0 = sense\nr0 = r0 & 15\nr5 = 3\nstore 0 r0 1\nstore 1 r0 1\nr1 = 1 / 0")
+  _ = verify(routine) catch rejection {
+    expect rejection.at == 4 and rejection.instruction == routine.instructions[4]
+    expect rejection.hazard == :index(between(0, 15), 1, 8)
+    expect rejection.ranges.get(:r5) == Value.exactly(3)
+    return
+  }
+
+  panic("it was accepted")
+}
+
+test "no index fits an empty buffer, and any that isn't negative fits the largest" {
+  expect verify(assemble([0], "store 0 0 1")) fails Rejection { at: 0, .. }
+  expect verify(assemble([1 << 31], "r0 = sense\nr0 = r0 max 0\nstore 0 r0 1")) succeeds
+}
+
+test "an accepted routine comes with its predictions" {
+  routine = assemble([], "r0 = 6\nr0 = r0 * 7")
+  accepted = verify(routine)
+  expect accepted.routine == routine
+  expect accepted.predictions.before(2)?.get(:r0) == Value.exactly(42)
+}
