@@ -1,6 +1,7 @@
 // Follows a routine's control flow until the ranges before each instruction stop growing.
 
 import ./instruction { register_count }
+import ./landmarks { Loop }
 import ./ranges { Ranges }
 import ./routine { Routine }
 import ./widening { Round }
@@ -69,7 +70,7 @@ fn Search.visit(edit self, routine: Routine, at: Size) -> Size {
     return at + 1
   }
 
-  if @flow_backward(target, jumping) { target } else { at + 1 }
+  if @flow_backward(routine, at, target, jumping) { target } else { at + 1 }
 }
 
 fn Search.flow_forward(edit self, to: Size, arriving: Ranges) {
@@ -85,9 +86,21 @@ fn Search.flow_forward(edit self, to: Size, arriving: Ranges) {
 
 // Returns whether the ranges grew. Every loop has a backward jump, so widening just here is enough
 // to end the search. An outer loop's counter enters an inner loop from above, and is left alone.
-fn Search.flow_backward(edit self, to: Size, arriving: Ranges) -> Bool {
-  if edit @ranges[to] is some(known) {
-    if not widening.widen(edit known, edit @rounds[to], arriving) { return false }
+fn Search.flow_backward(
+  edit self,
+  routine: Routine,
+  from: Size,
+  to: Size,
+  arriving: Ranges,
+) -> Bool {
+  if @ranges[to] is some(known) {
+    body = Loop { instructions: routine.instructions[to..from + 1], ranges: @ranges[to..from + 1] }
+    var widened = known
+    if not widening.widen(edit widened, edit @rounds[to], arriving, body, routine.buffer_sizes) {
+      return false
+    }
+
+    @ranges[to] = widened
   } else {
     @ranges[to] = arriving
   }

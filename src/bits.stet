@@ -56,6 +56,11 @@ pub fn Bits.intersect(self, other: Bits) -> Bits {
   Bits { zeros: @zeros | other.zeros, ones: @ones | other.ones }
 }
 
+// Keeps only what's known below the lowest unknown bit.
+pub fn Bits.trailing(self) -> Bits {
+  Bits.of_pattern(i32.wrap(@ones), lowest((~@known()).trailing_zeros()))
+}
+
 // Returns the least number that fits and isn't below `low`.
 pub fn Bits.least_from(self, low: i32) -> i32? {
   // With the sign bit flipped, signed numbers are in the order of their unsigned patterns.

@@ -13,6 +13,7 @@ expect pattern("?00").subtract(pattern("01")) == pattern("?11")
 expect pattern("?0").multiply(pattern("?00")) == pattern("?000")
 expect pattern("?11").multiply(pattern("011")) == pattern("?01")
 expect Bits.exactly(-3).multiply(Bits.exactly(5)) == Bits.exactly(-15)
+expect pattern("01?10").trailing() == pattern("?10")
 expect pattern("0?1").shift_left(2) == pattern("0?100")
 expect pattern("1?10").shift_right(1) == pattern("1?1")
 

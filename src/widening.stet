@@ -1,30 +1,99 @@
 // Makes the ranges at the top of a loop grow in a few large steps, so that the analysis ends.
 
-import ./instruction { register_count }
+import ./instruction { Register, register_count }
+import ./landmarks { Loop }
 import ./ranges { Ranges }
+import ./routine { BufferSize }
 import ./value { Value }
 
-// A register that's only set to a few values in a loop settles within these plain merges.
-const merging_rounds = 2
+// Each time that a backward jump makes a register grow is one round. The first rounds are plain
+// merges, which settle a register that the loop only sets to a few values.
+const first_widening_round = 2
 
-// If a register is still growing in this round, it may be anything, and so can't grow again.
-const last_round = merging_rounds
+// Until this round, an end that moves goes to the nearest landmark. From here on it goes to the
+// farthest, so that a long timetable of comparisons doesn't use up all the rounds.
+const first_hurried_round = 32
+
+// A register that's still growing in this round may be anything, and so can't grow again.
+const last_round = 48
 
 pub type Round = u8 where it <= last_round
 
-// Adds the numbers that arrive by a backward jump, and returns whether any were new.
-pub fn widen(edit known: Ranges, edit rounds: [Round; register_count], arriving: Ranges) -> Bool {
+// Adds the numbers that arrive by the loop's backward jump, and returns whether any were new.
+pub fn widen(
+  edit known: Ranges,
+  edit rounds: [Round; register_count],
+  arriving: Ranges,
+  body: Loop,
+  buffer_sizes: [BufferSize],
+) -> Bool {
   var has_grown = false
   for at in 0..register_count {
-    if known.values[at].covers(arriving.values[at]) { continue }
+    (before, round) = (known.values[at], rounds[at])
+    if before.covers(arriving.values[at]) { continue }
     has_grown = true
-    if rounds[at] == last_round {
+    if round == last_round {
       known.values[at] = Value.anything()
-    } else {
-      known.values[at] = known.values[at].merge(arriving.values[at])
-      rounds[at] += 1
+      continue
     }
+
+    merged = before.merge(arriving.values[at])
+    known.values[at] = if round < first_widening_round {
+      merged
+    } else {
+      stretch(
+        before,
+        merged,
+        body.landmarks(Register.all[at]),
+        buffer_sizes,
+        round >= first_hurried_round,
+      )
+    }
+
+    rounds[at] = round + 1
   }
 
   has_grown
+}
+
+// Takes each end that has moved on to a landmark. If none is left, it tries the numbers that safety
+// depends on, which are 1 for a divisor and a buffer's ends for an index.
+fn stretch(
+  before: Value,
+  merged: Value,
+  landmarks: [Int],
+  buffer_sizes: [BufferSize],
+  is_hurried: Bool,
+) -> Value {
+  var low = merged.low, high = merged.high
+  if low < before.low {
+    low = next_stop(low, :down, landmarks, is_hurried)
+      else next_stop(low, :down, [1, 0], false)
+      else i32.min_value()
+  }
+
+  if high > before.high {
+    high = next_stop(high, :up, landmarks, is_hurried)
+      else next_stop(high, :up, buffer_sizes.map(size => size - 1), false)
+      else i32.max_value()
+  }
+
+  // A counter's high bits would become unknown one round at a time, so only its alignment is kept.
+  stretched = Value.of(low, high, merged.bits.trailing())
+    else panic("a wider value has the numbers of a narrower one")
+  merged.merge(stretched)
+}
+
+table Direction | sign: Int {
+  down          | -1
+  up            | 1
+}
+
+// Returns the nearest landmark that's at `end` or past it. In a hurry, it skips all but the last
+// three, which is as many as one comparison gives.
+fn next_stop(end: i32, direction: Direction, landmarks: [Int], is_hurried: Bool) -> i32? {
+  distances = landmarks.map(landmark => (landmark - end) * direction.sign)
+  least = if is_hurried { max(try distances.max() - 2, 0) } else { 0 }
+  nearest = try distances.filter(distance => distance >= least).min()
+  i32.of(end + nearest * direction.sign)
 }

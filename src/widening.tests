@@ -1,0 +1,103 @@
+import ./analysis { predict }
+import ./listing { assemble }
+import ./samples { between }
+
+// What's predicted for r0 at the routine's first store.
+fn stored_r0(listing: Str, buffer_sizes: [BufferSize] = [1]) -> Value? {
+  routine = assemble(buffer_sizes, listing)
+  at = try routine.instructions.find_where(instruction => instruction is :store(_, _, _))
+  predict(routine).before(at)?.get(:r0)
+}
+
+test "a count stops where its test says, at the top of the loop or the bottom" {
+  (leave, stay) = each((">= 24", "< 24"), ("> 23", "<= 23"), ("== 24", "!= 24"))
+  expect stored_r0("top:\nif r0 {leave} goto end\nstore 0 r0 0\nr0 = r0 + 1\ngoto top\nend:")
+    == between(0, 23)
+  expect stored_r0("top:\nstore 0 r0 0\nr0 = r0 + 1\nif r0 {stay} goto top") == between(0, 23)
+}
+
+test "a countdown stops where its test says" {
+  stay = each(">= 5", "> 4", "!= 4")
+  expect stored_r0("r0 = 99\ntop:\nstore 0 r0 0\nr0 = r0 - 1\nif r0 {stay} goto top")
+    == between(5, 99)
+}
+
+test "a stride keeps its alignment" {
+  stay = each("< 96", "!= 96")
+  expect stored_r0("top:\nstore 0 r0 0\nr0 = r0 + 4\nif r0 {stay} goto top")
+    == between(0, 92, "?00")
+}
+
+test "a count stops at a limit that's in a register" {
+  stay = each("r0 < r1", "r1 > r0")
+  expect stored_r0(
+    "r1 = sense\nr1 = r1 min 50\ntop:\nstore 0 r0 0\nr0 = r0 + 1\nif {stay} goto top"
+  ) == between(0, 49)
+}
+
+test "a ring's position stays in the ring, even if it only moves sometimes" {
+  advance = each(
+    "r0 = r0 + 1\nr0 = r0 % 32",
+    "r0 = r0 + 1\nr0 = r0 & 31",
+    "r0 = r0 + 1\nr0 = 31 min r0",
+    "r0 = r0 + 1\nif r0 != 32 goto top\nr0 = 0",
+    "r2 = r0 + 1\nr2 = r2 % 32\nr0 = r2",
+    "r0 = r0 - 1\nif r0 >= 0 goto top\nr0 = 31",
+  )
+
+  expect stored_r0("top:\nstore 0 r0 0\nr1 = sense\nif r1 < 20 goto top\n{advance}\ngoto top")
+    == between(0, 31)
+}
+
+test "an inner loop doesn't widen the outer loop's counter" {
+  expect stored_r0("""
+    days:
+    r1 = 0
+    hours:
+    r0 = r2 * 24
+    r0 = r0 + r1
+    store 0 r0 0
+    r1 = r1 + 1
+    if r1 < 24 goto hours
+    r2 = r2 + 1
+    if r2 < 7 goto days
+    """)
+    == between(0, 167)
+}
+
+test "a running average stays within the readings' limits" {
+  expect stored_r0("""
+    top:
+    store 0 r0 0
+    r1 = sense
+    r1 = r1 max 0
+    r1 = r1 min 100
+    r0 = r0 * 3
+    r0 = r0 + r1
+    r0 = r0 / 4
+    goto top
+    """)
+    == between(0, 100)
+}
+
+test "a clock keeps its range through a timetable with more entries than there are rounds" {
+  var timetable = ""
+  for entry in 0..100 {
+    timetable.add("if r0 != {entry * 14} goto next{entry}\nr1 = {entry}\nnext{entry}:\n")
+  }
+
+  expect stored_r0("top:\nstore 0 r0 0\n{timetable}r0 = r0 + 1\nr0 = r0 % 1440\ngoto top")
+    == between(0, 1439)
+}
+
+test "with no landmark, an end stops where safety needs it to" {
+  expect stored_r0("top:\nstore 0 r0 0\nr0 = r0 >> 1\nr0 = r0 + 20\ngoto top", [48, 500])
+    == between(0, 47)
+  expect stored_r0("r0 = 1000\ntop:\nstore 0 r0 0\nr0 = r0 / 2\nr0 = r0 + 1\ngoto top")
+    == between(1, 1000)
+}
+
+test "two registers that chase each other run out of rounds" {
+  chase = "r1 = 5\ntop:\nstore 0 r0 0\nr0 = r0 + 1\nr1 = r0 + 5\nif r0 < r1 goto top"
+  expect stored_r0(chase) == Value.anything()
+}
