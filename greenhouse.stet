@@ -12,8 +12,6 @@ import ./src/routine
 import ./src/value
 import ./src/verifier
 
-pub type Distance = bits.Distance
-
 // Accepts a routine only if no run of it can index outside a buffer or divide by zero.
 pub fn verify(take candidate: Routine) -> Accepted fails Rejection { verifier.verify(candidate) }
 

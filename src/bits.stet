@@ -20,12 +20,12 @@ Bits is Shown {
   }
 }
 
-pub fn Bits.unknown() -> Bits { Bits { zeros: 0, ones: 0 } }
+internal fn Bits.unknown() -> Bits { Bits { zeros: 0, ones: 0 } }
 
-pub fn Bits.exactly(number: i32) -> Bits { Bits.of_pattern(number, u32.max_value()) }
+internal fn Bits.exactly(number: i32) -> Bits { Bits.of_pattern(number, u32.max_value()) }
 
 // The leading bits that all the numbers from `low` to `high` have in common.
-pub fn Bits.of_range(low: i32, high: i32) -> Bits {
+internal fn Bits.of_range(low: i32, high: i32) -> Bits {
   Bits.of_pattern(low, ~through_highest(u32.wrap(low ^ high)))
 }
 
@@ -37,32 +37,32 @@ pub fn Bits.has(self, number: i32) -> Bool {
   u32.wrap(number) & @zeros == 0 and u32.wrap(number) & @ones == @ones
 }
 
-pub fn Bits.is_contradictory(self) -> Bool { @zeros & @ones != 0 }
+internal fn Bits.is_contradictory(self) -> Bool { @zeros & @ones != 0 }
 
 fn Bits.known(self) -> u32 { @zeros | @ones }
 
 // Whether `other` knows all that this does.
-pub fn Bits.covers(self, other: Bits) -> Bool {
+internal fn Bits.covers(self, other: Bits) -> Bool {
   (@zeros & ~other.zeros) | (@ones & ~other.ones) == 0
 }
 
 // What's known of a number that fits either.
-pub fn Bits.merge(self, other: Bits) -> Bits {
+internal fn Bits.merge(self, other: Bits) -> Bits {
   Bits { zeros: @zeros & other.zeros, ones: @ones & other.ones }
 }
 
 // What's known of a number that fits both.
-pub fn Bits.intersect(self, other: Bits) -> Bits {
+internal fn Bits.intersect(self, other: Bits) -> Bits {
   Bits { zeros: @zeros | other.zeros, ones: @ones | other.ones }
 }
 
 // Keeps only what's known below the lowest unknown bit.
-pub fn Bits.trailing(self) -> Bits {
+internal fn Bits.trailing(self) -> Bits {
   Bits.of_pattern(i32.wrap(@ones), lowest((~@known()).trailing_zeros()))
 }
 
 // Returns the least number that fits and isn't below `low`.
-pub fn Bits.least_from(self, low: i32) -> i32? {
+internal fn Bits.least_from(self, low: i32) -> i32? {
   // With the sign bit flipped, signed numbers are in the order of their unsigned patterns.
   flipped = @bit_xor(Bits.exactly(i32.min_value()))
   start = u32.wrap(low) ^ sign_bit
@@ -78,51 +78,51 @@ pub fn Bits.least_from(self, low: i32) -> i32? {
 }
 
 // Returns the greatest number that fits and isn't above `high`.
-pub fn Bits.greatest_to(self, high: i32) -> i32? { ~(try @inverted().least_from(~high)) }
+internal fn Bits.greatest_to(self, high: i32) -> i32? { ~(try @inverted().least_from(~high)) }
 
 fn Bits.inverted(self) -> Bits { Bits { zeros: @ones, ones: @zeros } }
 
-pub fn Bits.add(self, other: Bits) -> Bits {
+internal fn Bits.add(self, other: Bits) -> Bits {
   // Where the least and the greatest patterns' sums have the same carry, every sum has it.
   least = @ones +% other.ones
   greatest = ~@zeros +% ~other.zeros
   Bits.of_pattern(i32.wrap(least), @known() & other.known() & ~(least ^ greatest))
 }
 
-pub fn Bits.subtract(self, other: Bits) -> Bits { @inverted().add(other).inverted() }
+internal fn Bits.subtract(self, other: Bits) -> Bits { @inverted().add(other).inverted() }
 
 // Only a product's low bits are worked out. If x = a + u and y = b + v, where a and b are the known
 // ones, then xy = ab + uy + av. So xy ends as ab does, for as long as both uy and av end in zeros.
-pub fn Bits.multiply(self, other: Bits) -> Bits {
+internal fn Bits.multiply(self, other: Bits) -> Bits {
   first_zeros = (~@known()).trailing_zeros() + (~other.zeros).trailing_zeros()
   second_zeros = @ones.trailing_zeros() + (~other.known()).trailing_zeros()
   count = min(min(first_zeros, second_zeros), 32)
   Bits.of_pattern(i32.wrap(@ones *% other.ones), lowest(count))
 }
 
-pub fn Bits.bit_and(self, other: Bits) -> Bits {
+internal fn Bits.bit_and(self, other: Bits) -> Bits {
   Bits { zeros: @zeros | other.zeros, ones: @ones & other.ones }
 }
 
-pub fn Bits.bit_or(self, other: Bits) -> Bits {
+internal fn Bits.bit_or(self, other: Bits) -> Bits {
   Bits { zeros: @zeros & other.zeros, ones: @ones | other.ones }
 }
 
-pub fn Bits.bit_xor(self, other: Bits) -> Bits {
+internal fn Bits.bit_xor(self, other: Bits) -> Bits {
   Bits {
     zeros: (@zeros & other.zeros) | (@ones & other.ones),
     ones: (@zeros & other.ones) | (@ones & other.zeros),
   }
 }
 
-pub type Distance = Int where 0 <= it < 32
+internal type Distance = Int where 0 <= it < 32
 
-pub fn Bits.shift_left(self, distance: Distance) -> Bits {
+internal fn Bits.shift_left(self, distance: Distance) -> Bits {
   Bits { zeros: (@zeros <<% distance) | lowest(distance), ones: @ones <<% distance }
 }
 
 // The sign bit is copied, and so is what's known about it.
-pub fn Bits.shift_right(self, distance: Distance) -> Bits {
+internal fn Bits.shift_right(self, distance: Distance) -> Bits {
   Bits {
     zeros: u32.wrap(i32.wrap(@zeros) >> distance),
     ones: u32.wrap(i32.wrap(@ones) >> distance),

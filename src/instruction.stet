@@ -67,12 +67,12 @@ pub type Instruction =
   | stop
 
 // Returns the position that this instruction may jump to.
-pub fn Instruction.target(self) -> Size? {
+internal fn Instruction.target(self) -> Size? {
   if self is :jump(target) | :branch(_, _, _, target) { target } else { none }
 }
 
 // Returns the buffer that this instruction reads or writes, and the index that it uses.
-pub fn Instruction.access(self) -> (Buffer, Operand)? {
+internal fn Instruction.access(self) -> (Buffer, Operand)? {
   if self is :load(_, buffer, index) | :store(buffer, index, _) { (buffer, index) } else { none }
 }
 

@@ -7,7 +7,7 @@ import ./value { Value }
 
 pub data Ranges { values: [Value; register_count] }
 
-pub fn Ranges.at_start() -> Ranges { Ranges { values: [Value.exactly(0); register_count] } }
+internal fn Ranges.at_start() -> Ranges { Ranges { values: [Value.exactly(0); register_count] } }
 
 pub fn Ranges.get(self, register: Register) -> Value { @values[Int(register)] }
 
@@ -24,7 +24,7 @@ pub fn Ranges.has(self, registers: [i32; register_count]) -> Bool {
 }
 
 // Adds the numbers of `other`, and returns whether any were new.
-pub fn Ranges.absorb(edit self, other: Ranges) -> Bool {
+internal fn Ranges.absorb(edit self, other: Ranges) -> Bool {
   var has_grown = false
   for at in 0..register_count {
     has_grown |= not @values[at].covers(other.values[at])
@@ -35,7 +35,7 @@ pub fn Ranges.absorb(edit self, other: Ranges) -> Bool {
 }
 
 // The ranges when a run goes on from this instruction to the next one, or none if no run does.
-pub fn Ranges.after(self, instruction: Instruction) -> Ranges? {
+internal fn Ranges.after(self, instruction: Instruction) -> Ranges? {
   match instruction {
     :set(into, value) => @with_value(into, @read(value))
     :compute(into, left, operation, right) =>
@@ -51,7 +51,7 @@ pub fn Ranges.after(self, instruction: Instruction) -> Ranges? {
 
 // The ranges when a run jumps from this instruction, or none if no run does. A `stop` counts as a
 // jump to the end.
-pub fn Ranges.on_jump(self, instruction: Instruction) -> Ranges? {
+internal fn Ranges.on_jump(self, instruction: Instruction) -> Ranges? {
   match instruction {
     :branch(left, condition, right, _) => @given(left, condition, right)
     :jump(_) | :stop => self

@@ -36,7 +36,7 @@ pub fn Routine.new(buffer_sizes: [BufferSize], instructions: [Instruction]) -> R
 }
 
 // Where the instruction at this position goes if it jumps. For a `stop`, that's the end.
-pub fn Routine.jump_target(self, at: Size) -> Size {
+internal fn Routine.jump_target(self, at: Size) -> Size {
   require at < @instructions.size
   claim result <= @instructions.size
 

@@ -16,17 +16,17 @@ Value is Shown {
   }
 }
 
-pub fn Value.anything() -> Value {
+internal fn Value.anything() -> Value {
   Value { low: i32.min_value(), high: i32.max_value(), bits: Bits.unknown() }
 }
 
-pub fn Value.exactly(number: i32) -> Value {
+internal fn Value.exactly(number: i32) -> Value {
   Value { low: number, high: number, bits: Bits.exactly(number) }
 }
 
 // Moves each end inward to the nearest number that fits the bits, and then learns the leading bits
 // that the two ends share. Both ends still fit after that, so a second round would add nothing.
-pub fn Value.of(low: i32, high: i32, bits: Bits) -> Value? {
+internal fn Value.of(low: i32, high: i32, bits: Bits) -> Value? {
   if bits.is_contradictory() { return none }
   least = try bits.least_from(low)
   greatest = try bits.greatest_to(high)
@@ -37,12 +37,12 @@ pub fn Value.of(low: i32, high: i32, bits: Bits) -> Value? {
 pub fn Value.has(self, number: i32) -> Bool { @low <= number <= @high and @bits.has(number) }
 
 // Whether every number that `other` has is one of these too.
-pub fn Value.covers(self, other: Value) -> Bool {
+internal fn Value.covers(self, other: Value) -> Bool {
   (@low <= other.low) & (other.high <= @high) & @bits.covers(other.bits)
 }
 
 // Has the numbers of both. If each was sharp, so is the result.
-pub fn Value.merge(self, other: Value) -> Value {
+internal fn Value.merge(self, other: Value) -> Value {
   Value { low: min(@low, other.low), high: max(@high, other.high), bits: @bits.merge(other.bits) }
 }
 
@@ -53,13 +53,15 @@ pub fn merge_cases(first: Value?, second: Value?) -> Value? {
 }
 
 // Keeps just the numbers from `low` to `high`.
-pub fn Value.within(self, low: i32, high: i32) -> Value? {
+internal fn Value.within(self, low: i32, high: i32) -> Value? {
   Value.of(max(@low, low), min(@high, high), @bits)
 }
 
-pub fn Value.at_least(self, low: i32) -> Value? { @within(low, @high) }
+internal fn Value.at_least(self, low: i32) -> Value? { @within(low, @high) }
 
-pub fn Value.at_most(self, high: i32) -> Value? { @within(@low, high) }
+internal fn Value.at_most(self, high: i32) -> Value? { @within(@low, high) }
 
 // Keeps just the numbers that fit these bits too.
-pub fn Value.with_bits(self, bits: Bits) -> Value? { Value.of(@low, @high, @bits.intersect(bits)) }
+internal fn Value.with_bits(self, bits: Bits) -> Value? {
+  Value.of(@low, @high, @bits.intersect(bits))
+}
