@@ -1,0 +1,131 @@
+// Times the verifier on a few thousand routines of a few hundred instructions each. It exits
+// with 1 if any verdict is wrong.
+
+import greenhouse { Buffer, Builder, Register, Routine }
+import random { Rng }
+
+const fleet_size = 3000
+const minute = Register.r0
+const slot = Register.r1
+const hours_per_day = 24
+
+// A main loop that keeps a clock and a ring of readings, around 60 ordinary jobs. A careless
+// routine has one more job, which reads one cell too far.
+fn gardeners_routine(edit rng: Rng, is_careless: Bool) -> Routine {
+  var builder = Builder()
+  history = builder.buffer(hours_per_day)
+  week = builder.buffer(7 * hours_per_day)
+  top = builder.label_here()
+  for _ in 0..60 {
+    // Each job works in four of the registers that the main loop doesn't use.
+    first = rng.between(2, 12)
+    scratch = [
+      Register.all[first],
+      Register.all[first + 1],
+      Register.all[first + 2],
+      Register.all[first + 3],
+    ]
+    match rng.below(6) {
+      0 => add_average(edit builder, scratch, history, hours_per_day)
+      1 => add_weekly_peak(edit builder, scratch, week)
+      2 => add_lookup(edit builder, scratch, history)
+      3 => add_ratio(edit builder, scratch)
+      else => add_appointment(edit builder, i32(rng.below(1440)))
+    }
+  }
+
+  if is_careless {
+    add_average(edit builder, [:r2, :r3, :r4, :r5], history, hours_per_day + 1)
+  }
+
+  builder.store(history, :register(slot), :register(:r2))
+  builder.update(slot, :add, :number(1))
+  builder.update(slot, :remainder, :number(hours_per_day))
+  builder.update(minute, :add, :number(1))
+  builder.branch(minute, :not_equal, :number(1440), top)
+  builder.set(minute, :number(0))
+  builder.jump(top)
+  builder.finish()
+}
+
+fn add_average(edit builder: Builder, scratch: [Register; 4], history: Buffer, count: i32) {
+  [hour, total, reading, _] = scratch
+  builder.set(hour, :number(0))
+  builder.set(total, :number(0))
+  top = builder.label_here()
+  builder.load(reading, history, :register(hour))
+  builder.update(total, :add, :register(reading))
+  builder.update(hour, :add, :number(1))
+  builder.branch(hour, :less, :number(count), top)
+  builder.update(total, :divide, :register(hour))
+  builder.drive(0, :register(total))
+}
+
+fn add_weekly_peak(edit builder: Builder, scratch: [Register; 4], week: Buffer) {
+  [day, hour, cell, peak] = scratch
+  builder.set(day, :number(0))
+  days = builder.label_here()
+  builder.set(hour, :number(0))
+  hours = builder.label_here()
+  builder.compute(cell, :register(day), :multiply, :number(hours_per_day))
+  builder.update(cell, :add, :register(hour))
+  builder.load(cell, week, :register(cell))
+  builder.update(peak, :maximum, :register(cell))
+  builder.update(hour, :add, :number(1))
+  builder.branch(hour, :not_equal, :number(hours_per_day), hours)
+  builder.update(day, :add, :number(1))
+  builder.branch(day, :less, :number(7), days)
+}
+
+fn add_lookup(edit builder: Builder, scratch: [Register; 4], history: Buffer) {
+  [reading, level, ..] = scratch
+  builder.sense(reading, 0)
+  builder.update(reading, :shift_right, :number(3))
+  builder.update(reading, :bit_and, :number(15))
+  builder.load(level, history, :register(reading))
+  builder.compute(reading, :register(minute), :divide, :number(60))
+  builder.store(history, :register(reading), :register(level))
+}
+
+fn add_ratio(edit builder: Builder, scratch: [Register; 4]) {
+  [moisture, ..] = scratch
+  done = builder.label()
+  builder.sense(moisture, 1)
+  builder.branch(moisture, :less_or_equal, :number(0), done)
+  builder.compute(moisture, :number(6000), :divide, :register(moisture))
+  builder.drive(1, :register(moisture))
+  builder.place(done)
+}
+
+fn add_appointment(edit builder: Builder, time: i32) {
+  done = builder.label()
+  builder.branch(minute, :not_equal, :number(time), done)
+  builder.drive(2, :number(1))
+  builder.place(done)
+}
+
+// Returns how many of the routines are accepted.
+fn time_verifying(title: Str, routines: [Routine]) -> Int {
+  start = Clock.monotonic()
+  accepted = routines.count(routine => is_accepted(routine))
+  took = Clock.monotonic() - start
+  size = routines.sum(routine => routine.instructions.size) / routines.size
+  Console.print(
+    "{title}: {routines.size} of about {size} instructions in {took.ms()} ms, {accepted} accepted"
+  )
+  accepted
+}
+
+fn is_accepted(routine: Routine) -> Bool {
+  _ = greenhouse.verify(routine) catch _ { return false }
+  true
+}
+
+fn main() -> u8 {
+  var rng = random.new(1)
+  careful = List.filled_by(fleet_size, _ => gardeners_routine(edit rng, false))
+  careless = List.filled_by(fleet_size, _ => gardeners_routine(edit rng, true))
+  var is_right = time_verifying("careful routines", careful) == fleet_size
+  is_right &= time_verifying("careless routines", careless) == 0
+  if is_right { 0 } else { 1 }
+}
