@@ -94,7 +94,12 @@ fn Search.flow_backward(
   arriving: Ranges,
 ) -> Bool {
   if @ranges[to] is some(known) {
-    body = Loop { instructions: routine.instructions[to..from + 1], ranges: @ranges[to..from + 1] }
+    body = Loop {
+      top: to,
+      instructions: routine.instructions[to..from + 1],
+      ranges: @ranges[to..from + 1],
+    }
+
     var widened = known
     if not widening.widen(edit widened, edit @rounds[to], arriving, body, routine.buffer_sizes) {
       return false

@@ -1,11 +1,13 @@
 // Guesses where a register that grows in a loop will stop. A wrong guess can only get a safe
 // routine rejected, since the analysis goes on until the ranges really do hold.
 
-import ./instruction { Instruction, Operand, Register }
+import ./instruction { Instruction, Operand, Operation, Register }
 import ./ranges { Ranges }
+import ./value { Value }
 
-// The instructions from a backward jump's target down to the jump, and the ranges before each.
-pub data Loop { instructions: [Instruction], ranges: [Ranges?] }
+// The instructions from a backward jump's target, which is `top`, down to the jump, and the ranges
+// before each.
+pub data Loop { top: Size, instructions: [Instruction], ranges: [Ranges?] }
   where ranges.size == instructions.size
 
 // Returns the numbers that the loop compares this register with, or uses to cap or reset it. That
@@ -13,38 +15,51 @@ pub data Loop { instructions: [Instruction], ranges: [Ranges?] }
 pub fn Loop.landmarks(self, register: Register) -> List<Int> {
   var found = List<Int>(), sources = RegisterSet {}
   sources.add(:register(register))
+
+  // The nearest instruction below that writes a source, or decides whether one is written.
+  var next_that_matters = @instructions.size
   for at, instruction in reverse @instructions {
     ranges = @ranges[at] else continue
+
+    // A jump over instructions that don't matter can't limit the register. Each landmark costs a
+    // pass over the loop, so it pays to leave out the likes of `if hour == 6 { water }`.
+    if instruction.target() is some(target) and at < target - @top <= next_that_matters { continue }
+
     match instruction {
       :set(into, value) if sources.has(:register(into)) => {
         if value is :number(number) { found.push(number) }
         sources.add(value)
       }
       :compute(into, left, operation, right) if sources.has(:register(into)) => {
-        cap = ranges.read(if left is :number(_) or right == :register(into) { left } else { right })
-        if operation is :minimum | :maximum | :bit_and {
-          found.extend([Int(cap.low), Int(cap.high)])
-        }
-
-        if operation is :remainder { found.extend([1 - Int(cap.high), Int(cap.high) - 1]) }
+        cap = if left is :number(_) or right == :register(into) { left } else { right }
+        add_caps(edit found, operation, ranges.read(cap))
         sources.add(left)
         sources.add(right)
       }
+      :sense(into, _) | :load(into, _, _) if sources.has(:register(into)) => {}
       :branch(left, _, right, _) => {
-        if sources.has(:register(left)) { add_neighbors(edit found, ranges, right) }
-        if sources.has(right) { add_neighbors(edit found, ranges, :register(left)) }
+        if sources.has(:register(left)) { add_neighbors(edit found, ranges.read(right)) }
+        if sources.has(right) { add_neighbors(edit found, ranges.get(left)) }
       }
-      else => {}
+      :jump(_) | :stop => {}
+      else => continue
     }
+
+    next_that_matters = at
   }
 
   found
 }
 
+// The furthest that an operation's result goes, if this operand limits it.
+fn add_caps(edit found: List<Int>, operation: Operation, cap: Value) {
+  if operation is :minimum | :maximum | :bit_and { found.extend([Int(cap.low), Int(cap.high)]) }
+  if operation is :remainder { found.extend([1 - Int(cap.high), Int(cap.high) - 1]) }
+}
+
 // A counter stops at its limit or one away, depending on the comparison and on where it's made.
-fn add_neighbors(edit found: List<Int>, ranges: Ranges, limit: Operand) {
-  value = ranges.read(limit)
-  for end in [Int(value.low), Int(value.high)] { found.extend([end - 1, end, end + 1]) }
+fn add_neighbors(edit found: List<Int>, limit: Value) {
+  for end in [Int(limit.low), Int(limit.high)] { found.extend([end - 1, end, end + 1]) }
 }
 
 type RegisterSet { mask: u32 = 0 }

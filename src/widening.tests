@@ -81,9 +81,11 @@ test "a running average stays within the readings' limits" {
 }
 
 test "a clock keeps its range through a timetable with more entries than there are rounds" {
+  // An entry that may skip the clock's tick gives landmarks, and one that sets r1 doesn't.
+  job = each("r1 = 1", "r1 = sense\nif r1 > 0 goto top")
   var timetable = ""
   for entry in 0..100 {
-    timetable.add("if r0 != {entry * 14} goto next{entry}\nr1 = {entry}\nnext{entry}:\n")
+    timetable.add("if r0 != {entry * 14} goto next{entry}\n{job}\nnext{entry}:\n")
   }
 
   expect stored_r0("top:\nstore 0 r0 0\n{timetable}r0 = r0 + 1\nr0 = r0 % 1440\ngoto top")
