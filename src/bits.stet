@@ -1,5 +1,7 @@
 // What's known about each bit of an i32, and how arithmetic changes that.
 
+part proofs/bits
+
 const sign_bit: u32 = 0x8000_0000
 
 // `zeros` marks the bits that are known to be 0, and `ones` those that are known to be 1. If a bit
@@ -22,10 +24,18 @@ Bits is Shown {
 
 internal fn Bits.unknown() -> Bits { Bits { zeros: 0, ones: 0 } }
 
-internal fn Bits.exactly(number: i32) -> Bits { Bits.of_pattern(number, u32.max_value()) }
+internal fn Bits.exactly(number: i32) -> Bits {
+  claim every x: i32 { result.has(x) == (x == number) }
+
+  Bits.of_pattern(number, u32.max_value())
+}
 
 // The leading bits that all the numbers from `low` to `high` have in common.
 internal fn Bits.of_range(low: i32, high: i32) -> Bits {
+  claim every x: i32 {
+    if low <= x <= high { result.has(x) }
+  }
+
   Bits.of_pattern(low, ~through_highest(u32.wrap(low ^ high)))
 }
 
@@ -37,22 +47,38 @@ pub fn Bits.has(self, number: i32) -> Bool {
   u32.wrap(number) & @zeros == 0 and u32.wrap(number) & @ones == @ones
 }
 
-internal fn Bits.is_contradictory(self) -> Bool { @zeros & @ones != 0 }
+internal fn Bits.is_contradictory(self) -> Bool {
+  claim every x: i32 {
+    if result { not @has(x) }
+  }
+
+  @zeros & @ones != 0
+}
 
 fn Bits.known(self) -> u32 { @zeros | @ones }
 
 // Whether `other` knows all that this does.
 internal fn Bits.covers(self, other: Bits) -> Bool {
+  claim every x: i32 {
+    if result and other.has(x) { @has(x) }
+  }
+
   (@zeros & ~other.zeros) | (@ones & ~other.ones) == 0
 }
 
 // What's known of a number that fits either.
 internal fn Bits.merge(self, other: Bits) -> Bits {
+  claim every x: i32 {
+    if @has(x) or other.has(x) { result.has(x) }
+  }
+
   Bits { zeros: @zeros & other.zeros, ones: @ones & other.ones }
 }
 
 // What's known of a number that fits both.
 internal fn Bits.intersect(self, other: Bits) -> Bits {
+  claim every x: i32 { result.has(x) == (@has(x) and other.has(x)) }
+
   Bits { zeros: @zeros | other.zeros, ones: @ones | other.ones }
 }
 
@@ -63,6 +89,10 @@ internal fn Bits.trailing(self) -> Bits {
 
 // Returns the least number that fits and isn't below `low`.
 internal fn Bits.least_from(self, low: i32) -> i32? {
+  claim every x: i32 {
+    if @has(x) and low <= x { result is some(least) and least <= x }
+  }
+
   // With the sign bit flipped, signed numbers are in the order of their unsigned patterns.
   flipped = @bit_xor(Bits.exactly(i32.min_value()))
   start = u32.wrap(low) ^ sign_bit
@@ -78,37 +108,94 @@ internal fn Bits.least_from(self, low: i32) -> i32? {
 }
 
 // Returns the greatest number that fits and isn't above `high`.
-internal fn Bits.greatest_to(self, high: i32) -> i32? { ~(try @inverted().least_from(~high)) }
+internal fn Bits.greatest_to(self, high: i32) -> i32? {
+  claim every x: i32 {
+    if @has(x) and x <= high { result is some(greatest) and x <= greatest }
+  }
+
+  prove every x: i32 {
+    if @has(x) { @inverted().has(~x) }
+  }
+
+  ~(try @inverted().least_from(~high))
+}
 
 fn Bits.inverted(self) -> Bits { Bits { zeros: @ones, ones: @zeros } }
 
 internal fn Bits.add(self, other: Bits) -> Bits {
+  claim every x: i32 {
+    every y: i32 {
+      if @has(x) and other.has(y) { result.has(x +% y) }
+    }
+  } by bits
+
   // Where the least and the greatest patterns' sums have the same carry, every sum has it.
   least = @ones +% other.ones
   greatest = ~@zeros +% ~other.zeros
   Bits.of_pattern(i32.wrap(least), @known() & other.known() & ~(least ^ greatest))
 }
 
-internal fn Bits.subtract(self, other: Bits) -> Bits { @inverted().add(other).inverted() }
+internal fn Bits.subtract(self, other: Bits) -> Bits {
+  claim every x: i32 {
+    every y: i32 {
+      if @has(x) and other.has(y) { result.has(x -% y) }
+    }
+  }
+
+  @inverted().add(other).inverted()
+}
 
 // Only a product's low bits are worked out. If x = a + u and y = b + v, where a and b are the known
 // ones, then xy = ab + uy + av. So xy ends as ab does, for as long as both uy and av end in zeros.
 internal fn Bits.multiply(self, other: Bits) -> Bits {
+  claim every x: i32 {
+    every y: i32 {
+      if @has(x) and other.has(y) { result.has(x *% y) }
+    }
+  }
+
   first_zeros = (~@known()).trailing_zeros() + (~other.zeros).trailing_zeros()
   second_zeros = @ones.trailing_zeros() + (~other.known()).trailing_zeros()
   count = min(min(first_zeros, second_zeros), 32)
-  Bits.of_pattern(i32.wrap(@ones *% other.ones), lowest(count))
+  product = Bits.of_pattern(i32.wrap(@ones *% other.ones), lowest(count))
+  prove every x: i32 {
+    every y: i32 {
+      if @has(x) and other.has(y) { product.has(x *% y) }
+    }
+  } by {
+    product_ends_alike(self, other, x, y, count)
+  }
+
+  product
 }
 
 internal fn Bits.bit_and(self, other: Bits) -> Bits {
+  claim every x: i32 {
+    every y: i32 {
+      if @has(x) and other.has(y) { result.has(x & y) }
+    }
+  }
+
   Bits { zeros: @zeros | other.zeros, ones: @ones & other.ones }
 }
 
 internal fn Bits.bit_or(self, other: Bits) -> Bits {
+  claim every x: i32 {
+    every y: i32 {
+      if @has(x) and other.has(y) { result.has(x | y) }
+    }
+  }
+
   Bits { zeros: @zeros & other.zeros, ones: @ones | other.ones }
 }
 
 internal fn Bits.bit_xor(self, other: Bits) -> Bits {
+  claim every x: i32 {
+    every y: i32 {
+      if @has(x) and other.has(y) { result.has(x ^ y) }
+    }
+  }
+
   Bits {
     zeros: (@zeros & other.zeros) | (@ones & other.ones),
     ones: (@zeros & other.ones) | (@ones & other.zeros),
@@ -118,11 +205,19 @@ internal fn Bits.bit_xor(self, other: Bits) -> Bits {
 internal type Distance = Int where 0 <= it < 32
 
 internal fn Bits.shift_left(self, distance: Distance) -> Bits {
+  claim every x: i32 {
+    if @has(x) { result.has(x <<% distance) }
+  }
+
   Bits { zeros: (@zeros <<% distance) | lowest(distance), ones: @ones <<% distance }
 }
 
 // The sign bit is copied, and so is what's known about it.
 internal fn Bits.shift_right(self, distance: Distance) -> Bits {
+  claim every x: i32 {
+    if @has(x) { result.has(x >> distance) }
+  }
+
   Bits {
     zeros: u32.wrap(i32.wrap(@zeros) >> distance),
     ones: u32.wrap(i32.wrap(@ones) >> distance),
