@@ -93,6 +93,8 @@ internal fn Bits.least_from(self, low: i32) -> i32? {
     if @has(x) and low <= x { result is some(least) and least <= x }
   }
 
+  claim if result is some(least) and not @is_contradictory() { @has(least) and low <= least }
+
   // With the sign bit flipped, signed numbers are in the order of their unsigned patterns.
   flipped = @bit_xor(Bits.exactly(i32.min_value()))
   start = u32.wrap(low) ^ sign_bit
@@ -111,6 +113,10 @@ internal fn Bits.least_from(self, low: i32) -> i32? {
 internal fn Bits.greatest_to(self, high: i32) -> i32? {
   claim every x: i32 {
     if @has(x) and x <= high { result is some(greatest) and x <= greatest }
+  }
+
+  claim if result is some(greatest) and not @is_contradictory() {
+    @has(greatest) and greatest <= high
   }
 
   prove every x: i32 {

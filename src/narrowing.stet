@@ -2,7 +2,7 @@
 
 import ./bits { Bits }
 import ./instruction { Condition }
-import ./value { Value }
+import ./value { Value, allows }
 
 // The condition that holds exactly when this one doesn't.
 pub table opposite(condition: Condition) -> Condition {
@@ -30,6 +30,12 @@ pub table swapped(condition: Condition) -> Condition {
 
 // What `left` may be, given that the condition holds. Returns none if it can't hold.
 pub fn narrow(left: Value, condition: Condition, right: Value) -> Value? {
+  claim every x: i32 {
+    every y: i32 {
+      if left.has(x) and right.has(y) and condition.holds(x, y) { allows(result, x) }
+    }
+  }
+
   match condition {
     :equal => (try left.within(right.low, right.high)).with_bits(right.bits)
     :not_equal => if right.low == right.high { without(left, right.low) } else { left }
@@ -44,6 +50,10 @@ pub fn narrow(left: Value, condition: Condition, right: Value) -> Value? {
 
 // An interval can't have a hole, so a number can only be taken off one of its ends.
 fn without(value: Value, number: i32) -> Value? {
+  claim every x: i32 {
+    if value.has(x) and x != number { allows(result, x) }
+  }
+
   if number == value.low { return value.at_least(try number.checked_add(1)) }
   if number == value.high { return value.at_most(try number.checked_sub(1)) }
   value
@@ -51,6 +61,12 @@ fn without(value: Value, number: i32) -> Value? {
 
 // If there's only one bit that the two could share, then it's set.
 fn sharing_a_bit(value: Value, other: Bits) -> Value? {
+  claim every x: i32 {
+    every y: i32 {
+      if value.has(x) and other.has(y) and x & y != 0 { allows(result, x) }
+    }
+  }
+
   possible = ~value.bits.zeros & ~other.zeros
   if possible == 0 { return none }
   if possible & (possible - 1) != 0 { return value }
