@@ -3,6 +3,7 @@
 
 import ./instruction { Actuator, Buffer, Instruction, Operand, Sensor, register_count }
 import ./routine { Routine }
+import ./semantics { can_advance, faults, jumps }
 
 pub type Machine {
   pub readonly routine: Routine,
@@ -52,6 +53,19 @@ pub fn Machine.run<E>(
 // Runs one instruction, unless the routine has stopped, and returns the command that it gave, if
 // any. Only a `sense` uses the reading. A fault leaves the machine at the faulty instruction.
 pub fn Machine.step(edit self, reading: i32) -> Command? fails Fault {
+  spec start = old @at
+  spec before = old @registers
+  spec next_instruction = (old @routine).instructions.get(start)
+
+  claim @routine == old @routine
+  claim fails == (next_instruction is some(tried) and faults(tried, before, @routine.buffer_sizes))
+  claim if succeeds and next_instruction is some(done) {
+    (@at == start + 1 and can_advance(done, before, @registers))
+      or (@at == @routine.jump_target(start) and jumps(done, before) and @registers == before)
+  } else {
+    @at == start and @registers == before
+  }
+
   instruction = try @routine.instructions.get(@at)
   var next: Size = @at + 1, command: Command? = none
   match instruction {

@@ -3,15 +3,51 @@
 import ./arithmetic
 import ./instruction { Condition, Instruction, Operand, Register, register_count }
 import ./narrowing { narrow, opposite, swapped }
+import ./semantics { Registers, can_advance, jumps, number_of }
 import ./value { Value }
 
 pub data Ranges { values: [Value; register_count] }
 
-internal fn Ranges.at_start() -> Ranges { Ranges { values: [Value.exactly(0); register_count] } }
+// Whether a machine may have these registers, where none stands for a place that's never reached.
+pub spec fn admits(possible: Ranges?, registers: Registers) -> Bool {
+  possible is some(ranges) and ranges.has(registers)
+}
+
+pub spec fn includes(wider: Ranges?, narrower: Ranges?) -> Bool {
+  every registers: Registers {
+    if admits(narrower, registers) { admits(wider, registers) }
+  }
+}
+
+// Whether `next` allows for every run that goes on from `here` to the next instruction.
+pub spec fn covers_advance(instruction: Instruction, here: Ranges?, next: Ranges?) -> Bool {
+  every before: Registers {
+    every after: Registers {
+      if admits(here, before) and can_advance(instruction, before, after) { admits(next, after) }
+    }
+  }
+}
+
+// Whether `target` allows for every run that jumps from `here`.
+pub spec fn covers_jump(instruction: Instruction, here: Ranges?, target: Ranges?) -> Bool {
+  every registers: Registers {
+    if admits(here, registers) and jumps(instruction, registers) { admits(target, registers) }
+  }
+}
+
+internal fn Ranges.at_start() -> Ranges {
+  claim result.has([0; register_count])
+
+  Ranges { values: [Value.exactly(0); register_count] }
+}
 
 pub fn Ranges.get(self, register: Register) -> Value { @values[Int(register)] }
 
 pub fn Ranges.read(self, operand: Operand) -> Value {
+  claim every registers: Registers {
+    if @has(registers) { result.has(number_of(operand, registers)) }
+  }
+
   match operand {
     :register(register) => @get(register)
     :number(number) => Value.exactly(number)
@@ -19,16 +55,24 @@ pub fn Ranges.read(self, operand: Operand) -> Value {
 }
 
 // Whether each register's number is one that's predicted for it.
-pub fn Ranges.has(self, registers: [i32; register_count]) -> Bool {
+pub fn Ranges.has(self, registers: Registers) -> Bool {
   every at in 0..register_count { @values[at].has(registers[at]) }
 }
 
 // Adds the numbers of `other`, and returns whether any were new.
 internal fn Ranges.absorb(edit self, other: Ranges) -> Bool {
+  claim includes(self, old self) and includes(self, other)
+  claim result or self == old self
+
   var has_grown = false
   for at in 0..register_count {
-    has_grown |= not @values[at].covers(other.values[at])
+    invariant includes(self, old self)
+    invariant every done in 0..at { @values[done].covers(other.values[done]) }
+    invariant has_grown or self == old self
+
+    if @values[at].covers(other.values[at]) { continue }
     @values[at] = @values[at].merge(other.values[at])
+    has_grown = true
   }
 
   has_grown
@@ -36,6 +80,8 @@ internal fn Ranges.absorb(edit self, other: Ranges) -> Bool {
 
 // The ranges when a run goes on from this instruction to the next one, or none if no run does.
 internal fn Ranges.after(self, instruction: Instruction) -> Ranges? {
+  claim covers_advance(instruction, self, result)
+
   match instruction {
     :set(into, value) => @with_value(into, @read(value))
     :compute(into, left, operation, right) =>
@@ -52,6 +98,8 @@ internal fn Ranges.after(self, instruction: Instruction) -> Ranges? {
 // The ranges when a run jumps from this instruction, or none if no run does. A `stop` counts as a
 // jump to the end.
 internal fn Ranges.on_jump(self, instruction: Instruction) -> Ranges? {
+  claim covers_jump(instruction, self, result)
+
   match instruction {
     :branch(left, condition, right, _) => @given(left, condition, right)
     :jump(_) | :stop => self
@@ -66,6 +114,12 @@ internal fn Ranges.on_jump(self, instruction: Instruction) -> Ranges? {
 
 // Narrows both sides of a comparison that's known to hold.
 fn Ranges.given(self, left: Register, condition: Condition, right: Operand) -> Ranges? {
+  claim every registers: Registers {
+    if @has(registers) and condition.holds(registers[Int(left)], number_of(right, registers)) {
+      admits(result, registers)
+    }
+  }
+
   left_value = try narrow(@get(left), condition, @read(right))
   var narrowed = @with_value(left, left_value)
   if right is :register(other) {
