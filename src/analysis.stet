@@ -1,8 +1,10 @@
 // Follows a routine's control flow until the ranges before each instruction stop growing.
 
+part proofs/analysis
+
 import ./instruction { register_count }
 import ./landmarks { Loop }
-import ./ranges { Ranges }
+import ./ranges { Ranges, admits, covers_advance, covers_jump, includes }
 import ./routine { Routine }
 import ./widening { Round }
 
@@ -13,14 +15,33 @@ pub type Predictions { ranges: List<Ranges?> }
 // The position just past the last instruction has those at the end of a run.
 pub fn Predictions.before(self, at: Int) -> Ranges? { try @ranges.get(at) }
 
+// Whether these predictions hold at the start of a run, and no step can leave them.
+pub spec fn Predictions.hold_for(self, routine: Routine) -> Bool {
+  @ranges.size == routine.instructions.size + 1
+    and admits(@ranges[0], [0; register_count])
+    and every at in 0..routine.instructions.size { is_passed_on(routine, @ranges, at) }
+}
+
+// Whether the ranges at the places that this instruction leads to allow for all that it may do.
+spec fn is_passed_on(routine: Routine, ranges: [Ranges?], at: Size) -> Bool {
+  require at < routine.instructions.size, ranges.size == routine.instructions.size + 1
+
+  covers_advance(routine.instructions[at], ranges[at], ranges[at + 1])
+    and covers_jump(routine.instructions[at], ranges[at], ranges[routine.jump_target(at)])
+}
+
 // Works for any routine, whether or not it's safe.
 pub fn predict(routine: Routine) -> Predictions {
+  claim result.hold_for(routine)
+
   end = routine.instructions.size
   var search = Search(routine), at: Size = 0
 
   // The earliest pending instruction goes first. So paths are merged before what follows them is
   // looked at, and an inner loop settles before the loop around it goes on.
   while at < end {
+    invariant search.is_valid(routine) and search.is_done_above(at)
+
     at = if search.is_pending[at] { search.visit(routine, at) } else { at + 1 }
   }
 
@@ -42,6 +63,8 @@ type Search {
 }
 
 fn Search.new(routine: Routine) -> Search {
+  claim result.is_valid(routine)
+
   count = routine.instructions.size + 1
   var search = Search {
     ranges: List.filled(count, none),
@@ -58,6 +81,10 @@ fn Search.new(routine: Routine) -> Search {
 
 // Passes this instruction's ranges on, and returns the first position that may now be pending.
 fn Search.visit(edit self, routine: Routine, at: Size) -> Size {
+  proved require @is_valid(routine) and at < routine.instructions.size
+  proved require @is_done_above(at) and @is_pending[at]
+  claim @is_valid(routine) and @is_done_above(result)
+
   instruction = routine.instructions[at]
   ranges = @ranges[at] else panic("a pending instruction has ranges")
   @is_pending[at] = false
@@ -74,6 +101,9 @@ fn Search.visit(edit self, routine: Routine, at: Size) -> Size {
 }
 
 fn Search.flow_forward(edit self, to: Size, arriving: Ranges) {
+  proved require @has_size(@ranges.size) and to < @ranges.size
+  claim @has_received(old self, to, arriving)
+
   // With only one way in, the new ranges stand for all that came before, so there's no merge.
   if @is_target[to] and edit @ranges[to] is some(known) {
     if not known.absorb(arriving) { return }
@@ -93,6 +123,10 @@ fn Search.flow_backward(
   to: Size,
   arriving: Ranges,
 ) -> Bool {
+  proved require @has_size(routine.instructions.size + 1) and to <= from < routine.instructions.size
+  claim @has_received(old self, to, arriving)
+  claim result or @is_pending == old @is_pending
+
   if @ranges[to] is some(known) {
     body = Loop {
       top: to,

@@ -2,13 +2,28 @@
 
 import ./analysis { Predictions, predict }
 import ./instruction { Buffer, Instruction }
-import ./ranges { Ranges }
+import ./ranges { Ranges, admits }
 import ./routine { BufferSize, Routine }
+import ./semantics { Registers, faults }
 import ./value { Value }
 
 // Only `verify` makes one of these, so a controller that asks for one can't run an unchecked
 // routine.
 pub type Accepted { pub readonly routine: Routine, pub readonly predictions: Predictions }
+  claim @predictions.hold_for(@routine)
+  claim every at in 0..@routine.instructions.size { is_safe(@routine, at, @predictions.before(at)) }
+
+// Whether the instruction at this position can't fault, with any registers that are in these
+// ranges.
+pub spec fn is_safe(routine: Routine, at: Size, ranges: Ranges?) -> Bool {
+  require at < routine.instructions.size
+
+  every registers: Registers {
+    if admits(ranges, registers) {
+      not faults(routine.instructions[at], registers, routine.buffer_sizes)
+    }
+  }
+}
 
 // The first instruction that couldn't be proved safe, with the ranges just before it.
 pub data Rejection { at: Size, instruction: Instruction, hazard: Hazard, ranges: Ranges }
@@ -28,8 +43,12 @@ Rejection is Shown {
 }
 
 pub fn verify(take routine: Routine) -> Accepted fails Rejection {
+  claim if succeeds { result.routine == old routine }
+
   predictions = predict(routine)
   for at, instruction in routine.instructions {
+    invariant every above in 0..at { is_safe(routine, above, predictions.before(above)) }
+
     ranges = predictions.before(at) else continue
     if hazard_of(instruction, ranges, routine.buffer_sizes) is some(hazard) {
       fail Rejection { at, instruction, hazard, ranges }
@@ -40,6 +59,10 @@ pub fn verify(take routine: Routine) -> Accepted fails Rejection {
 }
 
 fn hazard_of(instruction: Instruction, ranges: Ranges, buffer_sizes: [BufferSize]) -> Hazard? {
+  claim every registers: Registers {
+    if result is none and ranges.has(registers) { not faults(instruction, registers, buffer_sizes) }
+  }
+
   if instruction is :compute(_, _, :divide | :remainder, right) {
     divisor = ranges.read(right)
     return if divisor.has(0) { :divisor(divisor) } else { none }

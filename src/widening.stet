@@ -2,7 +2,7 @@
 
 import ./instruction { Register, register_count }
 import ./landmarks { Loop }
-import ./ranges { Ranges }
+import ./ranges { Ranges, includes }
 import ./routine { BufferSize }
 import ./value { Value }
 
@@ -27,8 +27,20 @@ pub fn widen(
   body: Loop,
   buffer_sizes: [BufferSize],
 ) -> Bool {
+  claim includes(known, old known) and includes(known, arriving)
+  claim result or known == old known
+
   var has_grown = false
   for at in 0..register_count {
+    invariant includes(known, old known)
+    invariant every done in 0..at {
+      every x: i32 {
+        if arriving.values[done].has(x) { known.values[done].has(x) }
+      }
+    }
+
+    invariant has_grown or known == old known
+
     (before, round) = (known.values[at], rounds[at])
     if before.covers(arriving.values[at]) { continue }
     has_grown = true
@@ -65,6 +77,10 @@ fn stretch(
   buffer_sizes: [BufferSize],
   is_hurried: Bool,
 ) -> Value {
+  claim every x: i32 {
+    if merged.has(x) { result.has(x) }
+  }
+
   var low = merged.low, high = merged.high
   if low < before.low {
     low = next_stop(low, :down, landmarks, is_hurried)

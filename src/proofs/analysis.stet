@@ -1,0 +1,42 @@
+// What the search keeps true as it goes.
+
+part of analysis
+
+spec fn Search.has_size(self, size: Int) -> Bool {
+  @ranges.size == size
+    and @is_pending.size == size
+    and @is_target.size == size
+    and @rounds.size == size
+}
+
+// Each instruction's ranges have been passed on, unless they're still pending.
+spec fn Search.is_valid(self, routine: Routine) -> Bool {
+  end = routine.instructions.size
+  @has_size(end + 1)
+    and admits(@ranges[0], [0; register_count])
+    and (every at in 0..end { @is_target[routine.jump_target(at)] })
+    and (every at in 0..end {
+      if @is_pending[at] { @ranges[at] is not none }
+    })
+    and (every at in 0..end { @is_pending[at] or is_passed_on(routine, @ranges, at) })
+}
+
+spec fn Search.is_done_above(self, at: Int) -> Bool {
+  at <= @is_pending.size and every above in 0..at { not @is_pending[above] }
+}
+
+// Only the place `to` has changed. It now has the arriving numbers, and is pending if that's news.
+spec fn Search.has_received(self, before: Search, to: Size, arriving: Ranges) -> Bool {
+  size = before.ranges.size
+  @has_size(size)
+    and before.has_size(size)
+    and to < size
+    and @is_target == before.is_target
+    and (every at in 0..size {
+      at == to or (@ranges[at] == before.ranges[at] and @is_pending[at] == before.is_pending[at])
+    })
+    and @ranges[to] is not none
+    and includes(@ranges[to], arriving)
+    and (not @is_target[to] or includes(@ranges[to], before.ranges[to]))
+    and (@is_pending[to] or (not before.is_pending[to] and @ranges[to] == before.ranges[to]))
+}
