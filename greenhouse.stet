@@ -13,10 +13,18 @@ import ./src/value
 import ./src/verifier
 
 // Accepts a routine only if no run of it can index outside a buffer or divide by zero.
-pub fn verify(take candidate: Routine) -> Accepted fails Rejection { verifier.verify(candidate) }
+pub fn verify(take candidate: Routine) -> Accepted fails Rejection {
+  claim terminates
+
+  verifier.verify(candidate)
+}
 
 // Works out what the registers may hold at each instruction, even in a routine that isn't safe.
-pub fn predict(candidate: Routine) -> Predictions { analysis.predict(candidate) }
+pub fn predict(candidate: Routine) -> Predictions {
+  claim terminates
+
+  analysis.predict(candidate)
+}
 
 pub type Register = instruction.Register
 pub type Sensor = instruction.Sensor

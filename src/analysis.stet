@@ -6,7 +6,7 @@ import ./instruction { register_count }
 import ./landmarks { Loop }
 import ./ranges { Ranges, admits, covers_advance, covers_jump, includes }
 import ./routine { Routine }
-import ./widening { Round }
+import ./widening { Round, are_spent_registers_open, rounds_left }
 
 // What the registers may hold at each place in a routine, in any run.
 pub type Predictions { ranges: List<Ranges?> }
@@ -33,6 +33,7 @@ spec fn is_passed_on(routine: Routine, ranges: [Ranges?], at: Size) -> Bool {
 // Works for any routine, whether or not it's safe.
 pub fn predict(routine: Routine) -> Predictions {
   claim result.hold_for(routine)
+  claim terminates
 
   end = routine.instructions.size
   var search = Search(routine), at: Size = 0
@@ -41,6 +42,7 @@ pub fn predict(routine: Routine) -> Predictions {
   // looked at, and an inner loop settles before the loop around it goes on.
   while at < end {
     invariant search.is_valid(routine) and search.is_done_above(at)
+    decreases (search.growth_left(), end - at)
 
     at = if search.is_pending[at] { search.visit(routine, at) } else { at + 1 }
   }
@@ -84,6 +86,8 @@ fn Search.visit(edit self, routine: Routine, at: Size) -> Size {
   proved require @is_valid(routine) and at < routine.instructions.size
   proved require @is_done_above(at) and @is_pending[at]
   claim @is_valid(routine) and @is_done_above(result)
+  claim @growth_left() < (old self).growth_left()
+    or (@growth_left() == (old self).growth_left() and result == at + 1)
 
   instruction = routine.instructions[at]
   ranges = @ranges[at] else panic("a pending instruction has ranges")
@@ -102,7 +106,9 @@ fn Search.visit(edit self, routine: Routine, at: Size) -> Size {
 
 fn Search.flow_forward(edit self, to: Size, arriving: Ranges) {
   proved require @has_size(@ranges.size) and to < @ranges.size
-  claim @has_received(old self, to, arriving)
+  proved require @has_rounds_in_order()
+  claim @has_received(old self, to, arriving) and @has_rounds_in_order()
+  claim @growth_left() <= (old self).growth_left()
 
   // With only one way in, the new ranges stand for all that came before, so there's no merge.
   if @is_target[to] and edit @ranges[to] is some(known) {
@@ -124,8 +130,9 @@ fn Search.flow_backward(
   arriving: Ranges,
 ) -> Bool {
   proved require @has_size(routine.instructions.size + 1) and to <= from < routine.instructions.size
-  claim @has_received(old self, to, arriving)
-  claim result or @is_pending == old @is_pending
+  proved require @has_rounds_in_order() and @is_target[to]
+  claim @has_received(old self, to, arriving) and @has_rounds_in_order()
+  claim if result { @growth_left() < (old self).growth_left() } else { self == old self }
 
   if @ranges[to] is some(known) {
     body = Loop {

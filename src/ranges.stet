@@ -63,12 +63,18 @@ pub fn Ranges.has(self, registers: Registers) -> Bool {
 internal fn Ranges.absorb(edit self, other: Ranges) -> Bool {
   claim includes(self, old self) and includes(self, other)
   claim result or self == old self
+  claim every at in 0..register_count {
+    if (old @values)[at] == Value.anything() { @values[at] == Value.anything() }
+  }
 
   var has_grown = false
   for at in 0..register_count {
     invariant includes(self, old self)
     invariant every done in 0..at { @values[done].covers(other.values[done]) }
     invariant has_grown or self == old self
+    invariant every each in 0..register_count {
+      if (old @values)[each] == Value.anything() { @values[each] == Value.anything() }
+    }
 
     if @values[at].covers(other.values[at]) { continue }
     @values[at] = @values[at].merge(other.values[at])

@@ -14,10 +14,23 @@ const first_widening_round = 2
 // farthest, so that a long timetable of comparisons doesn't use up all the rounds.
 const first_hurried_round = 32
 
-// A register that's still growing in this round may be anything, and so can't grow again.
-const last_round = 48
+// In the last of these rounds, a register is taken to be anything, and so can't grow again.
+const max_rounds = 48
 
-pub type Round = u8 where it <= last_round
+pub type Round = u8 where it <= max_rounds
+
+pub spec fn rounds_left(rounds: [Round; register_count]) -> Int {
+  claim result >= 0
+
+  rounds.sum(round => max_rounds - Int(round))
+}
+
+// Whether each register that has no rounds left may be anything.
+pub spec fn are_spent_registers_open(known: Ranges, rounds: [Round; register_count]) -> Bool {
+  every at in 0..register_count {
+    rounds[at] < max_rounds or known.values[at] == Value.anything()
+  }
+}
 
 // Adds the numbers that arrive by the loop's backward jump, and returns whether any were new.
 pub fn widen(
@@ -27,8 +40,15 @@ pub fn widen(
   body: Loop,
   buffer_sizes: [BufferSize],
 ) -> Bool {
+  proved require are_spent_registers_open(known, rounds)
   claim includes(known, old known) and includes(known, arriving)
-  claim result or known == old known
+  claim if result {
+    rounds_left(rounds) < rounds_left(old rounds)
+  } else {
+    known == old known and rounds == old rounds
+  }
+
+  claim are_spent_registers_open(known, rounds)
 
   var has_grown = false
   for at in 0..register_count {
@@ -39,12 +59,19 @@ pub fn widen(
       }
     }
 
-    invariant has_grown or known == old known
+    invariant if has_grown {
+      rounds_left(rounds) < rounds_left(old rounds)
+    } else {
+      known == old known and rounds == old rounds
+    }
+
+    invariant are_spent_registers_open(known, rounds)
 
     (before, round) = (known.values[at], rounds[at])
     if before.covers(arriving.values[at]) { continue }
     has_grown = true
-    if round == last_round {
+    rounds[at] = round + 1
+    if rounds[at] == max_rounds {
       known.values[at] = Value.anything()
       continue
     }
@@ -61,8 +88,6 @@ pub fn widen(
         round >= first_hurried_round,
       )
     }
-
-    rounds[at] = round + 1
   }
 
   has_grown

@@ -13,6 +13,7 @@ spec fn Search.has_size(self, size: Int) -> Bool {
 spec fn Search.is_valid(self, routine: Routine) -> Bool {
   end = routine.instructions.size
   @has_size(end + 1)
+    and @has_rounds_in_order()
     and admits(@ranges[0], [0; register_count])
     and (every at in 0..end { @is_target[routine.jump_target(at)] })
     and (every at in 0..end {
@@ -39,4 +40,23 @@ spec fn Search.has_received(self, before: Search, to: Size, arriving: Ranges) ->
     and includes(@ranges[to], arriving)
     and (not @is_target[to] or includes(@ranges[to], before.ranges[to]))
     and (@is_pending[to] or (not before.is_pending[to] and @ranges[to] == before.ranges[to]))
+}
+
+// Rounds are only spent at a jump's target, where ranges are merged and never replaced. So a
+// register that has become anything stays that way.
+spec fn Search.has_rounds_in_order(self) -> Bool {
+  @has_size(@ranges.size) and every at in 0..@ranges.size {
+    @rounds[at] == [0; register_count]
+      or (@is_target[at]
+        and @ranges[at] is some(known)
+        and are_spent_registers_open(known, @rounds[at]))
+  }
+}
+
+// The search only goes back when it reaches a new place or spends a round, so this bounds how
+// often.
+spec fn Search.growth_left(self) -> Int {
+  claim result >= 0
+
+  @ranges.count(ranges => ranges is none) + @rounds.sum(rounds => rounds_left(rounds))
 }
