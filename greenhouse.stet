@@ -2,6 +2,8 @@
 
 pub module
 
+must only panic explicitly
+
 import ./src/analysis
 import ./src/bits
 import ./src/builder
@@ -15,6 +17,7 @@ import ./src/verifier
 // Accepts a routine only if no run of it can index outside a buffer or divide by zero.
 pub fn verify(take candidate: Routine) -> Accepted fails Rejection {
   claim terminates
+  claim never panics
 
   verifier.verify(candidate)
 }
@@ -22,6 +25,7 @@ pub fn verify(take candidate: Routine) -> Accepted fails Rejection {
 // Works out what the registers may hold at each instruction, even in a routine that isn't safe.
 pub fn predict(candidate: Routine) -> Predictions {
   claim terminates
+  claim never panics
 
   analysis.predict(candidate)
 }

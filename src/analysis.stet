@@ -83,6 +83,8 @@ fn Search.new(routine: Routine) -> Search {
 
 // Passes this instruction's ranges on, and returns the first position that may now be pending.
 fn Search.visit(edit self, routine: Routine, at: Size) -> Size {
+  claim never panics
+
   proved require @is_valid(routine) and at < routine.instructions.size
   proved require @is_done_above(at) and @is_pending[at]
   claim @is_valid(routine) and @is_done_above(result)

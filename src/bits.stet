@@ -84,6 +84,10 @@ internal fn Bits.intersect(self, other: Bits) -> Bits {
 
 // Keeps only what's known below the lowest unknown bit.
 internal fn Bits.trailing(self) -> Bits {
+  claim every x: i32 {
+    if @has(x) { result.has(x) }
+  }
+
   Bits.of_pattern(i32.wrap(@ones), lowest((~@known()).trailing_zeros()))
 }
 

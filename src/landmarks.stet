@@ -5,6 +5,9 @@ import ./instruction { Instruction, Operand, Operation, Register }
 import ./ranges { Ranges }
 import ./value { Value }
 
+// An i32, or a number that's just outside their range.
+pub type Landmark = Int where -(1 << 31) - 1 <= it <= (1 << 31) + 1
+
 // The instructions from a backward jump's target, which is `top`, down to the jump, and the ranges
 // before each.
 pub data Loop { top: Size, instructions: [Instruction], ranges: [Ranges?] }
@@ -12,8 +15,8 @@ pub data Loop { top: Size, instructions: [Instruction], ranges: [Ranges?] }
 
 // Returns the numbers that the loop compares this register with, or uses to cap or reset it. That
 // includes those of the registers that it's computed from.
-pub fn Loop.landmarks(self, register: Register) -> List<Int> {
-  var found = List<Int>(), sources = RegisterSet {}
+pub fn Loop.landmarks(self, register: Register) -> List<Landmark> {
+  var found = List<Landmark>(), sources = RegisterSet {}
   sources.add(:register(register))
 
   // The nearest instruction below that writes a source, or decides whether one is written.
@@ -52,14 +55,14 @@ pub fn Loop.landmarks(self, register: Register) -> List<Int> {
 }
 
 // The furthest that an operation's result goes, if this operand limits it.
-fn add_caps(edit found: List<Int>, operation: Operation, cap: Value) {
-  if operation is :minimum | :maximum | :bit_and { found.extend([Int(cap.low), Int(cap.high)]) }
+fn add_caps(edit found: List<Landmark>, operation: Operation, cap: Value) {
+  if operation is :minimum | :maximum | :bit_and { found.extend([cap.low, cap.high]) }
   if operation is :remainder { found.extend([1 - Int(cap.high), Int(cap.high) - 1]) }
 }
 
 // A counter stops at its limit or one away, depending on the comparison and on where it's made.
-fn add_neighbors(edit found: List<Int>, limit: Value) {
-  for end in [Int(limit.low), Int(limit.high)] { found.extend([end - 1, end, end + 1]) }
+fn add_neighbors(edit found: List<Landmark>, limit: Value) {
+  for end in [limit.low, limit.high] { found.extend([Int(end) - 1, end, Int(end) + 1]) }
 }
 
 type RegisterSet { mask: u32 = 0 }

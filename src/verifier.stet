@@ -59,6 +59,7 @@ pub fn verify(take routine: Routine) -> Accepted fails Rejection {
 }
 
 fn hazard_of(instruction: Instruction, ranges: Ranges, buffer_sizes: [BufferSize]) -> Hazard? {
+  require if instruction.access() is some((buffer, _)) { buffer < buffer_sizes.size } else { true }
   claim every registers: Registers {
     if result is none and ranges.has(registers) { not faults(instruction, registers, buffer_sizes) }
   }

@@ -1,7 +1,7 @@
 // Makes the ranges at the top of a loop grow in a few large steps, so that the analysis ends.
 
 import ./instruction { Register, register_count }
-import ./landmarks { Loop }
+import ./landmarks { Landmark, Loop }
 import ./ranges { Ranges, includes }
 import ./routine { BufferSize }
 import ./value { Value }
@@ -40,6 +40,8 @@ pub fn widen(
   body: Loop,
   buffer_sizes: [BufferSize],
 ) -> Bool {
+  claim never panics
+
   proved require are_spent_registers_open(known, rounds)
   claim includes(known, old known) and includes(known, arriving)
   claim if result {
@@ -98,10 +100,12 @@ pub fn widen(
 fn stretch(
   before: Value,
   merged: Value,
-  landmarks: [Int],
+  landmarks: [Landmark],
   buffer_sizes: [BufferSize],
   is_hurried: Bool,
 ) -> Value {
+  claim never panics
+
   claim every x: i32 {
     if merged.has(x) { result.has(x) }
   }
@@ -115,26 +119,29 @@ fn stretch(
 
   if high > before.high {
     high = next_stop(high, :up, landmarks, is_hurried)
-      else next_stop(high, :up, buffer_sizes.map(size => size - 1), false)
+      else next_stop(high, :up, buffer_sizes.map(size => Landmark(size - 1)), false)
       else i32.max_value()
   }
 
   // A counter's high bits would become unknown one round at a time, so only its alignment is kept.
+  prove merged.has(merged.low) and merged.bits.trailing().has(merged.low)
   stretched = Value.of(low, high, merged.bits.trailing())
     else panic("a wider value has the numbers of a narrower one")
   merged.merge(stretched)
 }
 
-table Direction | sign: Int {
-  down          | -1
-  up            | 1
+type Direction = down | up
+
+// This is negative if the landmark lies the other way.
+fn Direction.distance(self, from: i32, to: Landmark) -> Int {
+  if self is :up { to - from } else { from - to }
 }
 
 // Returns the nearest landmark that's at `end` or past it. In a hurry, it skips all but the last
 // three, which is as many as one comparison gives.
-fn next_stop(end: i32, direction: Direction, landmarks: [Int], is_hurried: Bool) -> i32? {
-  distances = landmarks.map(landmark => (landmark - end) * direction.sign)
-  least = if is_hurried { max(try distances.max() - 2, 0) } else { 0 }
-  nearest = try distances.filter(distance => distance >= least).min()
-  i32.of(end + nearest * direction.sign)
+fn next_stop(end: i32, direction: Direction, landmarks: [Landmark], is_hurried: Bool) -> i32? {
+  farthest = try landmarks.max_by(landmark => direction.distance(end, landmark))
+  least = if is_hurried { max(direction.distance(end, farthest) - 2, 0) } else { 0 }
+  ahead = landmarks.filter(landmark => direction.distance(end, landmark) >= least)
+  i32.of(try ahead.min_by(landmark => direction.distance(end, landmark)))
 }
