@@ -1,10 +1,12 @@
 // Accepts a routine if its predicted ranges rule out every fault.
 
+part proofs/verifier
+
 import ./analysis { Predictions, predict }
-import ./instruction { Buffer, Instruction }
+import ./instruction { Buffer, Instruction, Operand, register_count }
 import ./ranges { Ranges, admits }
 import ./routine { BufferSize, Routine }
-import ./semantics { Registers, faults }
+import ./semantics { Registers, faults, number_of }
 import ./value { Value }
 
 // Only `verify` makes one of these, so a controller that asks for one can't run an unchecked
@@ -42,8 +44,18 @@ Rejection is Shown {
   }
 }
 
+// Whether a rejection names the first instruction that some registers within its predicted ranges
+// would make fault, and gives those ranges.
+spec fn is_first_doubt(rejection: Rejection, routine: Routine, predictions: Predictions) -> Bool {
+  routine.instructions.get(rejection.at) == rejection.instruction
+    and predictions.before(rejection.at) == rejection.ranges
+    and not is_safe(routine, rejection.at, rejection.ranges)
+    and every above in 0..rejection.at { is_safe(routine, above, predictions.before(above)) }
+}
+
 pub fn verify(take routine: Routine) -> Accepted fails Rejection {
   claim if succeeds { result.routine == old routine }
+  claim if fails rejection { is_first_doubt(rejection, old routine, predict(old routine)) }
 
   predictions = predict(routine)
   for at, instruction in routine.instructions {
@@ -64,12 +76,21 @@ fn hazard_of(instruction: Instruction, ranges: Ranges, buffer_sizes: [BufferSize
     if result is none and ranges.has(registers) { not faults(instruction, registers, buffer_sizes) }
   }
 
+  claim if result is not none {
+    any registers: Registers {
+      ranges.has(registers) and faults(instruction, registers, buffer_sizes)
+    }
+  }
+
   if instruction is :compute(_, _, :divide | :remainder, right) {
     divisor = ranges.read(right)
+    proof if divisor.has(0) { is_attained(ranges, right, 0) }
     return if divisor.has(0) { :divisor(divisor) } else { none }
   }
 
   (buffer, operand) = try instruction.access()
   (index, size) = (ranges.read(operand), buffer_sizes[buffer])
+  proof is_attained(ranges, operand, index.low)
+  proof is_attained(ranges, operand, index.high)
   if index.low < 0 or index.high >= size { :index(index, buffer, size) } else { none }
 }
