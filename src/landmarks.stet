@@ -16,8 +16,8 @@ pub data Loop { top: Size, instructions: [Instruction], ranges: [Ranges?] }
 // Returns the numbers that the loop compares this register with, or uses to cap or reset it. That
 // includes those of the registers that it's computed from.
 pub fn Loop.landmarks(self, register: Register) -> List<Landmark> {
-  var found = List<Landmark>(), sources = RegisterSet {}
-  sources.add(:register(register))
+  sources = @sources_of(register)
+  var found = List<Landmark>()
 
   // The nearest instruction below that writes a source, or decides whether one is written.
   var next_that_matters = @instructions.size
@@ -31,13 +31,10 @@ pub fn Loop.landmarks(self, register: Register) -> List<Landmark> {
     match instruction {
       :set(into, value) if sources.has(:register(into)) => {
         if value is :number(number) { found.push(number) }
-        sources.add(value)
       }
       :compute(into, left, operation, right) if sources.has(:register(into)) => {
         cap = if left is :number(_) or right == :register(into) { left } else { right }
         add_caps(edit found, operation, ranges.read(cap))
-        sources.add(left)
-        sources.add(right)
       }
       :sense(into, _) | :load(into, _, _) if sources.has(:register(into)) => {}
       :branch(left, _, right, _) => {
@@ -54,7 +51,22 @@ pub fn Loop.landmarks(self, register: Register) -> List<Landmark> {
   found
 }
 
-// The furthest that an operation's result goes, if this operand limits it.
+// The register, and those whose values can reach it within one pass of the loop.
+fn Loop.sources_of(self, register: Register) -> RegisterSet {
+  var sources = RegisterSet {}
+  sources.add(:register(register))
+  for instruction in reverse @instructions {
+    if instruction is :set(into, value) and sources.has(:register(into)) { sources.add(value) }
+    if instruction is :compute(into, left, _, right) and sources.has(:register(into)) {
+      sources.add(left)
+      sources.add(right)
+    }
+  }
+
+  sources
+}
+
+// The farthest that an operation's result goes, if this operand limits it.
 fn add_caps(edit found: List<Landmark>, operation: Operation, cap: Value) {
   if operation is :minimum | :maximum | :bit_and { found.extend([cap.low, cap.high]) }
   if operation is :remainder { found.extend([1 - Int(cap.high), Int(cap.high) - 1]) }

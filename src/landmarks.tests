@@ -13,6 +13,7 @@ test landmarks_of_r0 {
   "r0 = r0 + 5"                         => []
   "r0 = r0 % 24"                        => [-23, 23]
   "r1 = r0 & 15\nr0 = r1"               => [15]
+  "r0 = r1\nif r1 < 7 goto top"         => [6, 7, 8]
   "r1 = r0 & 15"                        => []
   "if r0 != 6 goto skip\nr0 = 0\nskip:" => [0, 5, 6, 7]
   "if r0 != 6 goto skip\nr1 = 0\nskip:" => []

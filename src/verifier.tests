@@ -73,3 +73,85 @@ test "an accepted routine comes with its predictions" {
   expect accepted.routine == routine
   expect accepted.predictions.before(2)?.get(:r0) == Value.exactly(42)
 }
+
+test "the warmest day's number can be used to find its readings" {
+  expect verify(assemble([168], """
+    top:
+    r1 = sense
+    if r1 <= r2 goto next
+    r2 = r1
+    r3 = r0
+    next:
+    r0 = r0 + 1
+    if r0 < 7 goto top
+    r3 = r3 * 24
+    r3 = r3 + 23
+    r4 = load 0 r3
+    """)) succeeds
+}
+
+test "a binary search is accepted" {
+  expect verdict("""
+    r1 = 24
+    r5 = sense
+    top:
+    if r0 >= r1 goto end
+    r2 = r0 + r1
+    r2 = r2 >> 1
+    r3 = load 0 r2
+    if r3 < r5 goto above
+    r1 = r2
+    goto top
+    above:
+    r0 = r2 + 1
+    goto top
+    end:
+    """)
+    == "accepted"
+}
+
+test "an insertion sort is accepted" {
+  expect verdict("""
+    r0 = 1
+    outer:
+    r2 = load 0 r0
+    r1 = r0
+    inner:
+    r3 = r1 - 1
+    r4 = load 0 r3
+    if r4 <= r2 goto place
+    store 0 r1 r4
+    r1 = r3
+    if r1 > 0 goto inner
+    place:
+    store 0 r1 r2
+    r0 = r0 + 1
+    if r0 < 24 goto outer
+    """)
+    == "accepted"
+}
+
+test "reversing a buffer from both ends is accepted" {
+  expect verdict("""
+    r1 = 23
+    top:
+    r2 = load 0 r0
+    r3 = load 0 r1
+    store 0 r0 r3
+    store 0 r1 r2
+    r0 = r0 + 1
+    r1 = r1 - 1
+    if r0 < r1 goto top
+    """)
+    == "accepted"
+}
+
+// README.md names these, so that gardeners know how to get round them.
+test "some safe routines are turned away" {
+  expect verdict("r0 = sense\nif r0 == 0 goto end\nr1 = 1 / r0\nend:")
+    == "instruction 2 {bad_divisor} any number"
+  expect verdict("r0 = sense\nr1 = r0\nif r1 <= 0 goto end\nr1 = 1 / r0\nend:")
+    == "instruction 3 {bad_divisor} any number"
+  expect verdict("store 0 0 1\nr0 = load 0 0\nr1 = 1 / r0")
+    == "instruction 2 {bad_divisor} any number"
+}
