@@ -11,3 +11,11 @@
 4. The verifier always answers. No upload makes it loop forever or crash.
 5. A rejection names an instruction that couldn't be proved safe, with the ranges that were known there.
 6. Ordinary safe routines are accepted, and a few thousand of them, of a few hundred instructions each, are checked in seconds.
+
+## Other rules
+- An instruction that the verifier can show is never reached is never a reason to reject a routine.
+- A buffer may have from 0 to 2^31 cells, which is all that an index can reach. The interpreter only keeps the cells that were written, so a controller that allocates whole buffers has to limit `buffer_sizes` itself.
+- Sensor and actuator numbers, and the levels that are driven, aren't checked. They're the controller's business.
+- Instructions, buffers and labels are numbered from 0 in messages.
+- A label that's never jumped to needn't be placed. A label from another builder is only noticed if this one hasn't made that many. Either way, the routine that's verified is the one that runs.
+- A fault leaves the machine at the faulty instruction, and a step of a machine that has stopped does nothing.

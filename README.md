@@ -1,2 +1,78 @@
 # greenhouse
-A package that checks gardeners' uploaded control routines before they run, so that an accepted one never indexes outside a buffer or divides by zero.
+A package that checks gardeners' uploaded control routines before they run. It accepts a routine only if no run of it can index outside a buffer or divide by zero, whatever the sensors report. Otherwise it names the instruction that it couldn't prove safe, with the ranges that it knew there.
+
+Add it with `stet add DIR garden/greenhouse`, where DIR is this folder.
+
+```stet
+import garden/greenhouse { Builder, Machine }
+
+fn main() {
+  // Waters for a time that's looked up by how moist the soil is.
+  var builder = Builder()
+  minutes = builder.buffer(8)
+  builder.store(minutes, :number(0), :number(30))
+  builder.sense(:r0, 0)
+  builder.update(:r0, :maximum, :number(0))
+  builder.update(:r0, :minimum, :number(7))
+  builder.load(:r1, minutes, :register(:r0))
+  builder.drive(0, :register(:r1))
+
+  accepted = greenhouse.verify(builder.finish()) catch rejection {
+    Console.print("{rejection}")
+    return
+  }
+
+  var machine = Machine(accepted.routine)
+  machine.run(1000, _sensor => -5, command => Console.print("water for {command.level} minutes"))
+}
+```
+
+That prints `water for 30 minutes`. With 8 in place of the 7, it prints `instruction 4 may index outside buffer 0, of size 8: its index is 0 to 8`. demo/main.stet has a routine with a loop, and `stet run demo/main.stet` runs it.
+
+| Call | What it does |
+|-|-|
+| `Builder()`, then `finish()` | Builds a routine. `buffer(size)` declares a buffer, and `label()`, `place(label)` and `label_here()` make places to jump to. `finish` fails on a bad label or buffer. |
+| `Routine(buffer_sizes, instructions)` | Makes a routine from an upload that you've decoded yourself. It fails on a target or a buffer that doesn't exist. |
+| `verify(routine)` | Returns an `Accepted`, with the routine and its predictions, or fails with a `Rejection`, which has `at`, `instruction`, `hazard` and `ranges`. |
+| `predict(routine).before(at)` | Returns the ranges before an instruction, or none if no run gets there. `get(:r0)` gives one register's `low`, `high` and `bits`. |
+| `Machine(routine)` | The plain interpreter. `run(max_steps, sense, drive)` or `step(reading)` fails with a `Fault` on a bad index or divisor. |
+
+## The machine
+It has 16 registers, `:r0` to `:r15`, and the buffers that the routine declares. Registers and cells hold signed 32-bit numbers, and start at 0. An operand is `:register(r)` or `:number(n)`.
+
+| Builder call | Instruction |
+|-|-|
+| `set(into, value)` | Copies an operand. |
+| `compute(into, left, operation, right)`, `update(register, operation, right)` | `:add`, `:subtract`, `:multiply`, `:divide`, `:remainder`, `:minimum`, `:maximum`, `:bit_and`, `:bit_or`, `:bit_xor`, `:shift_left` or `:shift_right` |
+| `sense(into, sensor)`, `drive(actuator, level)` | Reads a sensor, or sets a valve or a vent. |
+| `load(into, buffer, index)`, `store(buffer, index, value)` | Reads or writes a cell. |
+| `branch(register, condition, right, label)` | Jumps if `:equal`, `:not_equal`, `:less`, `:less_or_equal`, `:greater`, `:greater_or_equal`, `:shares_bits` or `:shares_no_bits` holds. |
+| `jump(label)`, `stop()` | Jumps, or ends the run, as going past the last instruction does. |
+
+Results wrap, so the least number divided by -1 is itself. A quotient is rounded toward zero, and a remainder has its dividend's sign. A shift uses the low five bits of its distance, and a right shift keeps the sign. The verdict only holds for a controller that runs routines by these rules, with the registers cleared at each start.
+
+## Safe routines that are turned away
+Each register has one interval and one set of known bits, and nothing else is remembered. So:
+- Test a divisor with `:greater` or `:less`. "Not zero" is a hole in the middle of an interval, which can't be recorded.
+- Test the register that you go on to use, and not a copy of it.
+- Test or clamp a number after you load it, since a buffer may hold anything.
+
+## How it widens
+Ranges are only widened where a jump goes backward. The first two times that a register grows there, it's just merged. After that its moving end goes to the next number that the loop compares it with or caps it by, or failing that to a buffer's end. The 48th time, it may be anything. src/widening.stet has the details.
+
+test/fleet.stet checks 3,000 routines of about 330 instructions, with nested loops, in about 0.3 seconds on one core. At worst, the time grows with the square of a routine's length, so limit the length of an upload. The predictions take about 260 bytes for each instruction.
+
+## What's proved
+These hold for every routine and every sequence of readings, where a run is any number of calls of `Machine.step`. proved.stet states the first two.
+- An accepted routine never indexes outside a buffer or divides by zero.
+- At each step of a run, every register is within the interval and the bits that were predicted there, including when arithmetic wraps. That's true of a rejected routine too, up to its fault.
+- `verify` and `predict` always end, and never panic, unless memory runs out.
+- A rejection names the first instruction in the routine that would fault for some registers within its predicted ranges, and gives those ranges.
+- Sharpening an interval and known bits by each other neither loses a number nor adds one, and leaves both ends on numbers that the bits allow.
+
+## What's only tested
+- That the predictions are tight enough to accept ordinary routines, and the speed.
+- That each operation and comparison means what this page says. The proofs take their definitions as given.
+- The builder, a rejection's `hazard` and its wording, `Machine.run`'s loop around `step`, and what the interpreter loads and drives.
+
+The tests also hold the predictions against real runs of thousands of random routines.

@@ -35,7 +35,8 @@ pub fn Routine.new(buffer_sizes: [BufferSize], instructions: [Instruction]) -> R
   Routine { buffer_sizes, instructions }
 }
 
-// Where the instruction at this position goes if it jumps. For a `stop`, that's the end.
+// Where the instruction at this position goes if it jumps. That's the end for a `stop`, and for one
+// that never jumps.
 internal fn Routine.jump_target(self, at: Size) -> Size {
   require at < @instructions.size
   claim result <= @instructions.size
