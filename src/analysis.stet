@@ -41,6 +41,7 @@ pub fn predict(routine: Routine) -> Predictions {
   // The earliest pending instruction goes first. So paths are merged before what follows them is
   // looked at, and an inner loop settles before the loop around it goes on.
   while at < end {
+    // When this gets to the end, nothing is pending, so every instruction has been passed on.
     invariant search.is_valid(routine) and search.is_done_above(at)
     decreases (search.growth_left(), end - at)
 

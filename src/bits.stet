@@ -152,7 +152,20 @@ internal fn Bits.subtract(self, other: Bits) -> Bits {
     }
   }
 
-  @inverted().add(other).inverted()
+  // This is x - y == ~(~x + y), and inverting loses nothing. The steps spare a long search, which a
+  // program that imports the package would have to repeat.
+  sum = @inverted().add(other)
+  prove every x: i32 {
+    every y: i32 {
+      if @has(x) and other.has(y) { sum.inverted().has(x -% y) }
+    }
+  } by {
+    prove @inverted().has(~x)
+    prove sum.has(~x +% y)
+    inverts_a_sum(sum, x, y)
+  }
+
+  sum.inverted()
 }
 
 // Only a product's low bits are worked out. If x = a + u and y = b + v, where a and b are the known

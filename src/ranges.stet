@@ -69,9 +69,7 @@ internal fn Ranges.absorb(edit self, other: Ranges) -> Bool {
 
   var has_grown = false
   for at in 0..register_count {
-    invariant includes(self, old self)
     invariant every done in 0..at { @values[done].covers(other.values[done]) }
-    invariant has_grown or self == old self
     invariant every each in 0..register_count {
       if (old @values)[each] == Value.anything() { @values[each] == Value.anything() }
     }

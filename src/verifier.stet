@@ -59,8 +59,6 @@ pub fn verify(take routine: Routine) -> Accepted fails Rejection {
 
   predictions = predict(routine)
   for at, instruction in routine.instructions {
-    invariant every above in 0..at { is_safe(routine, above, predictions.before(above)) }
-
     ranges = predictions.before(at) else continue
     if hazard_of(instruction, ranges, routine.buffer_sizes) is some(hazard) {
       fail Rejection { at, instruction, hazard, ranges }

@@ -54,17 +54,10 @@ pub fn widen(
 
   var has_grown = false
   for at in 0..register_count {
-    invariant includes(known, old known)
     invariant every done in 0..at {
       every x: i32 {
         if arriving.values[done].has(x) { known.values[done].has(x) }
       }
-    }
-
-    invariant if has_grown {
-      rounds_left(rounds) < rounds_left(old rounds)
-    } else {
-      known == old known and rounds == old rounds
     }
 
     invariant are_spent_registers_open(known, rounds)

@@ -22,6 +22,8 @@ proof fn quotient_is_among_corners(left: Value, low: Int, high: Int, x: Int, y: 
   claim is_among(x / y, left.low / low, left.low / high, left.high / low, left.high / high)
 
   quotient_follows_dividend(left.low, x, y)
+
+  // The same holds on the other side of x.
   quotient_follows_dividend(x, left.high, y)
   quotient_follows_divisor(left.low, low, y, high)
   quotient_follows_divisor(left.high, low, y, high)
