@@ -27,7 +27,7 @@ fn main() {
 }
 ```
 
-That prints `water for 30 minutes`. With 8 in place of the 7, it prints `instruction 4 may index outside buffer 0, of size 8: its index is 0 to 8`. demo/main.stet has a routine with a loop, and `stet run demo/main.stet` runs it.
+That prints `water for 30 minutes`. With 8 in place of the 7, it prints `instruction 4 may index outside buffer 0, of size 8: its index is 0 to 8`. demo/main.stet has a routine with a loop, and `stet build demo/main.stet -o tmp/demo` builds it.
 
 | Call | What it does |
 |-|-|
@@ -75,4 +75,4 @@ These hold for every routine and every sequence of readings, where a run is any 
 - That each operation and comparison means what this page says. The proofs take their definitions as given.
 - The builder, a rejection's `hazard` and its wording, `Machine.run`'s loop around `step`, and what the interpreter loads and drives.
 
-The tests also hold the predictions against real runs of thousands of random routines.
+The tests also hold the predictions against real runs of over a thousand random routines.
