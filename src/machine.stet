@@ -3,7 +3,7 @@
 
 import ./instruction { Actuator, Buffer, Instruction, Operand, Sensor, register_count }
 import ./routine { Routine }
-import ./semantics { can_advance, faults, jumps }
+import ./semantics { can_advance, faults, jumps, number_of }
 
 pub type Machine {
   pub readonly routine: Routine,
@@ -15,6 +15,15 @@ pub type Machine {
   // Only the cells that were written are kept, so an upload can't use up the memory just by
   // declaring a huge buffer.
   cells: Map<(Buffer, i32), i32> = Map(),
+}
+  // Nothing is ever written outside a buffer, even by a routine that wasn't verified.
+  claim every cell, _ in @cells {
+    cell.0 < @routine.buffer_sizes.size and 0 <= cell.1 < @routine.buffer_sizes[cell.0]
+  }
+
+// The number that a load of this cell would give.
+pub spec fn Machine.held_in(self, buffer: Buffer, index: i32) -> i32 {
+  @cells.get((buffer, index)) else 0
 }
 
 pub data Command { actuator: Actuator, level: i32 }
@@ -31,7 +40,15 @@ Fault is Shown {
   }
 }
 
-pub fn Machine.new(take routine: Routine) -> Machine { Machine { routine } }
+pub fn Machine.new(take routine: Routine) -> Machine {
+  claim result.routine == old routine and result.at == 0
+  claim result.registers == [0; register_count]
+  claim every buffer: Buffer {
+    every index: i32 { result.held_in(buffer, index) == 0 }
+  }
+
+  Machine { routine }
+}
 
 pub fn Machine.has_stopped(self) -> Bool { @at >= @routine.instructions.size }
 
@@ -64,6 +81,23 @@ pub fn Machine.step(edit self, reading: i32) -> Command? fails Fault {
       or (@at == @routine.jump_target(start) and jumps(done, before) and @registers == before)
   } else {
     @at == start and @registers == before
+  }
+
+  claim if succeeds and next_instruction is some(:load(into, buffer, index)) {
+    @registers[Int(into)] == (old self).held_in(buffer, number_of(index, before))
+  }
+
+  // A store replaces what its own cell held, and no cell changes in any other way.
+  claim every buffer: Buffer {
+    every index: i32 {
+      if succeeds
+          and next_instruction is some(:store(target, position, value))
+          and (target, number_of(position, before)) == (buffer, index) {
+        @held_in(buffer, index) == number_of(value, before)
+      } else {
+        @held_in(buffer, index) == (old self).held_in(buffer, index)
+      }
+    }
   }
 
   instruction = try @routine.instructions.get(@at)

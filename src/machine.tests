@@ -1,4 +1,5 @@
 import ./builder { Builder }
+import ./listing { assemble }
 
 test "a loop adds up three readings, and drives an actuator with the total" {
   var builder = Builder()
@@ -55,6 +56,50 @@ test "a cell is 0 until it's written, and buffers are separate" {
   )
   machine.run(9, _ => 0, _ => {})
   expect machine.registers[..2] == [7, 0]
+}
+
+// Runs a listing to its end, with two of the largest buffers.
+fn final_r0(listing: Str) -> i32 {
+  var machine = Machine(assemble([1 << 31, 1 << 31], listing))
+  machine.run(100, _ => 0, _ => {})
+  expect machine.has_stopped()
+  machine.registers[0]
+}
+
+test "a cell holds the last number that was stored in it" {
+  last = each(9, 0, -2_147_483_648)
+  expect final_r0("store 0 3 7\nstore 0 3 {last}\nr0 = load 0 3") == last
+}
+
+test "a load leaves the number in its cell" {
+  expect final_r0("store 0 3 7\nr1 = load 0 3\nr0 = load 0 3") == 7
+}
+
+test "cells are separate, whichever bit their indexes differ in" {
+  first = each(0, 2_147_483_647)
+  for bit in 0..31 {
+    second = first ^ (1 << bit)
+    stores = "store 0 {first} 7\nstore 0 {second} 8\nstore 1 {first} 9"
+    expect final_r0("{stores}\nr0 = load 0 {first}") == 7
+    expect final_r0("{stores}\nr0 = load 0 {second}") == 8
+    expect final_r0("{stores}\nr0 = load 1 {second}") == 0
+  }
+}
+
+test "a buffer keeps thousands of numbers at once" {
+  var machine = Machine(assemble([5000], """
+    fill:
+    store 0 r0 r0
+    r0 = r0 + 1
+    if r0 < 5000 goto fill
+    add:
+    r0 = r0 - 1
+    r1 = load 0 r0
+    r2 = r2 + r1
+    if r0 > 0 goto add
+    """))
+  machine.run(50_000, _ => 0, _ => {})
+  expect machine.has_stopped() and machine.registers[2] == 5000 * 4999 / 2
 }
 
 test "an index just outside a buffer is a fault" {
