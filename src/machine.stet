@@ -3,7 +3,7 @@
 
 import ./instruction { Actuator, Buffer, Instruction, Operand, Sensor, register_count }
 import ./routine { Routine }
-import ./semantics { can_advance, faults, jumps, number_of }
+import ./semantics { Registers, can_advance, faults, jumps, number_of }
 
 pub type Machine {
   pub readonly routine: Routine,
@@ -37,6 +37,16 @@ Fault is Shown {
       :division_by_zero => "division by zero"
       :outside_buffer(buffer, index) => "index {index} is outside buffer {buffer}"
     }
+  }
+}
+
+// Whether this is the kind of fault that the instruction can have, with the cell that it asked for.
+spec fn Fault.describes(self, instruction: Instruction, registers: Registers) -> Bool {
+  match instruction {
+    :compute(_, _, :divide | :remainder, _) => self is :division_by_zero
+    :load(_, buffer, index) | :store(buffer, index, _) =>
+      self == :outside_buffer(buffer, number_of(index, registers))
+    else => false
   }
 }
 
@@ -74,13 +84,25 @@ pub fn Machine.step(edit self, reading: i32) -> Command? fails Fault {
   spec before = old @registers
   spec next_instruction = (old @routine).instructions.get(start)
 
+  claim never panics
   claim @routine == old @routine
   claim fails == (next_instruction is some(tried) and faults(tried, before, @routine.buffer_sizes))
+  claim if fails fault {
+    next_instruction is some(tried) and fault.describes(tried, before)
+  }
+
   claim if succeeds and next_instruction is some(done) {
     (@at == start + 1 and can_advance(done, before, @registers))
       or (@at == @routine.jump_target(start) and jumps(done, before) and @registers == before)
   } else {
     @at == start and @registers == before
+  }
+
+  claim if next_instruction is some(:sense(into, _)) { @registers[Int(into)] == reading }
+  claim if next_instruction is some(:drive(actuator, level)) {
+    succeeds and result == Command { actuator, level: number_of(level, before) }
+  } else {
+    fails or result is none
   }
 
   claim if succeeds and next_instruction is some(:load(into, buffer, index)) {

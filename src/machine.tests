@@ -110,6 +110,15 @@ test "an index just outside a buffer is a fault" {
   expect machine.at == 0
 }
 
+test "a fault names the buffer and the index, and changes nothing" {
+  access = each("r0 = load 1 r0", "store 1 r0 5")
+  var machine = Machine(assemble([9, 4], "r0 = 6\n{access}"))
+  _ = machine.step(0)
+  before = copy machine
+  expect machine.step(0) fails :outside_buffer(1, 6)
+  expect machine == before
+}
+
 test "dividing by zero is a fault" {
   division: Instruction = :compute(:r1, :number(1), each(:divide, :remainder), :register(:r0))
   var machine = Machine(Routine([], [division]))

@@ -40,6 +40,10 @@ pub fn Routine.new(buffer_sizes: [BufferSize], instructions: [Instruction]) -> R
 internal fn Routine.jump_target(self, at: Size) -> Size {
   require at < @instructions.size
   claim result <= @instructions.size
+  claim result == match @instructions[at] {
+    :jump(target) | :branch(_, _, _, target) => target
+    else => @instructions.size
+  }
 
   @instructions[at].target() else @instructions.size
 }
