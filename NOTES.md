@@ -19,3 +19,4 @@
 - Instructions, buffers and labels are numbered from 0 in messages.
 - A label that's never jumped to needn't be placed. A label from another builder is only noticed if this one hasn't made that many. Either way, the routine that's verified is the one that runs.
 - A fault leaves the machine at the faulty instruction, and a step of a machine that has stopped does nothing.
+- If a controller's `sense` fails, the machine stays at that instruction, and the next `run` asks again. If its `drive` fails, the machine has already moved on, so the command isn't repeated.

@@ -1,7 +1,7 @@
 // The package's promises, stated about runs of the real interpreter. Each function makes the calls
 // that a controller would, and claims how they turn out. Users can't import this file.
 
-import ./greenhouse { Machine, Predictions, Routine, predict, verify }
+import ./greenhouse { Command, Machine, Predictions, Routine, Sensor, predict, verify }
 
 // An accepted routine never indexes outside a buffer or divides by zero, which are the only two
 // faults. There's a reading for each step, so this covers any run of any length.
@@ -37,4 +37,79 @@ pub fn run_stays_within_predictions(routine: Routine, readings: [i32]) -> Bool {
 
 fn is_predicted(machine: Machine, predictions: Predictions) -> Bool {
   predictions.before(machine.at) is some(ranges) and ranges.has(machine.registers)
+}
+
+// Stands for any controller's sensors and actuators. Each call may give any number, or fail.
+pub port Hardware {
+  sense(sensor: Sensor) -> i32 fails Outage
+  drive(command: Command) fails Outage
+}
+
+pub data Outage {}
+
+// A controller that does as README.md shows never meets a fault, however many turns it gives the
+// routine, and even if it carries on after its hardware has failed.
+pub fn controller_never_faults(upload: Routine, turns: [Size]) -> Bool {
+  claim result
+  claim never panics
+  claim terminates
+
+  accepted = verify(upload) catch _ { return true }
+  predictions = accepted.predictions
+  var machine = Machine(accepted.routine)
+  for max_steps in turns {
+    invariant machine.routine == upload
+
+    run_on_hardware(edit machine, max_steps) catch problem {
+      if problem is not Outage(_) { return false }
+    }
+  }
+
+  is_predicted(machine, predictions)
+}
+
+// The same goes for the predictions of a routine that isn't safe, even after its fault.
+pub fn controller_stays_within_predictions(upload: Routine, turns: [Size]) -> Bool {
+  claim result
+
+  var machine = Machine(upload)
+  for max_steps in turns {
+    run_on_hardware(edit machine, max_steps) catch _ {}
+  }
+
+  is_predicted(machine, predict(upload))
+}
+
+// A run that did nothing would keep those promises too, so this says what `Machine.run` does do.
+pub fn run_on_hardware(edit machine: Machine, max_steps: Size) {
+  // It takes the steps that it's given, unless the routine stops first.
+  claim Machine.step.calls.size <= max_steps
+  claim if succeeds {
+    Machine.step.calls.size == max_steps or machine.has_stopped()
+  }
+
+  // Each step starts where the last one left off, and only the steps change the machine.
+  claim before Machine.step(stepped, _) { is_as_last_left(stepped, old machine) }
+  claim if succeeds { is_as_last_left(machine, old machine) }
+
+  // A `sense` gets the latest reading of its own sensor.
+  claim before Machine.step(stepped, reading) {
+    if stepped.routine.instructions.get(stepped.at) is some(:sense(_, sensor)) {
+      last Hardware.sense(asked) returned answer and asked == sensor and answer == reading
+    }
+  }
+
+  // The hardware gets the routine's commands, and no others.
+  claim before Hardware.drive(command) {
+    last Machine.step returned some(given) and given == command
+  }
+
+  claim after Machine.step returned some(given) { Hardware.drive(given) called }
+
+  machine.run(max_steps, sensor => Hardware.sense(sensor), command => Hardware.drive(command))
+}
+
+spec fn is_as_last_left(machine: Machine, at_first: Machine) -> Bool {
+  (Machine.step never called and identical(machine, at_first))
+    or (last Machine.step(left) returned _ and identical(machine, left))
 }

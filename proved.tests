@@ -1,6 +1,20 @@
 // These are proved for every input. Running them shows that their loops are reached.
 
-test "the promises hold for a routine that's accepted, and for one that faults" {
+// Its readings count upward, and every fifth one fails.
+type FakeHardware { count: i32 = 0 }
+
+FakeHardware is Hardware {
+  fn sense(edit self, _sensor: Sensor) -> i32 {
+    @count += 1
+    if @count % 5 == 0 { fail Outage {} }
+    @count
+  }
+
+  fn drive(self, _command: Command) {}
+}
+
+test "the promises hold for a routine that's accepted, and for one that faults"
+    with Hardware = FakeHardware {} {
   mask: i32 = each(7, 15)
   routine = Routine(
     [8],
@@ -8,6 +22,7 @@ test "the promises hold for a routine that's accepted, and for one that faults" 
       :sense(:r0, 0),
       :compute(:r0, :register(:r0), :bit_and, :number(mask)),
       :store(0, :register(:r0), :number(1)),
+      :drive(0, :register(:r0)),
       :jump(0),
     ],
   )
@@ -15,4 +30,6 @@ test "the promises hold for a routine that's accepted, and for one that faults" 
   readings = List.filled_by(40, at => i32(at))
   expect accepted_routine_never_faults(routine, readings)
   expect run_stays_within_predictions(routine, readings)
+  expect controller_never_faults(routine, [3, 0, 40, 40, 40])
+  expect controller_stays_within_predictions(routine, [3, 0, 40, 40, 40])
 }

@@ -1,7 +1,9 @@
 // The plain interpreter. It runs any routine, verified or not, and tests each index and divisor as
 // it goes, so that the verifier's predictions can be checked against it.
 
+import ./analysis { Predictions }
 import ./instruction { Actuator, Buffer, Instruction, Operand, Sensor, register_count }
+import ./ranges { admits }
 import ./routine { Routine }
 import ./semantics { Registers, can_advance, faults, jumps, number_of }
 
@@ -19,6 +21,11 @@ pub type Machine {
   // Nothing is ever written outside a buffer, even by a routine that wasn't verified.
   claim every cell, _ in @cells {
     cell.0 < @routine.buffer_sizes.size and 0 <= cell.1 < @routine.buffer_sizes[cell.0]
+  }
+  // However a machine has been run, it's within any predictions that hold for its routine. Only
+  // this claim knows of them: the interpreter's code doesn't.
+  claim every predictions: Predictions {
+    if predictions.hold_for(@routine) { admits(predictions.before(@at), @registers) }
   }
 
 // The number that a load of this cell would give.

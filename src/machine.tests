@@ -42,6 +42,26 @@ test "an endless routine runs for the steps that it's given, and can be resumed"
   expect machine.registers[0] == 5 and not machine.has_stopped()
 }
 
+data Outage {}
+
+fn broken_sensor() -> i32 { fail Outage {} }
+
+test "a reading that fails is asked for again, and a command that fails isn't repeated" {
+  var machine = Machine(Routine([], [:sense(:r0, 3), :drive(1, :register(:r0))]))
+  expect machine.run(9, _ => broken_sensor(), _ => {}) fails Outage {}
+  expect machine.at == 0
+  expect machine.run(9, _ => 7, _ => { fail Outage {} }) fails Outage {}
+  expect machine.registers[0] == 7 and machine.has_stopped()
+}
+
+test "a fault ends a run, and the next run meets it again" {
+  var machine = Machine(assemble([], "r0 = 5\nr0 = r0 / r1\nr0 = 6"))
+  for _ in 0..2 {
+    expect machine.run(9, _ => 0, _ => {}) fails :division_by_zero
+    expect machine.at == 1 and machine.registers[0] == 5
+  }
+}
+
 test "a cell is 0 until it's written, and buffers are separate" {
   var machine = Machine(
     Routine(
