@@ -92,19 +92,22 @@ pub fn run_on_hardware(edit machine: Machine, max_steps: Size) {
   claim before Machine.step(stepped, _) { is_as_last_left(stepped, old machine) }
   claim if succeeds { is_as_last_left(machine, old machine) }
 
-  // A `sense` gets the latest reading of its own sensor.
+  // A `sense` gets the latest reading, which came from its own sensor.
   claim before Machine.step(stepped, reading) {
     if stepped.routine.instructions.get(stepped.at) is some(:sense(_, sensor)) {
       last Hardware.sense(asked) returned answer and asked == sensor and answer == reading
     }
   }
 
-  // The hardware gets the routine's commands, and no others.
+  // The hardware gets each of the routine's commands once, and no others.
   claim before Hardware.drive(command) {
     last Machine.step returned some(given) and given == command
   }
 
   claim after Machine.step returned some(given) { Hardware.drive(given) called }
+  claim if succeeds {
+    Hardware.drive.calls.size == Machine.step.calls.count(call => call.result is some(some(_)))
+  }
 
   machine.run(max_steps, sensor => Hardware.sense(sensor), command => Hardware.drive(command))
 }

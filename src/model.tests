@@ -1,0 +1,222 @@
+// Holds the interpreter against a model that's written from README.md alone. The model shares no
+// code with it: it computes in Ints, and keeps a log of the stores in place of the cells.
+
+import random { Rng }
+import ./instruction { Condition, Instruction, Operand, Operation, Register }
+import ./machine { Machine }
+import ./routine { BufferSize, Routine }
+
+// What a controller sees of a run.
+data Trace { sensors: List<Int> = [], commands: List<(Int, Int)> = [], faults: List<Mishap> = [] }
+
+type Mishap = divided_by_zero | went_outside(Int, Int)
+
+data Store { buffer: Int, index: Int, number: Int }
+
+type Model {
+  at: Int = 0,
+  registers: [Int; 16] = [0; 16],
+  stores: List<Store> = [],
+  trace: Trace = Trace {},
+
+  // How many loads found a cell that had been written more than once.
+  overwritten_loads: Int = 0,
+}
+
+// Notes that the sensor was asked, and gives a reading that differs each time.
+fn next_reading(edit asked: List<Int>, sensor: Int) -> i32 {
+  asked.push(sensor)
+  i32((sensor + 5 * asked.size) % 9 - 2)
+}
+
+fn wrap(number: Int) -> Int { (number + (1 << 31)).floor_mod(1 << 32) - (1 << 31) }
+
+fn outcome(left: Int, operation: Operation, right: Int) -> Int {
+  match operation {
+    :add => wrap(left + right)
+    :subtract => wrap(left - right)
+    :multiply => wrap(left * right)
+    :divide => wrap(left.abs() / right.abs() * left.sign() * right.sign())
+    :remainder => left.abs() % right.abs() * left.sign()
+    :minimum => if left < right { left } else { right }
+    :maximum => if left < right { right } else { left }
+    :bit_and => left & right
+    :bit_or => left + right - (left & right)
+    :bit_xor => left + right - 2 * (left & right)
+    :shift_left => wrap(left * (1 << right.floor_mod(32)))
+    :shift_right => left.floor_div(1 << right.floor_mod(32))
+  }
+}
+
+fn is_met(left: Int, condition: Condition, right: Int) -> Bool {
+  match condition {
+    :equal => left - right == 0
+    :not_equal => left - right != 0
+    :less => left - right < 0
+    :less_or_equal => left - right < 1
+    :greater => left - right > 0
+    :greater_or_equal => left - right > -1
+    :shares_bits => left ^ right != left | right
+    :shares_no_bits => left ^ right == left | right
+  }
+}
+
+fn Model.number(self, operand: Operand) -> Int {
+  match operand {
+    :register(register) => @registers[Int(register)]
+    :number(number) => number
+  }
+}
+
+fn Model.fault(self, instruction: Instruction) -> Mishap? {
+  if instruction is :compute(_, _, :divide | :remainder, right) and @number(right) == 0 {
+    return :divided_by_zero
+  }
+
+  if instruction is :load(_, buffer, index) | :store(buffer, index, _) {
+    if @number(index) < 0 or @number(index) >= buffer_sizes[buffer] {
+      return :went_outside(buffer, @number(index))
+    }
+  }
+
+  none
+}
+
+fn Model.run(edit self, instructions: [Instruction], max_steps: Size) {
+  for _ in 0..max_steps {
+    instruction = instructions.get(@at) else return
+    if @fault(instruction) is some(fault) {
+      @trace.faults.push(fault)
+      return
+    }
+
+    @at += 1
+    match instruction {
+      :set(into, value) => @registers[Int(into)] = @number(value)
+      :compute(into, left, operation, right) =>
+        @registers[Int(into)] = outcome(@number(left), operation, @number(right))
+      :sense(into, sensor) => @registers[Int(into)] = next_reading(edit @trace.sensors, sensor)
+      :drive(actuator, level) => @trace.commands.push((actuator, @number(level)))
+      :load(into, buffer, index) => {
+        found = @stores.filter(store => store.buffer == buffer and store.index == @number(index))
+        if found.size > 1 { @overwritten_loads += 1 }
+        @registers[Int(into)] = found.last()?.number else 0
+      }
+      :store(buffer, index, value) =>
+        @stores.push(Store { buffer, index: @number(index), number: @number(value) })
+      :jump(target) => @at = target
+      :branch(left, condition, right, target) => {
+        if is_met(@registers[Int(left)], condition, @number(right)) { @at = target }
+      }
+      :stop => @at = instructions.size
+    }
+  }
+}
+
+fn run_real(edit real: Machine, edit trace: Trace, max_steps: Size) {
+  real.run(
+    max_steps,
+    sensor => next_reading(edit trace.sensors, sensor),
+    command => trace.commands.push((command.actuator, command.level)),
+  ) catch fault {
+    trace.faults.push(match fault {
+      :division_by_zero => :divided_by_zero
+      :outside_buffer(buffer, index) => :went_outside(buffer, index)
+    })
+  }
+}
+
+const buffer_sizes: List<BufferSize> = [1 << 31, 1 << 31, 3]
+
+// There are few enough that a cell is often used again, and they're alike in their low bits.
+const numbers: List<i32> = [0, 1, 2, 3, 256, 65_536, 1 << 30, i32.max_value()]
+
+fn any_register(edit rng: Rng) -> Register { Register.all[5 * rng.below(4)] }
+
+fn any_index(edit rng: Rng) -> Operand {
+  if rng.chance(0.1) { return :register(any_register(edit rng)) }
+  :number(numbers[rng.below(numbers.size)])
+}
+
+fn any_operand(edit rng: Rng) -> Operand {
+  match rng.below(4) {
+    0 => any_index(edit rng)
+    1 => :number(~numbers[rng.below(numbers.size)])
+    else => :register(any_register(edit rng))
+  }
+}
+
+fn any_instruction(edit rng: Rng, size: Size) -> Instruction {
+  (register, operand) = (any_register(edit rng), any_operand(edit rng))
+  operation = Operation.all[rng.below(Operation.all.size)]
+  buffer = Size(if rng.chance(0.05) { 2 } else { rng.below(2) })
+  (device, target) = (Size(rng.below(100_000)), Size(rng.below(size + 1)))
+  match rng.below(40) {
+    0..=1 => :set(register, operand)
+    2..=9 => :compute(register, operand, operation, any_operand(edit rng))
+    10..=12 => :sense(register, device)
+    13..=15 => :drive(device, operand)
+    16..=24 => :load(register, buffer, any_index(edit rng))
+    25..=35 => :store(buffer, any_index(edit rng), operand)
+    36..=38 => :branch(register, Condition.all[rng.below(Condition.all.size)], operand, target)
+    else => if rng.chance(0.5) { :jump(target) } else { :stop }
+  }
+}
+
+// Gives both a random routine in a few turns of different lengths, and compares them after each.
+fn run_both(edit rng: Rng) -> Model {
+  size = Size(rng.between(1, 40))
+  var instructions = List.filled_by(size, _ => any_instruction(edit rng, size))
+  instructions.push(:jump(0))
+
+  var real = Machine(Routine(buffer_sizes, instructions)), trace = Trace {}, model = Model {}
+  for _ in 0..6 {
+    max_steps = Size(rng.below(50))
+    run_real(edit real, edit trace, max_steps)
+    model.run(instructions, max_steps)
+    expect trace == model.trace and real.at == model.at
+    expect real.registers.map(number => Int(number)) == model.registers[..]
+  }
+
+  model
+}
+
+test "the interpreter agrees with the model" (seed: u64) {
+  var rng = random.new(seed)
+  for _ in 0..5 { _ = run_both(edit rng) }
+}
+
+test "the random runs include plenty of each event, and of cells that are written again" {
+  var rng = random.new(1)
+  runs = List.filled_by(300, _ => run_both(edit rng))
+  expect runs.count(run => run.overwritten_loads > 0) >= 50
+  expect runs.count(run => run.trace.sensors.size > 1) >= 50
+  expect runs.count(run => run.trace.commands.size > 1) >= 50
+  expect runs.count(run => run.trace.faults.has(:divided_by_zero)) >= 20
+  expect runs.count(run => run.trace.faults.any(fault => fault is :went_outside(_, _))) >= 20
+}
+
+fn expect_same_meanings(left: i32, right: i32) {
+  for operation in Operation.all {
+    if right == 0 and operation is :divide | :remainder {
+      expect operation.apply(left, right) is none
+    } else {
+      expect operation.apply(left, right) == i32(outcome(left, operation, right))
+    }
+  }
+
+  for condition in Condition.all {
+    expect condition.holds(left, right) == is_met(left, condition, right)
+  }
+}
+
+test "operations and comparisons agree with the model" (left: i32, right: i32) {
+  expect_same_meanings(left, right)
+}
+
+test "operations and comparisons agree with the model at the edges" {
+  edges = numbers + [31, 32, 33, 46_341]
+  for left in edges + edges.map(number => ~number) {
+    for right in edges + edges.map(number => ~number) { expect_same_meanings(left, right) }
+  }
+}
