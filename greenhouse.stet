@@ -18,6 +18,15 @@ import ./src/verifier
 pub fn verify(take candidate: Routine) -> Accepted fails Rejection {
   claim terminates
   claim never panics
+  claim if succeeds { result.routine == old candidate }
+  claim if fails rejection {
+    verifier.is_first_doubt(rejection, old candidate, predict(old candidate))
+      and rejection.hazard.explains(
+        rejection.instruction,
+        rejection.ranges,
+        (old candidate).buffer_sizes,
+      )
+  }
 
   verifier.verify(candidate)
 }

@@ -1,7 +1,9 @@
 // The package's promises, stated about runs of the real interpreter. Each function makes the calls
 // that a controller would, and claims how they turn out. Users can't import this file.
 
-import ./greenhouse { Command, Machine, Predictions, Routine, Sensor, predict, verify }
+import ./greenhouse {
+  Command, Fault, Hazard, Machine, Predictions, Routine, Sensor, predict, verify,
+}
 
 // An accepted routine never indexes outside a buffer or divides by zero, which are the only two
 // faults. There's a reading for each step, so this covers any run of any length.
@@ -33,6 +35,42 @@ pub fn run_stays_within_predictions(routine: Routine, readings: [i32]) -> Bool {
   }
 
   is_predicted(machine, predictions)
+}
+
+// A gardener isn't sent after the wrong number. If a run really faults, the routine is rejected at
+// that instruction or above it. If it's at that one, the hazard has what the run tripped on.
+pub fn rejection_accounts_for_fault(routine: Routine, readings: [i32]) -> Bool {
+  claim result
+
+  predictions = predict(routine)
+  var machine = Machine(routine)
+  for reading in readings {
+    invariant machine.routine == routine
+
+    _ = machine.step(reading) catch fault {
+      prove is_predicted(machine, predictions)
+      _ = verify(routine) catch rejection {
+        prove rejection.at <= machine.at
+        prove if rejection.at == machine.at { rejection.ranges.has(machine.registers) }
+        return rejection.at < machine.at
+          or (rejection.at == machine.at and warns_of(rejection.hazard, fault, routine))
+      }
+
+      return false
+    }
+  }
+
+  true
+}
+
+fn warns_of(hazard: Hazard, fault: Fault, routine: Routine) -> Bool {
+  match fault {
+    :division_by_zero => hazard is :divisor(divisor) and divisor.has(0)
+    :outside_buffer(buffer, index) => hazard is :index(indexes, named, size)
+      and indexes.has(index)
+      and named == buffer
+      and routine.buffer_sizes.get(buffer) == size
+  }
 }
 
 fn is_predicted(machine: Machine, predictions: Predictions) -> Bool {

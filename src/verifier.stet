@@ -44,9 +44,40 @@ Rejection is Shown {
   }
 }
 
+// Whether this hazard is the instruction's own, holds the range of the operand that's in doubt, and
+// shows a number that would fault.
+pub spec fn Hazard.explains(
+  self,
+  instruction: Instruction,
+  ranges: Ranges,
+  buffer_sizes: [BufferSize],
+) -> Bool {
+  match instruction {
+    :compute(_, _, :divide | :remainder, right) =>
+      self is :divisor(divisor) and is_range_of(divisor, right, ranges) and divisor.has(0)
+    :load(_, used, operand) | :store(used, operand, _) => self is :index(index, buffer, size)
+      and buffer == used
+      and buffer_sizes.get(used) == size
+      and is_range_of(index, operand, ranges)
+      and (index.low < 0 or index.high >= size)
+    else => false
+  }
+}
+
+spec fn is_range_of(value: Value, operand: Operand, ranges: Ranges) -> Bool {
+  match operand {
+    :register(register) => value == ranges.values[Int(register)]
+    :number(number) => value.low == number and value.high == number
+  }
+}
+
 // Whether a rejection names the first instruction that some registers within its predicted ranges
 // would make fault, and gives those ranges.
-spec fn is_first_doubt(rejection: Rejection, routine: Routine, predictions: Predictions) -> Bool {
+pub spec fn is_first_doubt(
+  rejection: Rejection,
+  routine: Routine,
+  predictions: Predictions,
+) -> Bool {
   routine.instructions.get(rejection.at) == rejection.instruction
     and predictions.before(rejection.at) == rejection.ranges
     and not is_safe(routine, rejection.at, rejection.ranges)
@@ -56,6 +87,9 @@ spec fn is_first_doubt(rejection: Rejection, routine: Routine, predictions: Pred
 pub fn verify(take routine: Routine) -> Accepted fails Rejection {
   claim if succeeds { result.routine == old routine }
   claim if fails rejection { is_first_doubt(rejection, old routine, predict(old routine)) }
+  claim if fails rejection {
+    rejection.hazard.explains(rejection.instruction, rejection.ranges, (old routine).buffer_sizes)
+  }
 
   predictions = predict(routine)
   for at, instruction in routine.instructions {
@@ -74,6 +108,7 @@ fn hazard_of(instruction: Instruction, ranges: Ranges, buffer_sizes: [BufferSize
     if result is none and ranges.has(registers) { not faults(instruction, registers, buffer_sizes) }
   }
 
+  claim if result is some(hazard) { hazard.explains(instruction, ranges, buffer_sizes) }
   claim if result is not none {
     any registers: Registers {
       ranges.has(registers) and faults(instruction, registers, buffer_sizes)

@@ -62,6 +62,25 @@ test "a rejection has the first doubtful instruction, and all the ranges there" 
   panic("it was accepted")
 }
 
+test "a message is about the operand that's in doubt, and names its buffer" {
+  start = "r1 = sense\nr1 = r1 & 12\nr2 = 5"
+  twelve = "0 to 12 with bits 0000000000000000000000000000??00"
+  outside = "may index outside buffer 1, of size 8: its index is"
+  (last, message) = each(
+    ("r2 = r2 / r1", bad_divisor),
+    ("r2 = r2 % r1", bad_divisor),
+    ("r2 = load 1 r1", outside),
+    ("store 1 r1 r2", outside),
+  )
+
+  _ = verify(assemble([24, 8], "{start}\n{last}")) catch rejection {
+    expect "{rejection}" == "instruction 3 {message} {twelve}"
+    return
+  }
+
+  panic("it was accepted")
+}
+
 test "no index fits an empty buffer, and any that isn't negative fits the largest" {
   expect verify(assemble([0], "store 0 0 1")) fails Rejection { at: 0, .. }
   expect verify(assemble([1 << 31], "r0 = sense\nr0 = r0 max 0\nstore 0 r0 1")) succeeds
