@@ -2,7 +2,7 @@
 // that a controller would, and claims how they turn out. Users can't import this file.
 
 import ./greenhouse {
-  Command, Fault, Hazard, Machine, Predictions, Routine, Sensor, predict, verify,
+  Command, Fault, Hazard, Machine, Predictions, Register, Routine, Sensor, predict, verify,
 }
 
 // An accepted routine never indexes outside a buffer or divides by zero, which are the only two
@@ -35,6 +35,20 @@ pub fn run_stays_within_predictions(routine: Routine, readings: [i32]) -> Bool {
   }
 
   is_predicted(machine, predictions)
+}
+
+// The other promises trust `has`. This one reads a prediction as a user would, by its fields, and
+// holds of every machine, however it was run.
+pub proof fn register_fits_its_fields(machine: Machine, register: Register, bit: Int) {
+  require 0 <= bit < 32
+
+  spec number = machine.read(:register(register))
+  spec is_set = (number >> bit) & 1 == 1
+
+  claim predict(machine.routine).before(machine.at)?.get(register) is some(value)
+    and value.low <= number <= value.high
+    and ((value.bits.ones >> bit) & 1 == 0 or is_set)
+    and ((value.bits.zeros >> bit) & 1 == 0 or not is_set)
 }
 
 // A gardener isn't sent after the wrong number. If a run really faults, the routine is rejected at
