@@ -105,7 +105,25 @@ pub fn Builder.branch(
 
 pub fn Builder.stop(edit self) { @instructions.push(:stop) }
 
+// Whether the finished instruction is the one that was added, with its label's place as its target.
+spec fn Builder.becomes(self, added: Instruction, finished: Instruction) -> Bool {
+  match added {
+    :jump(number) => finished is :jump(target) and @placements.has((Label { number }, target))
+    :branch(left, condition, right, number) => finished is :branch(_, _, _, target)
+      and finished == :branch(left, condition, right, target)
+      and @placements.has((Label { number }, target))
+    else => finished == added
+  }
+}
+
 pub fn Builder.finish(self) -> Routine fails LabelError | Malformed {
+  claim never panics
+  claim if succeeds {
+    result.buffer_sizes == @buffer_sizes
+      and result.instructions.size == @instructions.size
+      and every at in 0..@instructions.size { @becomes(@instructions[at], result.instructions[at]) }
+  }
+
   positions = @label_positions()
   var instructions = copy @instructions
   for edit instruction in instructions {
@@ -119,6 +137,12 @@ pub fn Builder.finish(self) -> Routine fails LabelError | Malformed {
 }
 
 fn Builder.label_positions(self) -> List<Size?> {
+  claim if succeeds {
+    every number in 0..result.size {
+      if result[number] is some(at) { @placements.has((Label { number }, at)) }
+    }
+  }
+
   var positions: List<Size?> = List.filled(@label_count, none)
   for (label, at) in @placements {
     edit position = positions.get(label.number) else fail LabelError.unknown(label.number)

@@ -32,6 +32,42 @@ test "each call adds its instruction, and labels become positions" {
   ]
 }
 
+type LabelNumber = Size where it < 3
+type Call = place(LabelNumber) | jump(LabelNumber) | branch(LabelNumber) | stop
+
+test "each jump lands where its label was placed, in any order of calls" (calls: List<Call>) {
+  var builder = Builder(), places: [List<Size>; 3] = [[], [], []], added = List<Call>()
+  labels = [builder.label(), builder.label(), builder.label()]
+  for call in calls {
+    match call {
+      :place(number) => builder.place(labels[number])
+      :jump(number) => builder.jump(labels[number])
+      :branch(number) => builder.branch(:r3, :less, :number(1), labels[number])
+      :stop => builder.stop()
+    }
+
+    if call is :place(number) { places[number].push(added.size) } else { added.push(call) }
+  }
+
+  routine = builder.finish() catch problem {
+    expect match problem {
+      LabelError(:placed_twice(number)) => places[number].size > 1
+      LabelError(:never_placed(number)) =>
+        places[number].is_empty() and (added.has(:jump(number)) or added.has(:branch(number)))
+      else => false
+    }
+
+    return
+  }
+
+  expect places.all(positions => positions.size <= 1)
+  expect routine.instructions == added.map(call => match call {
+    :jump(number) => Instruction.jump(places[number][0])
+    :branch(number) => :branch(:r3, :less, :number(1), places[number][0])
+    else => :stop
+  })
+}
+
 test "a label has to be placed only if something jumps to it" {
   var builder = Builder()
   label = builder.label()

@@ -25,8 +25,28 @@ Malformed is Shown {
   }
 }
 
+spec fn flaw_at(at: Size, buffer_sizes: [BufferSize], instructions: [Instruction]) -> Malformed? {
+  match try instructions.get(at) {
+    :jump(target) | :branch(_, _, _, target) if target > instructions.size => :unknown_target(at)
+    :load(_, buffer, _) | :store(buffer, _, _) if buffer >= buffer_sizes.size => :unknown_buffer(at)
+    else => none
+  }
+}
+
 pub fn Routine.new(buffer_sizes: [BufferSize], instructions: [Instruction]) -> Routine
     fails Malformed {
+  claim never panics
+  claim if succeeds {
+    result.buffer_sizes == buffer_sizes and result.instructions == instructions
+  }
+
+  claim fails
+    == any at in 0..instructions.size { flaw_at(at, buffer_sizes, instructions) is not none }
+
+  claim if fails flaw {
+    any at in 0..instructions.size { flaw_at(at, buffer_sizes, instructions) == flaw }
+  }
+
   for at, instruction in instructions {
     if not has_valid_target(instruction, instructions.size) { fail :unknown_target(at) }
     if not has_valid_buffer(instruction, buffer_sizes.size) { fail :unknown_buffer(at) }
