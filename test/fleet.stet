@@ -1,22 +1,27 @@
-// Times the verifier on a few thousand routines of a few hundred instructions each. It exits
-// with 1 if any verdict is wrong.
+// Times the verifier on a few thousand routines of a few hundred instructions each, and on one very
+// long one. It exits with 1 if any verdict is wrong, or if a batch takes too long.
 
-import greenhouse { Buffer, Builder, Register, Routine }
+import greenhouse { Buffer, Builder, Label, Register, Routine }
 import random { Rng }
 
 const fleet_size = 3000
+
+// The spec says "in seconds". A batch takes well under one, which leaves room for a slow machine.
+const time_limit = 5s
+
+const usual_jobs = 60
 const minute = Register.r0
 const slot = Register.r1
 const hours_per_day = 24
 
-// A main loop that keeps a clock and a ring of readings, around 60 ordinary jobs. A careless
+// A main loop that keeps a clock and a ring of readings, around some ordinary jobs. A careless
 // routine has one more job, which reads one cell too far.
-fn gardeners_routine(edit rng: Rng, is_careless: Bool) -> Routine {
+fn gardeners_routine(edit rng: Rng, jobs: Size, is_careless: Bool) -> Routine {
   var builder = Builder()
   history = builder.buffer(hours_per_day)
   week = builder.buffer(7 * hours_per_day)
   top = builder.label_here()
-  for _ in 0..60 {
+  for _ in 0..jobs {
     // Each job works in four of the registers that the main loop doesn't use.
     first = rng.between(2, 12)
     scratch = [
@@ -104,8 +109,24 @@ fn add_appointment(edit builder: Builder, time: i32) {
   builder.place(done)
 }
 
-// Returns how many of the routines are accepted.
-fn time_verifying(title: Str, routines: [Routine]) -> Int {
+// Every register counts, and every third instruction jumps back to anywhere, so that the loops
+// overlap instead of nesting. Nothing in it can fault.
+fn tangled_routine(edit rng: Rng) -> Routine {
+  var builder = Builder(), labels = List<Label>()
+  for _ in 0..110 {
+    labels.push(builder.label_here())
+    (counter, other) = (Register.all[rng.below(16)], Register.all[rng.below(16)])
+    builder.compute(counter, :register(other), :add, :number(i32(rng.between(-3, 3))))
+    builder.update(other, :add, :number(1))
+    limit = i32(rng.below(10_000))
+    builder.branch(other, :less, :number(limit), labels[rng.below(labels.size)])
+  }
+
+  builder.finish()
+}
+
+// Returns whether that many of the routines are accepted, and in time.
+fn passes(title: Str, routines: [Routine], expected: Size) -> Bool {
   start = Clock.monotonic()
   accepted = routines.count(routine => is_accepted(routine))
   took = Clock.monotonic() - start
@@ -113,7 +134,10 @@ fn time_verifying(title: Str, routines: [Routine]) -> Int {
   Console.print(
     "{title}: {routines.size} of about {size} instructions in {took.ms()} ms, {accepted} accepted"
   )
-  accepted
+
+  if accepted != expected { Log.line("{title}: {expected} should have been accepted") }
+  if took > time_limit { Log.line("{title}: that's over the limit of {time_limit}") }
+  accepted == expected and took <= time_limit
 }
 
 fn is_accepted(routine: Routine) -> Bool {
@@ -123,9 +147,14 @@ fn is_accepted(routine: Routine) -> Bool {
 
 fn main() -> u8 {
   var rng = random.new(1)
-  careful = List.filled_by(fleet_size, _ => gardeners_routine(edit rng, false))
-  careless = List.filled_by(fleet_size, _ => gardeners_routine(edit rng, true))
-  var is_right = time_verifying("careful routines", careful) == fleet_size
-  is_right &= time_verifying("careless routines", careless) == 0
+  careful = List.filled_by(fleet_size, _ => gardeners_routine(edit rng, usual_jobs, false))
+  careless = List.filled_by(fleet_size, _ => gardeners_routine(edit rng, usual_jobs, true))
+  tangled = List.filled_by(fleet_size, _ => tangled_routine(edit rng))
+  long = gardeners_routine(edit rng, 1000 * usual_jobs, false)
+
+  var is_right = passes("careful routines", careful, fleet_size)
+  is_right &= passes("careless routines", careless, 0)
+  is_right &= passes("tangled routines", tangled, fleet_size)
+  is_right &= passes("a long routine", [long], 1)
   if is_right { 0 } else { 1 }
 }
