@@ -93,6 +93,23 @@ test "an accepted routine comes with its predictions" {
   expect accepted.predictions.before(2)?.get(:r0) == Value.exactly(42)
 }
 
+type Length = Int where 1 <= it <= 1 << 24
+
+test "a walk of any length is accepted if its buffer is just large enough, and not otherwise" (
+  length: Length,
+) {
+  reach = 4 * length - 3
+  for (size, listing) in [
+    (length, "top:\nstore 0 r0 1\nr0 = r0 + 1\nif r0 < {length} goto top"),
+    (length, "r0 = {length}\ntop:\nr0 = r0 - 1\nstore 0 r0 1\nif r0 != 0 goto top"),
+    (length, "top:\nstore 0 r0 1\nr0 = r0 + 1\nr0 = r0 % {length}\ngoto top"),
+    (reach, "top:\nstore 0 r0 1\nr0 = r0 + 4\nif r0 != {4 * length} goto top"),
+  ] {
+    expect verify(assemble([size], listing)) succeeds
+    expect verify(assemble([size - 1], listing)) fails Rejection { .. }
+  }
+}
+
 test "the warmest day's number can be used to find its readings" {
   expect verify(assemble([168], """
     top:

@@ -35,6 +35,29 @@ test "a count stops at a limit that's in a register" {
   ) == between(0, 49)
 }
 
+test "a countdown stops at a limit that's in a register" {
+  start = "r1 = sense\nr1 = r1 max 10\nr1 = r1 min 50\nr0 = 99"
+  expect stored_r0("{start}\ntop:\nstore 0 r0 0\nr0 = r0 - 1\nif r0 > r1 goto top")
+    == between(11, 99)
+}
+
+// This sometimes goes round with r0 unchanged, so a stop that's too far isn't narrowed again.
+const idle_loop = "top:\nstore 0 r0 0\nr2 = sense\nif r2 < 20 goto top"
+
+test "a level stops at a cap that's in a register, on either side of the operation" {
+  start = "r1 = sense\nr1 = r1 max 10\nr1 = r1 min 50"
+  (left, right) = each(("r0", "r1"), ("r1", "r0"))
+  expect stored_r0("{start}\n{idle_loop}\nr0 = r0 + 1\nr0 = {left} min {right}\ngoto top")
+    == between(0, 50)
+  expect stored_r0("{start}\nr0 = 99\n{idle_loop}\nr0 = r0 - 1\nr0 = {left} max {right}\ngoto top")
+    == between(10, 99)
+}
+
+test "a count stops at the nearer of two limits" {
+  expect stored_r0("{idle_loop}\nr0 = r0 + 1\nif r0 > 1000 goto end\nif r0 < 24 goto top\nend:")
+    == between(0, 23)
+}
+
 test "a ring's position stays in the ring, even if it only moves sometimes" {
   advance = each(
     "r0 = r0 + 1\nr0 = r0 % 32",
@@ -92,11 +115,24 @@ test "a clock keeps its range through a timetable with more entries than there a
     == between(0, 1439)
 }
 
+test "a clock keeps its range when it has to hurry past a timetable's landmarks" {
+  // Each entry's job is reached from the first pass on, so all their landmarks count.
+  var timetable = ""
+  for entry in 1..100 {
+    timetable.add("if r0 >= {entry * 14} goto next{entry}\nr1 = sense\nif r1 > 0 goto top\n")
+    timetable.add("next{entry}:\n")
+  }
+
+  tick = each("r0 = r0 % 1440", "if r0 < 1440 goto top\nr0 = 0")
+  expect stored_r0("{idle_loop}\n{timetable}r0 = r0 + 1\n{tick}\ngoto top") == between(0, 1439)
+}
+
 test "with no landmark, an end stops where safety needs it to" {
   expect stored_r0("top:\nstore 0 r0 0\nr0 = r0 >> 1\nr0 = r0 + 20\ngoto top", [48, 500])
     == between(0, 47)
   expect stored_r0("r0 = 1000\ntop:\nstore 0 r0 0\nr0 = r0 / 2\nr0 = r0 + 1\ngoto top")
     == between(1, 1000)
+  expect stored_r0("r0 = 1000\ntop:\nstore 0 r0 0\nr0 = r0 / 2\ngoto top") == between(0, 1000)
 }
 
 test "two registers that chase each other run out of rounds" {
