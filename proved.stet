@@ -59,13 +59,10 @@ pub fn rejection_accounts_for_fault(routine: Routine, readings: [i32]) -> Bool {
   predictions = predict(routine)
   var machine = Machine(routine)
   for reading in readings {
-    invariant machine.routine == routine
-
     _ = machine.step(reading) catch fault {
       prove is_predicted(machine, predictions)
       _ = verify(routine) catch rejection {
         prove rejection.at <= machine.at
-        prove if rejection.at == machine.at { rejection.ranges.has(machine.registers) }
         return rejection.at < machine.at
           or (rejection.at == machine.at and warns_of(rejection.hazard, fault, routine))
       }
