@@ -134,7 +134,7 @@ pub fn run_on_hardware(edit machine: Machine, max_steps: Size) {
   // It takes the steps that it's given, unless the routine stops first.
   claim Machine.step.calls.size <= max_steps
   claim if succeeds {
-    Machine.step.calls.size == max_steps or machine.has_stopped()
+    Machine.step.calls.size == max_steps or machine.at >= machine.routine.instructions.size
   }
 
   // Each step starts where the last one left off, and only the steps change the machine.
