@@ -60,19 +60,38 @@ Each register has one interval and one set of known bits, and nothing else is re
 ## How it widens
 Ranges are only widened where a jump goes backward. The first two times that a register grows there, it's just merged. After that its moving end goes to the next number that the loop compares it with or caps it by, or failing that to a buffer's end. The 48th time, it may be anything. src/widening.stet has the details.
 
-test/fleet.stet checks 3,000 routines of about 330 instructions, with nested loops, in about 0.3 seconds on one core. At worst, the time grows with the square of a routine's length, so limit the length of an upload. The predictions take about 260 bytes for each instruction.
+test/fleet.stet checks 3,000 routines of about 330 instructions, with nested loops, in about 0.3 seconds on one core, and fails if that takes over 5. At worst, the time grows with the square of an upload's size, so limit how many instructions and buffers it may have. The predictions take about 260 bytes for each instruction.
 
 ## What's proved
-These hold for every routine and every sequence of readings, where a run is any number of calls of `Machine.step`. proved.stet states the first two.
-- An accepted routine never indexes outside a buffer or divides by zero.
-- At each step of a run, every register is within the interval and the bits that were predicted there, including when arithmetic wraps. That's true of a rejected routine too, up to its fault.
+These hold for every routine and every sequence of readings. A run is any number of calls of `Machine.step` or `Machine.run`, even if a controller's `sense` or `drive` fails along the way. proved.stet states the promises about whole runs.
+
+The verdict:
+- An accepted routine never indexes outside a buffer or divides by zero, and `accepted.routine` is the routine that was given.
+- At each step of a run, every register is from the `low` to the `high` that were predicted there, and fits the `bits`, including when arithmetic wraps. That's true of a rejected routine too.
 - `verify` and `predict` always end, and never panic, unless memory runs out.
 - A rejection names the first instruction in the routine that would fault for some registers within its predicted ranges, and gives those ranges.
+- Its `hazard` holds the range of that instruction's divisor, which has zero in it, or of its index, which reaches outside the buffer, along with that buffer and its size. If a run really faults there, the hazard has the number that caused it.
 - Sharpening an interval and known bits by each other neither loses a number nor adds one, and leaves both ends on numbers that the bits allow.
 
+The interpreter:
+- Registers and cells start at 0. A load gives the last number that was stored in that very cell, and nothing is ever written outside a buffer.
+- A step does what its instruction says. It faults only on a bad index or divisor, says which, and then changes no register or cell.
+- `run` takes the steps that it's given, unless the routine stops or something fails. A `sense` gets the latest reading, from its own sensor. `drive` gets each of the routine's commands and no others, and in a call that succeeds it gets each just once.
+
+Making a routine:
+- `Routine(…)` keeps the instructions and buffers as they're given, and fails exactly when a target or a buffer doesn't exist.
+- If `finish` succeeds, the routine has the builder's instructions and buffers, and each jump goes to where its label was placed.
+
+Where the proofs stop:
+- They take the definitions of the operations and comparisons as given.
+- They'd still hold of a verifier that predicted "any number" everywhere, and so rejected nearly everything.
+- `run` is proved with callbacks that may give any reading, or fail with an error of their own, but that return and don't panic.
+
 ## What's only tested
-- That the predictions are tight enough to accept ordinary routines, and the speed.
-- That each operation and comparison means what this page says. The proofs take their definitions as given.
-- The builder, a rejection's `hazard` and its wording, `Machine.run`'s loop around `step`, and what the interpreter loads and drives.
+- That the predictions are tight enough to accept ordinary routines.
+- The speed. test/fleet.stet allows 5 seconds for each of three batches of 3,000 routines (safe, unsafe and full of tangled loops), and for one routine of 320,000 instructions. A routine that's designed to be slow may take longer than these. No test measures memory.
+- That each operation and comparison means what this page says, and that `run` asks a sensor just once for each `sense`. src/model.tests holds the interpreter against a separate model for these.
+- That each builder call adds the right instruction, and that `finish` only fails on a real mistake.
+- The wording of messages, including how a hazard is printed.
 
 The tests also hold the predictions against real runs of over a thousand random routines.
