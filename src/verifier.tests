@@ -126,6 +126,24 @@ test "the warmest day's number can be used to find its readings" {
     """)) succeeds
 }
 
+test "a clock's hour is a safe index after a wait whose test is at the bottom" {
+  expect verdict("""
+    top:
+    goto test
+    wait:
+    r2 = r2 + 1
+    test:
+    r1 = sense
+    if r1 < 40 goto wait
+    r3 = r0 / 60
+    store 0 r3 r2
+    r0 = r0 + 1
+    r0 = r0 % 1440
+    goto top
+    """)
+    == "accepted"
+}
+
 test "a binary search is accepted" {
   expect verdict("""
     r1 = 24
