@@ -1,3 +1,4 @@
+import random
 import ./analysis { predict }
 import ./listing { assemble }
 import ./samples { between }
@@ -86,6 +87,35 @@ test "an inner loop doesn't widen the outer loop's counter" {
     if r2 < 7 goto days
     """)
     == between(0, 167)
+}
+
+type Days = Int where 1 <= it <= 100_000
+
+test "nested counts keep their exact range, whatever order their blocks are laid out in" (
+  days: Days,
+  seed: u64,
+) {
+  for tick in [
+    "r2 = r2 + 1\nr2 = r2 % {days}\ngoto day",
+    "r2 = r2 + 1\nif r2 < {days} goto day\nstop",
+    "r2 = r2 - 1\nif r2 >= 0 goto day\nr2 = {days - 1}\ngoto day",
+    "r5 = r2 + 1\nr5 = r5 min {days - 1}\nr2 = r5\ngoto day",
+  ] {
+    // Each block ends in a jump or a stop, so their order makes no difference to a run.
+    var blocks = [
+      "day:\nr1 = 0\ngoto test",
+      "test:\nif r1 < 24 goto hour\ngoto rest",
+      "hour:\nr0 = r2 * 24\nr0 = r0 + r1\nstore 0 r0 0\nr1 = r1 + 1\ngoto test",
+      "rest:\nr3 = sense\nif r3 < 40 goto wait\ngoto tick",
+      "wait:\nr4 = r4 + 1\nif r3 < 0 goto restart\ngoto rest",
+      "restart:\nr2 = 0\ngoto rest",
+      "tick:\n{tick}",
+    ]
+
+    var rng = random.new(seed)
+    rng.shuffle(edit blocks)
+    expect stored_r0("goto day\n{blocks.join("\n")}") == between(0, i32(24 * days - 1))
+  }
 }
 
 test "a running average stays within the readings' limits" {
