@@ -124,7 +124,7 @@ fn Search.flow_forward(edit self, to: Size, arriving: Ranges) {
 }
 
 // Returns whether the ranges grew. Every loop has a backward jump, so widening just here is enough
-// to end the search. An outer loop's counter enters an inner loop from above, and is left alone.
+// to end the search.
 fn Search.flow_backward(
   edit self,
   routine: Routine,

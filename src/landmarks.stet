@@ -13,6 +13,13 @@ pub type Landmark = Int where -(1 << 31) - 1 <= it <= (1 << 31) + 1
 pub data Loop { top: Size, instructions: [Instruction], ranges: [Ranges?] }
   where ranges.size == instructions.size
 
+// Whether the loop does arithmetic that can reach this register. If not, it only carries round what
+// comes in from elsewhere, as a wait that's entered at its test does with an outer loop's counter.
+pub fn Loop.computes(self, register: Register) -> Bool {
+  sources = @sources_of(register)
+  @instructions.any(each => each is :compute(into, _, _, _) and sources.has(:register(into)))
+}
+
 // Returns the numbers that the loop compares this register with, or uses to cap or reset it. That
 // includes those of the registers that it's computed from.
 pub fn Loop.landmarks(self, register: Register) -> List<Landmark> {

@@ -71,17 +71,12 @@ pub fn widen(
       continue
     }
 
-    merged = before.merge(arriving.values[at])
-    known.values[at] = if round < first_widening_round {
+    // Stretching is left to the loop that computes the register, since that one has its landmarks.
+    (register, merged) = (Register.all[at], before.merge(arriving.values[at]))
+    known.values[at] = if round < first_widening_round or not body.computes(register) {
       merged
     } else {
-      stretch(
-        before,
-        merged,
-        body.landmarks(Register.all[at]),
-        buffer_sizes,
-        round >= first_hurried_round,
-      )
+      stretch(before, merged, body.landmarks(register), buffer_sizes, round >= first_hurried_round)
     }
   }
 
