@@ -144,6 +144,20 @@ test "a clock's hour is a safe index after a wait whose test is at the bottom" {
     == "accepted"
 }
 
+test "a clock's hour is a safe index if the clock jumps over its reset until midnight" {
+  expect verdict("""
+    top:
+    r1 = r0 / 60
+    store 0 r1 0
+    r0 = r0 + 1
+    if r0 < 1440 goto today
+    r0 = 0
+    today:
+    goto top
+    """)
+    == "accepted"
+}
+
 test "a binary search is accepted" {
   expect verdict("""
     r1 = 24
