@@ -73,6 +73,34 @@ test "a ring's position stays in the ring, even if it only moves sometimes" {
     == between(0, 31)
 }
 
+type RingSize = i32 where 2 <= it <= 1_000_000
+
+// The usual ways to move r0 on by one place in a ring.
+fn ring_steps(size: RingSize) -> List<Text> {
+  last = size - 1
+  [
+    "r0 = r0 + 1\nr0 = r0 % {size}",
+    "r0 = r0 + {last}\nr0 = r0 % {size}",
+    "r0 = r0 + 1\nif r0 < {size} goto top\nr0 = 0",
+    "r0 = r0 + 1\nif r0 < {size} goto done\nr0 = 0\ndone:",
+    "r0 = r0 + 1\nif r0 != {size} goto done\nr0 = r0 - {size}\ndone:",
+    "r0 = r0 + 1\nif r0 >= {size} goto wrap\ndone:\ngoto top\nwrap:\nr0 = 0\ngoto done",
+    "r3 = r0 + 1\nif r3 < {size} goto done\nr3 = 0\ndone:\nr0 = r3",
+    "if r0 < {last} goto step\nr0 = -1\nstep:\nr0 = r0 + 1",
+    "if r0 != {last} goto step\nr0 = 0\ngoto done\nstep:\nr0 = r0 + 1\ndone:",
+    "r0 = r0 - 1\nif r0 >= 0 goto done\nr0 = {last}\ndone:",
+    "if r0 != 0 goto step\nr0 = {size}\nstep:\nr0 = r0 - 1",
+  ]
+}
+
+test "a ring of any size keeps its exact range, however its step is written" (size: RingSize) {
+  for step in ring_steps(size) {
+    for top in ["top:\nstore 0 r0 0", idle_loop] {
+      expect stored_r0("{top}\n{step}\ngoto top") == between(0, size - 1)
+    }
+  }
+}
+
 test "an inner loop doesn't widen the outer loop's counter" {
   expect stored_r0("""
     days:
