@@ -29,30 +29,29 @@ pub fn Loop.landmarks(self, register: Register) -> List<Landmark> {
   // The nearest instruction below that writes a source, or decides whether one is written.
   var next_that_matters = @instructions.size
   for at, instruction in reverse @instructions {
-    ranges = @ranges[at] else continue
-
     // A jump over instructions that don't matter can't limit the register. Each landmark costs a
     // pass over the loop, so it pays to leave out the likes of `if hour == 6 { water }`.
     if instruction.target() is some(target) and at < target - @top <= next_that_matters { continue }
 
+    // This counts even if it isn't reached yet, since a reset is only reached once the limit is.
+    if can_limit(instruction, sources) { next_that_matters = at }
+
+    ranges = @ranges[at] else continue
     match instruction {
-      :set(into, value) if sources.has(:register(into)) => {
-        if value is :number(number) { found.push(number) }
-      }
+      :set(into, :number(number)) if sources.has(:register(into)) => found.push(number)
       :compute(into, left, operation, right) if sources.has(:register(into)) => {
         cap = if left is :number(_) or right == :register(into) { left } else { right }
         add_caps(edit found, operation, ranges.read(cap))
       }
-      :sense(into, _) | :load(into, _, _) if sources.has(:register(into)) => {}
       :branch(left, _, right, _) => {
         if sources.has(:register(left)) { add_neighbors(edit found, ranges.read(right)) }
         if sources.has(right) { add_neighbors(edit found, ranges.get(left)) }
-      }
-      :jump(_) | :stop => {}
-      else => continue
-    }
 
-    next_that_matters = at
+        // Whatever it compares, a branch that's reached may lead to the register's next step.
+        next_that_matters = at
+      }
+      else => {}
+    }
   }
 
   found
@@ -71,6 +70,17 @@ fn Loop.sources_of(self, register: Register) -> RegisterSet {
   }
 
   sources
+}
+
+// Whether this instruction can keep a source's number from going on to the next one.
+fn can_limit(instruction: Instruction, sources: RegisterSet) -> Bool {
+  match instruction {
+    :set(into, _) | :compute(into, _, _, _) | :sense(into, _) | :load(into, _, _) =>
+      sources.has(:register(into))
+    :branch(left, _, right, _) => sources.has(:register(left)) or sources.has(right)
+    :jump(_) | :stop => true
+    :drive(_, _) | :store(_, _, _) => false
+  }
 }
 
 // The farthest that an operation's result goes, if this operand limits it.
