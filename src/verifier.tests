@@ -158,6 +158,11 @@ test "a clock's hour is a safe index if the clock jumps over its reset until mid
     == "accepted"
 }
 
+test "a ring's position is a safe index if it doesn't start at 0" {
+  step = each("r0 = r0 + 1\nr0 = r0 % 24", "if r0 != 0 goto step\nr0 = 24\nstep:\nr0 = r0 - 1")
+  expect verdict("r0 = 6\ntop:\nstore 0 r0 0\n{step}\ngoto top") == "accepted"
+}
+
 test "a binary search is accepted" {
   expect verdict("""
     r1 = 24
