@@ -93,10 +93,16 @@ fn ring_steps(size: RingSize) -> List<Text> {
   ]
 }
 
-test "a ring of any size keeps its exact range, however its step is written" (size: RingSize) {
+test "a ring keeps its exact range, wherever it starts and however its step is written" (
+  size: RingSize,
+  seed: u64,
+) {
+  var rng = random.new(seed)
   for step in ring_steps(size) {
     for top in ["top:\nstore 0 r0 0", idle_loop] {
-      expect stored_r0("{top}\n{step}\ngoto top") == between(0, size - 1)
+      for start in [0, rng.below(size), size - 1] {
+        expect stored_r0("r0 = {start}\n{top}\n{step}\ngoto top") == between(0, size - 1)
+      }
     }
   }
 }
