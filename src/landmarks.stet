@@ -38,7 +38,8 @@ pub fn Loop.landmarks(self, register: Register) -> List<Landmark> {
 
     ranges = @ranges[at] else continue
     match instruction {
-      :set(into, :number(number)) if sources.has(:register(into)) => found.push(number)
+      :set(into, :number(number)) if sources.has(:register(into)) =>
+        add_neighbors(edit found, Value.exactly(number))
       :compute(into, left, operation, right) if sources.has(:register(into)) => {
         cap = if left is :number(_) or right == :register(into) { left } else { right }
         add_caps(edit found, operation, ranges.read(cap))
@@ -89,7 +90,7 @@ fn add_caps(edit found: List<Landmark>, operation: Operation, cap: Value) {
   if operation is :remainder { found.extend([1 - Int(cap.high), Int(cap.high) - 1]) }
 }
 
-// A counter stops at its limit or one away, depending on the comparison and on where it's made.
+// A counter stops at its limit or its reset, or one away, depending on where its step comes.
 fn add_neighbors(edit found: List<Landmark>, limit: Value) {
   for end in [limit.low, limit.high] { found.extend([Int(end) - 1, end, Int(end) + 1]) }
 }

@@ -15,7 +15,7 @@ test landmarks_of_r0 {
   "r1 = r0 & 15\nr0 = r1"                   => [15]
   "r0 = r1\nif r1 < 7 goto top"             => [6, 7, 8]
   "r1 = r0 & 15"                            => []
-  "if r0 != 6 goto skip\nr0 = 0\nskip:"     => [0, 5, 6, 7]
+  "if r0 != 6 goto skip\nr0 = 0\nskip:"     => [-1, 0, 1, 5, 6, 7]
   "if r0 != 6 goto skip\nr0 = sense\nskip:" => [5, 6, 7]
   "if r0 != 6 goto skip\nr1 = 0\nskip:"     => []
   "if r0 != 6 goto skip\nstop\nskip:"       => [5, 6, 7]

@@ -83,8 +83,9 @@ pub fn widen(
   has_grown
 }
 
-// Takes each end that has moved on to a landmark. If none is left, it tries the numbers that safety
-// depends on, which are 1 for a divisor and a buffer's ends for an index.
+// Takes each end that has moved on to a landmark, or to a number that safety depends on. A low end
+// never skips 1, for a divisor, or 0, for an index. There may be many buffers, so a high end only
+// tries their ends if no landmark is left.
 fn stretch(
   before: Value,
   merged: Value,
@@ -100,9 +101,10 @@ fn stretch(
 
   var low = merged.low, high = merged.high
   if low < before.low {
-    low = next_stop(low, :down, landmarks, is_hurried)
-      else next_stop(low, :down, [1, 0], false)
-      else i32.min_value()
+    low = max(
+      next_stop(low, :down, landmarks, is_hurried) else i32.min_value(),
+      next_stop(low, :down, [1, 0], false) else i32.min_value(),
+    )
   }
 
   if high > before.high {
