@@ -163,6 +163,17 @@ test "a ring's position is a safe index if it doesn't start at 0" {
   expect verdict("r0 = 6\ntop:\nstore 0 r0 0\n{step}\ngoto top") == "accepted"
 }
 
+test "a long timetable may have an entry whose time is read from a dial" {
+  var listing = "top:\nr1 = r0 / 60\nstore 0 r1 0\nr2 = sense\n"
+  for entry in 0..20 {
+    time = if entry == 0 { "r2" } else { "{entry * 60}" }
+    listing.add("if r0 >= {time} goto next{entry}\n")
+    listing.add("wait{entry}:\nr3 = sense\nif r3 < 40 goto wait{entry}\nnext{entry}:\n")
+  }
+
+  expect verdict("{listing}r0 = r0 + 1\nr0 = r0 % 1440\ngoto top") == "accepted"
+}
+
 test "a binary search is accepted" {
   expect verdict("""
     r1 = 24
