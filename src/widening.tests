@@ -191,6 +191,25 @@ test "a clock keeps its range when it has to hurry past a timetable's landmarks"
   expect stored_r0("{idle_loop}\n{timetable}r0 = r0 + 1\n{tick}\ngoto top") == between(0, 1439)
 }
 
+type Entries = Size where it <= 40
+
+test "a ring keeps its range through any timetable that also compares it with a reading" (
+  entries: Entries,
+) {
+  for sign in ["!=", "<", ">="] {
+    var timetable = ""
+    for entry in 0..=entries {
+      time = if entry == 0 { "r2" } else { "{entry * 35}" }
+      timetable.add("if r0 {sign} {time} goto next{entry}\nwait{entry}:\nr1 = sense\n")
+      timetable.add("if r1 > 0 goto next{entry}\ngoto wait{entry}\nnext{entry}:\n")
+    }
+
+    for step in ring_steps(1440) {
+      expect stored_r0("{idle_loop}\n{timetable}{step}\ngoto top") == between(0, 1439)
+    }
+  }
+}
+
 test "with no landmark, an end stops where safety needs it to" {
   expect stored_r0("top:\nstore 0 r0 0\nr0 = r0 >> 1\nr0 = r0 + 20\ngoto top", [48, 500])
     == between(0, 47)
