@@ -127,11 +127,24 @@ fn Direction.distance(self, from: i32, to: Landmark) -> Int {
   if self is :up { to - from } else { from - to }
 }
 
-// Returns the nearest landmark that's at `end` or past it. In a hurry, it skips all but the last
-// three, which is as many as one comparison gives.
+// Returns the nearest landmark that's at `end` or past it. In a hurry, it skips to the last three
+// that aren't extreme, which is as many as one comparison gives.
 fn next_stop(end: i32, direction: Direction, landmarks: [Landmark], is_hurried: Bool) -> i32? {
-  farthest = try landmarks.max_by(landmark => direction.distance(end, landmark))
-  least = if is_hurried { max(direction.distance(end, farthest) - 2, 0) } else { 0 }
+  claim if result is some(stop) { direction.distance(end, stop) >= 0 }
+
+  var least = 0
+  if is_hurried {
+    for landmark in landmarks {
+      if not is_extreme(landmark) { least = max(least, direction.distance(end, landmark) - 2) }
+    }
+  }
+
   ahead = landmarks.filter(landmark => direction.distance(end, landmark) >= least)
   i32.of(try ahead.min_by(landmark => direction.distance(end, landmark)))
+}
+
+// Whether this is at an end of the i32s. Any comparison with a reading gives such landmarks, so to
+// hurry to one would skip the register's real limit.
+fn is_extreme(landmark: Landmark) -> Bool {
+  landmark <= i32.min_value() + 1 or landmark >= i32.max_value() - 1
 }
