@@ -56,9 +56,12 @@ Each register has one interval and one set of known bits, and nothing else is re
 - Test a divisor with `:greater` or `:less`. "Not zero" is a hole in the middle of an interval, which can't be recorded.
 - Test the register that you go on to use, and not a copy of it.
 - Test or clamp a number after you load it, since a buffer may hold anything.
+- End a count with `:less` or `:greater`. With `:not_equal`, a step of 3 or a limit that isn't fixed looks as if it could be missed.
+- Compute an index from the loop's counter, and don't step a second register beside it.
+- Put a counter's test or cap next to its step, with no jump between them.
 
 ## How it widens
-Ranges are only widened where a jump goes backward. The first two times that a register grows there, it's just merged. After that its moving end goes to the next number that the loop compares it with or caps it by, or failing that to a buffer's end. The 48th time, it may be anything. src/widening.stet has the details.
+Ranges are only widened where a jump goes backward. The first two times that a register grows there, it's just merged, and so is one that the loop doesn't compute. After that its moving end goes to the next number that the loop compares it with, caps it by or resets it to. A low end also stops at 1 and 0, and a high end that has no such number left tries each buffer's end. The 48th time, the register may be anything. src/widening.stet has the details.
 
 test/fleet.stet checks 3,000 routines of about 330 instructions, with nested loops, in about 0.3 seconds on one core, and fails if that takes over 5. At worst, the time grows with the square of an upload's size, so limit how many instructions and buffers it may have. The predictions take about 260 bytes for each instruction.
 

@@ -239,3 +239,24 @@ test "some safe routines are turned away" {
   expect verdict("store 0 0 1\nr0 = load 0 0\nr1 = 1 / r0")
     == "instruction 2 {bad_divisor} any number"
 }
+
+// README.md names these too, each with a way round it.
+test "some safe loops are turned away, and are accepted when they're written as README.md says" {
+  (refused, advised) = each(
+    (
+      "top:\nstore 0 r0 0\nr0 = r0 + 3\nif r0 != 24 goto top",
+      "top:\nstore 0 r0 0\nr0 = r0 + 3\nif r0 < 24 goto top",
+    ),
+    (
+      "top:\nstore 0 r1 0\nr1 = r1 + 3\nr0 = r0 + 1\nif r0 < 8 goto top",
+      "top:\nr1 = r0 * 3\nstore 0 r1 0\nr0 = r0 + 1\nif r0 < 8 goto top",
+    ),
+    (
+      "top:\nr1 = r0 / 60\nstore 0 r1 0\nr0 = r0 + 1\ngoto cap\nback:\ngoto top\ncap:\nr0 = r0 % 1440\ngoto back",
+      "top:\nr1 = r0 / 60\nstore 0 r1 0\ngoto cap\nback:\ngoto top\ncap:\nr0 = r0 + 1\nr0 = r0 % 1440\ngoto back",
+    ),
+  )
+
+  expect verdict(refused).contains(bad_index)
+  expect verdict(advised) == "accepted"
+}
