@@ -59,11 +59,14 @@ Each register has one interval and one set of known bits, and nothing else is re
 - End a count with `:less` or `:greater`. With `:not_equal`, a step of 3 or a limit that isn't fixed looks as if it could be missed.
 - Compute an index from the loop's counter, and don't step a second register beside it.
 - Put a counter's test or cap next to its step, with no jump between them.
+- In a timetable of ten or more entries, don't compare the clock with a number that may be past its limit. Clamp such a number to the clock's range first.
 
 ## How it widens
 Ranges are only widened where a jump goes backward. The first two times that a register grows there, it's just merged, and so is one that the loop doesn't compute. After that its moving end goes to the next number that the loop compares it with, caps it by or resets it to. A low end also stops at 1 and 0, and a high end that has no such number left tries each buffer's end. The 48th time, the register may be anything. src/widening.stet has the details.
 
-test/fleet.stet checks 3,000 routines of about 330 instructions, with nested loops, in about 0.3 seconds on one core, and fails if that takes over 5. At worst, the time grows with the square of an upload's size, so limit how many instructions and buffers it may have. The predictions take about 260 bytes for each instruction.
+test/fleet.stet checks 3,000 routines of about 330 instructions, with nested loops, in about 0.4 seconds on one core, and fails if that takes over 5. At worst, the time grows with the square of an upload's size, so limit how many instructions and buffers it may have. One that's designed to be slow took 0.1 seconds with 300 instructions and 47 buffers, and 6 seconds with 8,000 instructions. The predictions take about 260 bytes for each instruction.
+
+Limit the buffers' sizes too. A `Machine` takes about 36 bytes for each cell that's been written, and an accepted routine may fill every buffer that it declares.
 
 ## What's proved
 These hold for every routine and every sequence of readings. A run is any number of calls of `Machine.step` or `Machine.run`, even if a controller's `sense` or `drive` fails along the way. proved.stet states the promises about whole runs.
@@ -83,7 +86,7 @@ The interpreter:
 
 Making a routine:
 - `Routine(…)` keeps the instructions and buffers as they're given, and fails exactly when a target or a buffer doesn't exist.
-- If `finish` succeeds, the routine has the builder's instructions and buffers, and each jump goes to where its label was placed.
+- If `finish` succeeds, the routine has the builder's instructions and buffers, and each jump goes to the place that was recorded for its label. That `place` records the right one is only tested.
 
 Where the proofs stop:
 - They take the definitions of the operations and comparisons as given.
@@ -94,6 +97,7 @@ Where the proofs stop:
 - That the predictions are tight enough to accept ordinary routines.
 - The speed. test/fleet.stet allows 5 seconds for each of three batches of 3,000 routines (safe, unsafe and full of tangled loops), and for one routine of 320,000 instructions. A routine that's designed to be slow may take longer than these. No test measures memory.
 - That each operation and comparison means what this page says, and that `run` asks a sensor just once for each `sense`. src/model.tests holds the interpreter against a separate model for these.
+- That `run` passes on a fault, or the failure of a `sense` or a `drive`, and where the machine is left after such a failure.
 - That each builder call adds the right instruction, and that `finish` only fails on a real mistake.
 - The wording of messages, including how a hazard is printed.
 
