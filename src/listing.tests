@@ -32,6 +32,7 @@ fn add_line(edit builder: Builder, labels: Map<Text, Label>, line: Str) {
     ["goto", label] => builder.jump(labels[label])
     ["if", left, sign, right, "goto", label] =>
       builder.branch(register(left), condition(sign), operand(right), labels[label])
+    ["drive", actuator, level] => builder.drive(Size(number(actuator)), operand(level))
     ["store", buffer, index, value] =>
       builder.store(Size(number(buffer)), operand(index), operand(value))
     [into, "=", "sense"] => builder.sense(register(into), 0)

@@ -1,4 +1,5 @@
 import ./listing { assemble }
+import ./machine { Command, Machine }
 import ./samples { between }
 
 // The routine has one buffer, of 24 cells.
@@ -31,6 +32,69 @@ test "a divisor is cleared by its interval or by its bits" {
   expect verdict("r0 = sense\nif r0 <= 0 goto end\nr1 = 100 / r0\nend:") == "accepted"
   expect verdict("r0 = sense\nr0 = r0 | 1\nr1 = 100 / r0") == "accepted"
   expect verdict("r0 = sense\nr0 = r0 & 7\nr1 = 100 / r0") == "instruction 2 {bad_divisor} 0 to 7"
+}
+
+// Runs the routine with the same reading each time, and returns the levels that it drives.
+fn driven(listing: Str, reading: i32) -> List<i32> {
+  var machine = Machine(assemble([24], listing)), levels = List<i32>()
+  machine.run(1000, _ => reading, command => levels.push(command.level))
+  levels
+}
+
+test "a divisor is cleared by a test for zero" {
+  (sign, level) = each(("/", i32(-14)), ("%", i32(2)))
+  is_zero = each("r0 == 0", "r0 == r5", "r5 == r0")
+  listing = "r0 = sense\nif {is_zero} goto end\nr1 = 100 {sign} r0\ndrive 0 r1\nend:"
+  expect verdict(listing) == "accepted"
+  expect driven(listing, -7) == [level] and driven(listing, 0).is_empty()
+}
+
+test "the mean of the valid readings is accepted" {
+  expect verdict("""
+    top:
+    r2 = load 0 r0
+    if r2 < 0 goto skip
+    r3 = r3 + r2
+    r1 = r1 + 1
+    skip:
+    r0 = r0 + 1
+    if r0 < 24 goto top
+    if r1 == 0 goto end
+    r3 = r3 / r1
+    end:
+    """)
+    == "accepted"
+}
+
+test "where paths meet, a divisor is cleared if every path clears it" {
+  divide = "ok:\nr1 = 100 / r0"
+  expect verdict("r0 = sense\nif r0 > 0 goto ok\nif r0 < 0 goto ok\nstop\n{divide}") == "accepted"
+  expect verdict("r0 = sense\nif r0 != 0 goto ok\nr0 = 1\n{divide}") == "accepted"
+  expect verdict("r0 = sense\nif r0 != 0 goto ok\nr2 = 1\n{divide}")
+    == "instruction 3 {bad_divisor} any number"
+}
+
+test "a copy of a tested divisor stays cleared in a loop, unless the loop writes it" {
+  start = "r0 = sense\nif r0 == 0 goto end\nr1 = r0\ntop:\nr2 = 600 / r1"
+  rest = "r3 = r3 + 1\nif r3 < 24 goto top\nend:"
+  ranges = verify(assemble([], "{start}\n{rest}")).predictions.before(3) else panic("it's reached")
+  expect "{ranges.get(:r1)}" == "any number, but not 0" and not ranges.get(:r1).has(0)
+
+  countdown = "{start}\nr1 = r1 - 1\n{rest}"
+  expect verdict(countdown) == "instruction 3 {bad_divisor} any number"
+  expect driven(countdown, 1) fails :division_by_zero
+}
+
+test "a write ends what a test for zero showed" {
+  (write, reading) = each(("r0 * r0", i32(65_536)), ("r0 / 2", i32(1)))
+  listing = "r0 = sense\nif r0 == 0 goto end\nr0 = {write}\nr1 = 100 / r0\nend:"
+  expect verdict(listing).starts_with("instruction 3 {bad_divisor}")
+  expect driven(listing, reading) fails :division_by_zero
+}
+
+test "a new reading needs a new test for zero" {
+  expect verdict("r0 = sense\nif r0 == 0 goto end\nr0 = sense\nr1 = 100 / r0\nend:")
+    == "instruction 3 {bad_divisor} any number"
 }
 
 test "alignment keeps a record's last field inside the buffer" {
@@ -232,8 +296,6 @@ test "reversing a buffer from both ends is accepted" {
 
 // README.md names these, so that gardeners know how to get round them.
 test "some safe routines are turned away" {
-  expect verdict("r0 = sense\nif r0 == 0 goto end\nr1 = 1 / r0\nend:")
-    == "instruction 2 {bad_divisor} any number"
   expect verdict("r0 = sense\nr1 = r0\nif r1 <= 0 goto end\nr1 = 1 / r0\nend:")
     == "instruction 3 {bad_divisor} any number"
   expect verdict("store 0 0 1\nr0 = load 0 0\nr1 = 1 / r0")
