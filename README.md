@@ -34,7 +34,7 @@ That prints `water for 30 minutes`. With 8 in place of the 7, it prints `instruc
 | `Builder()`, then `finish()` | Builds a routine. `buffer(size)` declares a buffer, and `label()`, `place(label)` and `label_here()` make places to jump to. `finish` fails on a bad label or buffer. |
 | `Routine(buffer_sizes, instructions)` | Makes a routine from an upload that you've decoded yourself. It fails on a target or a buffer that doesn't exist. |
 | `verify(routine)` | Returns an `Accepted`, with the routine and its predictions, or fails with a `Rejection`, which has `at`, `instruction`, `hazard` and `ranges`. |
-| `predict(routine).before(at)` | Returns the ranges before an instruction, or none if no run gets there. `get(:r0)` gives one register's `low`, `high` and `bits`. |
+| `predict(routine).before(at)` | Returns the ranges before an instruction, or none if no run gets there. `get(:r0)` gives one register's `low`, `high`, `bits` and `skips_zero`, and its `has(n)` says whether a number is possible. |
 | `Machine(routine)` | The plain interpreter. `run(max_steps, sense, drive)` or `step(reading)` fails with a `Fault` on a bad index or divisor. |
 
 ## The machine
@@ -51,9 +51,17 @@ It has 16 registers, `:r0` to `:r15`, and the buffers that the routine declares.
 
 Results wrap, so the least number divided by -1 is itself. A quotient is rounded toward zero, and a remainder has its dividend's sign. A shift uses the low five bits of its distance, and a right shift keeps the sign. The verdict only holds for a controller that runs routines by these rules, with the registers cleared at each start.
 
+## Guarding a division
+A division or a remainder is accepted if its divisor is known not to be zero. That's known of a register:
+- on the side of an `:equal` or `:not_equal` branch where it differs from 0. The 0 may be a number, or a register that can only be 0, on either side of the comparison.
+- wherever its interval or its bits rule zero out.
+
+It stays known until the register is written, through other branches and loops, and a copy that's then made by `set` has it too. Where paths meet, it's kept if every path has it. Don't count on it after arithmetic, or after a store and a load: test the result again.
+
+Such a register's value doesn't have 0. If its `low`, `high` and `bits` alone would allow 0, then `skips_zero` is true, and it prints as in `-5 to 5, but not 0`.
+
 ## Safe routines that are turned away
-Each register has one interval and one set of known bits, and nothing else is remembered. So:
-- Test a divisor with `:greater` or `:less`. "Not zero" is a hole in the middle of an interval, which can't be recorded.
+Each register has one interval, one set of known bits and whether it may be zero, and nothing else is remembered. So:
 - Test the register that you go on to use, and not a copy of it.
 - Test or clamp a number after you load it, since a buffer may hold anything.
 - End a count with `:less` or `:greater`. With `:not_equal`, a step of 3 or a limit that isn't fixed looks as if it could be missed.
@@ -62,9 +70,9 @@ Each register has one interval and one set of known bits, and nothing else is re
 - In a timetable of ten or more entries, don't compare the clock with a number that may be past its limit. Clamp such a number to the clock's range first.
 
 ## How it widens
-Ranges are only widened where a jump goes backward. The first two times that a register grows there, it's just merged, and so is one that the loop doesn't compute. After that its moving end goes to the next number that the loop compares it with, caps it by or resets it to. A low end also stops at 1 and 0, and a high end that has no such number left tries each buffer's end. The 48th time, the register may be anything. src/widening.stet has the details.
+Ranges are only widened where a jump goes backward. The first two times that a register grows there, it's just merged, and so is one that the loop doesn't compute. After that its moving end goes to the next number that the loop compares it with, caps it by or resets it to. A low end also stops at 1 and 0, and a high end that has no such number left tries each buffer's end. The 48th time, the register may be anything. But widening never adds 0 to a register that hasn't had it, and gaining just 0 doesn't count as one of those times. src/widening.stet has the details.
 
-test/fleet.stet checks 3,000 routines of about 330 instructions, with nested loops, in about 0.4 seconds on one core, and fails if that takes over 5. At worst, the time grows with the square of an upload's size, so limit how many instructions and buffers it may have. One that's designed to be slow took 0.1 seconds with 300 instructions and 47 buffers, and 6 seconds with 8,000 instructions. The predictions take about 260 bytes for each instruction.
+test/fleet.stet checks 3,000 routines of about 330 instructions, with nested loops, in about 0.4 seconds on one core, and fails if that takes over 5. At worst, the time grows with the square of an upload's size, so limit how many instructions and buffers it may have. One that's designed to be slow took 0.1 seconds with 300 instructions and 47 buffers, and 6 seconds with 8,000 instructions. The predictions take about 320 bytes for each instruction.
 
 Limit the buffers' sizes too. A `Machine` takes about 36 bytes for each cell that's been written, and an accepted routine may fill every buffer that it declares.
 
@@ -73,7 +81,7 @@ These hold for every routine and every sequence of readings. A run is any number
 
 The verdict:
 - An accepted routine never indexes outside a buffer or divides by zero, and `accepted.routine` is the routine that was given.
-- At each step of a run, every register is from the `low` to the `high` that were predicted there, and fits the `bits`, including when arithmetic wraps. That's true of a rejected routine too.
+- At each step of a run, every register is from the `low` to the `high` that were predicted there, fits the `bits`, and isn't 0 if it was predicted not to be, including when arithmetic wraps. That's true of a rejected routine too.
 - `verify` and `predict` always end, and never panic, unless memory runs out.
 - A rejection names the first instruction in the routine that would fault for some registers within its predicted ranges, and gives those ranges.
 - Its `hazard` holds the range of that instruction's divisor, which has zero in it, or of its index, which reaches outside the buffer, along with that buffer and its size. If a run really faults there, the hazard has the number that caused it.
@@ -94,7 +102,7 @@ Where the proofs stop:
 - `run` is proved with callbacks that may give any reading, or fail with an error of their own, but that return and don't panic.
 
 ## What's only tested
-- That the predictions are tight enough to accept ordinary routines.
+- That the predictions are tight enough to accept ordinary routines. That includes the rules for guarding a division, which src/nonzero.tests holds against a separate model.
 - The speed. test/fleet.stet allows 5 seconds for each of three batches of 3,000 routines (safe, unsafe and full of tangled loops), and for one routine of 320,000 instructions. A routine that's designed to be slow may take longer than these. No test measures memory.
 - That each operation and comparison means what this page says, and that `run` asks a sensor just once for each `sense`. src/model.tests holds the interpreter against a separate model for these.
 - That `run` passes on a fault, or the failure of a `sense` or a `drive`, and where the machine is left after such a failure.

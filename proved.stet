@@ -47,6 +47,7 @@ pub proof fn register_fits_its_fields(machine: Machine, register: Register, bit:
 
   claim predict(machine.routine).before(machine.at)?.get(register) is some(value)
     and value.low <= number <= value.high
+    and (not value.skips_zero or number != 0)
     and ((value.bits.ones >> bit) & 1 == 0 or is_set)
     and ((value.bits.zeros >> bit) & 1 == 0 or not is_set)
 }

@@ -6,7 +6,7 @@ import ./instruction { register_count }
 import ./landmarks { Loop }
 import ./ranges { Ranges, admits, covers_advance, covers_jump, includes }
 import ./routine { Routine }
-import ./widening { Round, are_spent_registers_open, rounds_left }
+import ./widening { Round, are_spent_registers_open, rounds_left, zeros_left }
 
 // What the registers may hold at each place in a routine, in any run.
 pub type Predictions { ranges: List<Ranges?> }

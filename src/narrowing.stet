@@ -36,6 +36,10 @@ pub fn narrow(left: Value, condition: Condition, right: Value) -> Value? {
     }
   }
 
+  // A test for zero rules it out, and no branch brings it back.
+  claim if condition is :not_equal and right == Value.exactly(0) { not allows(result, 0) }
+  claim if not left.has(0) { not allows(result, 0) }
+
   match condition {
     :equal => (try left.within(right.low, right.high)).with_bits(right.bits)
     :not_equal => if right.low == right.high { without(left, right.low) } else { left }
@@ -48,12 +52,13 @@ pub fn narrow(left: Value, condition: Condition, right: Value) -> Value? {
   }
 }
 
-// An interval can't have a hole, so a number can only be taken off one of its ends.
+// A value can only skip 0, so any other number can only be taken off one of its ends.
 fn without(value: Value, number: i32) -> Value? {
   claim every x: i32 {
     if value.has(x) and x != number { allows(result, x) }
   }
 
+  if number == 0 { return value.without_zero() }
   if number == value.low { return value.at_least(try number.checked_add(1)) }
   if number == value.high { return value.at_most(try number.checked_sub(1)) }
   value

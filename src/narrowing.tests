@@ -1,4 +1,4 @@
-import ./samples { Cluster, between, spanning }
+import ./samples { Cluster, between, nonzero, spanning }
 
 fn only(number: i32) -> Value { Value.exactly(number) }
 
@@ -9,6 +9,12 @@ test narrow {
   between(0, 24, "?00"), :not_equal, only(24)       => between(0, 20, "?00")
   between(0, 9), :not_equal, only(5)                => between(0, 9)
   between(0, 9), :not_equal, between(0, 1)          => between(0, 9)
+  between(-9, 9), :not_equal, only(0)               => nonzero(-9, 9)
+  nonzero(-1, 9), :not_equal, only(-1)              => between(1, 9)
+  nonzero(-9, 9), :equal, only(0)                   => none
+  nonzero(-9, 9), :less, only(5)                    => nonzero(-9, 4)
+  nonzero(-9, 9), :less_or_equal, only(0)           => between(-9, -1)
+  nonzero(-9, 9), :shares_no_bits, only(1)          => nonzero(-8, 8, "?0")
   only(3), :not_equal, only(3)                      => none
   between(0, 9), :less, between(2, 5)               => between(0, 4)
   between(0, 9), :less_or_equal, between(2, 5)      => between(0, 5)

@@ -64,14 +64,20 @@ internal fn Ranges.absorb(edit self, other: Ranges) -> Bool {
   claim includes(self, old self) and includes(self, other)
   claim result or self == old self
   claim every at in 0..register_count {
-    if (old @values)[at] == Value.anything() { @values[at] == Value.anything() }
+    @values[at].has(0) == ((old @values)[at].has(0) or other.values[at].has(0))
+  }
+
+  claim every at in 0..register_count {
+    if (old @values)[at].filled() == Value.anything() { @values[at].filled() == Value.anything() }
   }
 
   var has_grown = false
   for at in 0..register_count {
     invariant every done in 0..at { @values[done].covers(other.values[done]) }
     invariant every each in 0..register_count {
-      if (old @values)[each] == Value.anything() { @values[each] == Value.anything() }
+      if (old @values)[each].filled() == Value.anything() {
+        @values[each].filled() == Value.anything()
+      }
     }
 
     if @values[at].covers(other.values[at]) { continue }

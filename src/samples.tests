@@ -20,6 +20,10 @@ pub fn between(low: i32, high: i32, bits: Str = "?") -> Value {
   Value.of(low, high, pattern(bits)) else panic("the sample is empty")
 }
 
+pub fn nonzero(low: i32, high: i32, bits: Str = "?") -> Value {
+  between(low, high, bits).without_zero() else panic("the sample is empty")
+}
+
 // The least value that has these three numbers.
 pub fn spanning(numbers: [i32; 3]) -> Value {
   Value.exactly(numbers[0]).merge(Value.exactly(numbers[1])).merge(Value.exactly(numbers[2]))

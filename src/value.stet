@@ -1,20 +1,30 @@
-// What's known about a register: a signed interval and known bits, which sharpen each other.
+// What's known about a register: a signed interval and known bits, which sharpen each other, and
+// whether it may be zero.
 
 import ./bits { Bits }
 
-// The numbers from `low` to `high` that fit `bits`. Where no number is possible, there's no Value.
-pub type Value { pub readonly low: i32, pub readonly high: i32, pub readonly bits: Bits }
-  where low <= high
+// The numbers from `low` to `high` that fit `bits`, apart from 0 if it's skipped. Where no number
+// is possible, there's no Value.
+pub type Value {
+  pub readonly low: i32,
+  pub readonly high: i32,
+  pub readonly bits: Bits,
+
+  // Whether 0 is ruled out, though the interval and the bits would allow it.
+  pub readonly skips_zero: Bool = false,
+} where low <= high
   // Each end is a number that the bits allow, so the bits can't sharpen the interval any further.
   claim @bits.has(@low) and @bits.has(@high)
+  claim if @skips_zero { @low < 0 < @high and @bits.has(0) }
 
 // Bits are only shown if they say more than the interval does.
 Value is Shown {
   fn text(self) -> Text {
     if @low == @high { return "{@low}" }
-    if self == Value.anything() { return "any number" }
-    if @bits == Bits.of_range(@low, @high) { return "{@low} to {@high}" }
-    "{@low} to {@high} with bits {@bits}"
+    ending = if @skips_zero { ", but not 0" } else { "" }
+    if @filled() == Value.anything() { return "any number{ending}" }
+    if @bits == Bits.of_range(@low, @high) { return "{@low} to {@high}{ending}" }
+    "{@low} to {@high} with bits {@bits}{ending}"
   }
 }
 
@@ -47,7 +57,21 @@ internal fn Value.of(low: i32, high: i32, bits: Bits) -> Value? {
   Value { low: least, high: greatest, bits: bits.intersect(Bits.of_range(least, greatest)) }
 }
 
-pub fn Value.has(self, number: i32) -> Bool { @low <= number <= @high and @bits.has(number) }
+pub fn Value.has(self, number: i32) -> Bool {
+  @low <= number <= @high and @bits.has(number) and not (@skips_zero and number == 0)
+}
+
+// All the numbers that the interval and the bits allow.
+internal fn Value.filled(self) -> Value { Value { ..self, skips_zero: false } }
+
+// Keeps every number but 0. If that's an end, the end moves.
+internal fn Value.without_zero(self) -> Value? {
+  claim every x: i32 { allows(result, x) == (@has(x) and x != 0) }
+
+  if @low == 0 { return Value.of(1, @high, @bits) }
+  if @high == 0 { return Value.of(@low, -1, @bits) }
+  Value { ..self, skips_zero: @filled().has(0) }
+}
 
 // Whether every number that `other` has is one of these too.
 internal fn Value.covers(self, other: Value) -> Bool {
@@ -55,11 +79,26 @@ internal fn Value.covers(self, other: Value) -> Bool {
     if result and other.has(x) { @has(x) }
   }
 
-  (@low <= other.low) & (other.high <= @high) & @bits.covers(other.bits)
+  (@low <= other.low)
+    & (other.high <= @high)
+    & @bits.covers(other.bits)
+    & (not @skips_zero or not other.has(0))
 }
 
-// Has the numbers of both. If each was sharp, so is the result.
+// Has the numbers of both, and only has 0 if one of them does.
 internal fn Value.merge(self, other: Value) -> Value {
+  claim every x: i32 {
+    if @has(x) or other.has(x) { result.has(x) }
+  }
+
+  claim result.has(0) == (@has(0) or other.has(0))
+
+  both = @span(other)
+  Value { ..both, skips_zero: both.has(0) and not @has(0) and not other.has(0) }
+}
+
+// The least interval and bits that have the numbers of both. If each was sharp, so is the result.
+fn Value.span(self, other: Value) -> Value {
   claim every x: i32 {
     if @has(x) or other.has(x) { result.has(x) }
   }
@@ -67,14 +106,14 @@ internal fn Value.merge(self, other: Value) -> Value {
   Value { low: min(@low, other.low), high: max(@high, other.high), bits: @bits.merge(other.bits) }
 }
 
-// Merges two cases, either of which may be impossible.
+// Spans two cases of an operation's result, either of which may be impossible.
 pub fn merge_cases(first: Value?, second: Value?) -> Value? {
   claim every x: i32 {
     if allows(first, x) or allows(second, x) { allows(result, x) }
   }
 
   one = first else return second
-  one.merge(second else return one)
+  one.span(second else return one)
 }
 
 // Keeps just the numbers from `low` to `high`.
@@ -83,7 +122,7 @@ internal fn Value.within(self, low: i32, high: i32) -> Value? {
     if @has(x) and low <= x <= high { allows(result, x) }
   }
 
-  Value.of(max(@low, low), min(@high, high), @bits)
+  @narrowed(max(@low, low), min(@high, high), @bits)
 }
 
 internal fn Value.at_least(self, low: i32) -> Value? {
@@ -108,5 +147,15 @@ internal fn Value.with_bits(self, bits: Bits) -> Value? {
     if @has(x) and bits.has(x) { allows(result, x) }
   }
 
-  Value.of(@low, @high, @bits.intersect(bits))
+  @narrowed(@low, @high, @bits.intersect(bits))
+}
+
+// Takes a new interval and new bits, and goes on skipping 0 if it did.
+fn Value.narrowed(self, low: i32, high: i32, bits: Bits) -> Value? {
+  claim every x: i32 {
+    allows(result, x) == (low <= x <= high and bits.has(x) and not (@skips_zero and x == 0))
+  }
+
+  value = try Value.of(low, high, bits)
+  if @skips_zero { value.without_zero() } else { value }
 }

@@ -1,4 +1,4 @@
-import ./samples { between, pattern, spanning }
+import ./samples { between, nonzero, pattern, spanning }
 
 test "known bits sharpen the interval" {
   value = between(1, 23, "?00")
@@ -37,11 +37,20 @@ test "a merge has both sides' numbers, and can't be sharpened" (first: [i32; 3],
   merged = spanning(first).merge(spanning(second))
   expect first.all(number => merged.has(number)) and second.all(number => merged.has(number))
   expect merged.covers(spanning(first)) and merged.covers(spanning(second))
-  expect Value.of(merged.low, merged.high, merged.bits) == merged
+  expect Value.of(merged.low, merged.high, merged.bits) == merged.filled()
+  expect merged.has(0) == (first.has(0) or second.has(0))
+}
+
+test "0 is only skipped if the interval and the bits would allow it" {
+  expect nonzero(-9, 9).skips_zero and not nonzero(-9, 9).has(0)
+  expect nonzero(0, 8, "?00") == between(4, 8, "?00") and nonzero(-9, 0) == between(-9, -1)
+  expect nonzero(-9, 9, "?1") == between(-9, 9, "?1") and nonzero(2, 9) == between(2, 9)
+  expect Value.exactly(0).without_zero() is none
 }
 
 expect not between(0, 8, "?0").covers(between(1, 2))
 expect not between(0, 8).covers(between(1, 9)) and not between(0, 8).covers(between(-1, 1))
+expect not nonzero(-9, 9).covers(between(0, 1)) and nonzero(-9, 9).covers(between(-9, 9, "?1"))
 expect merge_cases(none, between(1, 2)) == between(1, 2)
 expect merge_cases(between(1, 2), none) == between(1, 2)
 expect merge_cases(between(1, 2), between(5, 6)) == between(1, 6)
@@ -50,3 +59,6 @@ expect "{Value.exactly(-3)}" == "-3"
 expect "{Value.anything()}" == "any number"
 expect "{between(0, 23)}" == "0 to 23"
 expect "{between(0, 23, "?00")}" == "0 to 20 with bits 000000000000000000000000000???00"
+expect "{nonzero(-5, 5)}" == "-5 to 5, but not 0"
+expect "{nonzero(-4, 4, "?0")}" == "-4 to 4 with bits ???????????????????????????????0, but not 0"
+expect "{nonzero(0, 5)}" == "1 to 5"

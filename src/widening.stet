@@ -14,7 +14,7 @@ const first_widening_round = 2
 // farthest, so that a long timetable of comparisons doesn't use up all the rounds.
 const first_hurried_round = 32
 
-// In the last of these rounds, a register is taken to be anything, and so can't grow again.
+// In the last of these rounds, a register's interval and bits allow anything, and can't grow again.
 const max_rounds = 48
 
 pub type Round = u8 where it <= max_rounds
@@ -25,10 +25,17 @@ pub spec fn rounds_left(rounds: [Round; register_count]) -> Int {
   rounds.sum(round => max_rounds - Int(round))
 }
 
-// Whether each register that has no rounds left may be anything.
+// How many registers have yet to gain 0.
+pub spec fn zeros_left(known: Ranges) -> Int {
+  claim 0 <= result <= register_count
+
+  range_list(0, register_count).sum(at => Int(not known.values[at].has(0)))
+}
+
+// Whether each register that has no rounds left may be anything, except perhaps 0.
 pub spec fn are_spent_registers_open(known: Ranges, rounds: [Round; register_count]) -> Bool {
   every at in 0..register_count {
-    rounds[at] < max_rounds or known.values[at] == Value.anything()
+    rounds[at] < max_rounds or known.values[at].filled() == Value.anything()
   }
 }
 
@@ -44,8 +51,12 @@ pub fn widen(
 
   proved require are_spent_registers_open(known, rounds)
   claim includes(known, old known) and includes(known, arriving)
+  claim every at in 0..register_count {
+    known.values[at].has(0) == ((old known).values[at].has(0) or arriving.values[at].has(0))
+  }
+
   claim if result {
-    rounds_left(rounds) < rounds_left(old rounds)
+    rounds_left(rounds) + zeros_left(known) < rounds_left(old rounds) + zeros_left(old known)
   } else {
     known == old known and rounds == old rounds
   }
@@ -61,22 +72,36 @@ pub fn widen(
     }
 
     invariant are_spent_registers_open(known, rounds)
+    invariant rounds_left(rounds) + zeros_left(known) + Int(has_grown)
+      <= rounds_left(old rounds) + zeros_left(old known)
 
     (before, round) = (known.values[at], rounds[at])
     if before.covers(arriving.values[at]) { continue }
     has_grown = true
-    rounds[at] = round + 1
-    if rounds[at] == max_rounds {
-      known.values[at] = Value.anything()
+
+    // A register can only gain 0 once. If that took a round, it would be stretched too early.
+    if before.filled().covers(arriving.values[at]) {
+      known.values[at] = before.filled()
       continue
     }
 
-    // Stretching is left to the loop that computes the register, since that one has its landmarks.
+    rounds[at] = round + 1
     (register, merged) = (Register.all[at], before.merge(arriving.values[at]))
-    known.values[at] = if round < first_widening_round or not body.computes(register) {
+    wider = if rounds[at] == max_rounds {
+      Value.anything()
+    } else if round < first_widening_round or not body.computes(register) {
+      // Stretching is left to the loop that computes the register, since that one has its
+      // landmarks.
       merged
     } else {
       stretch(before, merged, body.landmarks(register), buffer_sizes, round >= first_hurried_round)
+    }
+
+    // Widening never adds 0. It has to arrive.
+    known.values[at] = if merged.has(0) {
+      wider
+    } else {
+      wider.without_zero() else panic("a wider value has the numbers of a narrower one")
     }
   }
 

@@ -1,7 +1,7 @@
 import random
 import ./analysis { predict }
 import ./listing { assemble }
-import ./samples { between }
+import ./samples { between, nonzero }
 
 // What's predicted for r0 at the routine's first store.
 fn stored_r0(listing: Str, buffer_sizes: [BufferSize] = [1]) -> Value? {
@@ -216,6 +216,18 @@ test "with no landmark, an end stops where safety needs it to" {
   expect stored_r0("r0 = 1000\ntop:\nstore 0 r0 0\nr0 = r0 / 2\nr0 = r0 + 1\ngoto top")
     == between(1, 1000)
   expect stored_r0("r0 = 1000\ntop:\nstore 0 r0 0\nr0 = r0 / 2\ngoto top") == between(0, 1000)
+}
+
+test "gaining 0 doesn't use up one of the plain merges" {
+  again = "r1 = sense\nif r1 > 0 goto top"
+  settings = "r0 = 1\n{again}\nr0 = 0\n{again}\nr0 = r0 + 5\ngoto top"
+  expect stored_r0("r0 = -2\ntop:\nstore 0 r0 0\n{settings}") == between(-2, 5)
+}
+
+test "a count that steps over 0 is stretched without it" {
+  expect stored_r0(
+    "r0 = -99\ntop:\nstore 0 r0 0\nstep:\nr0 = r0 + 1\nif r0 == 0 goto step\nif r0 < 50 goto top"
+  ) == nonzero(-99, 49)
 }
 
 test "two registers that chase each other run out of rounds" {

@@ -53,10 +53,20 @@ spec fn Search.has_rounds_in_order(self) -> Bool {
   }
 }
 
-// The search only goes back when it reaches a new place or spends a round, so this bounds how
-// often.
+// The search only goes back when it reaches a new place, spends a round or adds a 0, so this bounds
+// how often.
 spec fn Search.growth_left(self) -> Int {
   claim result >= 0
 
-  @ranges.count(ranges => ranges is none) + @rounds.sum(rounds => rounds_left(rounds))
+  @ranges.count(ranges => ranges is none)
+    + @rounds.sum(rounds => rounds_left(rounds))
+    + range_list(0, @ranges.size).sum(at => @zeros_left_at(at))
+}
+
+// Only a jump's target counts, since the ranges elsewhere are replaced.
+spec fn Search.zeros_left_at(self, at: Int) -> Int {
+  claim result >= 0
+
+  if @is_target.get(at) != true { return 0 }
+  if @ranges.get(at) is some(some(known)) { zeros_left(known) } else { register_count }
 }
