@@ -46,12 +46,48 @@ data Outage {}
 
 fn broken_sensor() -> i32 { fail Outage {} }
 
-test "a reading that fails is asked for again, and a command that fails isn't repeated" {
+test "a reading that fails is asked for again, and a command that fails is still to be sent" {
   var machine = Machine(Routine([], [:sense(:r0, 3), :drive(1, :register(:r0))]))
   expect machine.run(9, _ => broken_sensor(), _ => {}) fails Outage {}
   expect machine.at == 0
   expect machine.run(9, _ => 7, _ => { fail Outage {} }) fails Outage {}
-  expect machine.registers[0] == 7 and machine.has_stopped()
+  expect machine.registers[0] == 7 and machine.at == 1
+}
+
+// Notes the command, and fails if it's the second.
+fn flaky_drive(edit sent: List<(Actuator, i32)>, command: Command) {
+  sent.push((command.actuator, command.level))
+  if sent.size == 2 { fail Outage {} }
+}
+
+test "a valve is told again to close if that failed, and isn't told again to open" {
+  var machine = Machine(assemble([], "drive 0 1\ndrive 0 0\ndrive 1 5"))
+  var sent = List<(Actuator, i32)>()
+  expect machine.run(10, _ => 0, command => flaky_drive(edit sent, command)) fails Outage {}
+  expect machine.at == 1
+  machine.run(10, _ => 0, command => flaky_drive(edit sent, command))
+  expect machine.has_stopped() and sent == [(0, 1), (0, 0), (0, 0), (1, 5)]
+}
+
+test "a command that keeps failing is sent by each run, with no new reading" {
+  var machine = Machine(assemble([], "r0 = sense\ndrive 2 r0"))
+  var readings = 0, sent = List<Command>()
+  for _ in 0..3 {
+    expect machine.run(
+      10,
+      _ => {
+        readings += 1
+        40
+      },
+      command => {
+        sent.push(command)
+        fail Outage {}
+      },
+    ) fails Outage {}
+  }
+
+  expect readings == 1 and machine.at == 1
+  expect sent == List.filled(3, Command { actuator: 2, level: 40 })
 }
 
 test "a fault ends a run, and the next run meets it again" {
