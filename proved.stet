@@ -159,6 +159,10 @@ pub fn run_on_hardware(edit machine: Machine, max_steps: Size) {
     Hardware.drive.calls.size == Machine.step.calls.count(call => call.result is some(some(_)))
   }
 
+  // However the call ends, the machine has gone past just as many commands as the hardware took.
+  claim Hardware.drive.calls.count(call => call.result is some(_))
+    == Machine.step.calls.count(call => call.result is some(some(_)))
+
   machine.run(max_steps, sensor => Hardware.sense(sensor), command => Hardware.drive(command))
 }
 

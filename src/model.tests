@@ -3,13 +3,16 @@
 
 import random { Rng }
 import ./instruction { Condition, Instruction, Operand, Operation, Register }
-import ./machine { Machine }
+import ./machine { Fault, Machine }
 import ./routine { BufferSize, Routine }
 
-// What a controller sees of a run.
+// What a controller sees of a run, including the calls that failed.
 data Trace { sensors: List<Int> = [], commands: List<(Int, Int)> = [], faults: List<Mishap> = [] }
 
-type Mishap = divided_by_zero | went_outside(Int, Int)
+// Each bit says whether one call of `sense`, or of `drive`, fails. They repeat after 64 calls.
+type Outages = u64
+
+type Mishap = divided_by_zero | went_outside(Int, Int) | sense_failed | drive_failed
 
 data Store { buffer: Int, index: Int, number: Int }
 
@@ -17,6 +20,7 @@ type Model {
   at: Int = 0,
   registers: [Int; 16] = [0; 16],
   stores: List<Store> = [],
+  outages: Outages,
   trace: Trace = Trace {},
 
   // How many loads found a cell that had been written more than once.
@@ -24,10 +28,18 @@ type Model {
 }
 
 // Notes that the sensor was asked, and gives a reading that differs each time.
-fn next_reading(edit asked: List<Int>, sensor: Int) -> i32 {
+fn next_reading(edit asked: List<Int>, sensor: Int, outages: Outages) -> i32 fails Mishap {
   asked.push(sensor)
+  if is_out(outages, asked.size) { fail :sense_failed }
   i32((sensor + 5 * asked.size) % 9 - 2)
 }
+
+fn send(edit sent: List<(Int, Int)>, command: (Int, Int), outages: Outages) fails Mishap {
+  sent.push(command)
+  if is_out(outages, sent.size) { fail :drive_failed }
+}
+
+fn is_out(outages: Outages, call: Size) -> Bool { (outages >> (call % 64)) & 1 == 1 }
 
 fn wrap(number: Int) -> Int { (number + (1 << 31)).floor_mod(1 << 32) - (1 << 31) }
 
@@ -82,21 +94,20 @@ fn Model.fault(self, instruction: Instruction) -> Mishap? {
   none
 }
 
-fn Model.run(edit self, instructions: [Instruction], max_steps: Size) {
+// An instruction that fails, for whatever reason, is left to be tried again.
+fn Model.run(edit self, instructions: [Instruction], max_steps: Size) fails Mishap {
   for _ in 0..max_steps {
     instruction = instructions.get(@at) else return
-    if @fault(instruction) is some(fault) {
-      @trace.faults.push(fault)
-      return
-    }
+    if @fault(instruction) is some(fault) { fail fault }
 
-    @at += 1
+    var next = @at + 1
     match instruction {
       :set(into, value) => @registers[Int(into)] = @number(value)
       :compute(into, left, operation, right) =>
         @registers[Int(into)] = outcome(@number(left), operation, @number(right))
-      :sense(into, sensor) => @registers[Int(into)] = next_reading(edit @trace.sensors, sensor)
-      :drive(actuator, level) => @trace.commands.push((actuator, @number(level)))
+      :sense(into, sensor) =>
+        @registers[Int(into)] = next_reading(edit @trace.sensors, sensor, @outages)
+      :drive(actuator, level) => send(edit @trace.commands, (actuator, @number(level)), @outages)
       :load(into, buffer, index) => {
         found = @stores.filter(store => store.buffer == buffer and store.index == @number(index))
         if found.size > 1 { @overwritten_loads += 1 }
@@ -104,24 +115,27 @@ fn Model.run(edit self, instructions: [Instruction], max_steps: Size) {
       }
       :store(buffer, index, value) =>
         @stores.push(Store { buffer, index: @number(index), number: @number(value) })
-      :jump(target) => @at = target
+      :jump(target) => next = target
       :branch(left, condition, right, target) => {
-        if is_met(@registers[Int(left)], condition, @number(right)) { @at = target }
+        if is_met(@registers[Int(left)], condition, @number(right)) { next = target }
       }
-      :stop => @at = instructions.size
+      :stop => next = instructions.size
     }
+
+    @at = next
   }
 }
 
-fn run_real(edit real: Machine, edit trace: Trace, max_steps: Size) {
+fn run_real(edit real: Machine, edit trace: Trace, max_steps: Size, outages: Outages) {
   real.run(
     max_steps,
-    sensor => next_reading(edit trace.sensors, sensor),
-    command => trace.commands.push((command.actuator, command.level)),
-  ) catch fault {
-    trace.faults.push(match fault {
-      :division_by_zero => :divided_by_zero
-      :outside_buffer(buffer, index) => :went_outside(buffer, index)
+    sensor => next_reading(edit trace.sensors, sensor, outages),
+    command => send(edit trace.commands, (command.actuator, command.level), outages),
+  ) catch problem {
+    trace.faults.push(match problem {
+      Fault(:division_by_zero) => :divided_by_zero
+      Fault(:outside_buffer(buffer, index)) => :went_outside(buffer, index)
+      Mishap(outage) => outage
     })
   }
 }
@@ -169,11 +183,13 @@ fn run_both(edit rng: Rng) -> Model {
   var instructions = List.filled_by(size, _ => any_instruction(edit rng, size))
   instructions.push(:jump(0))
 
-  var real = Machine(Routine(buffer_sizes, instructions)), trace = Trace {}, model = Model {}
+  outages: Outages = if rng.chance(0.5) { 0 } else { rng.next() & rng.next() }
+  var real = Machine(Routine(buffer_sizes, instructions)), trace = Trace {}
+  var model = Model { outages }
   for _ in 0..6 {
     max_steps = Size(rng.below(50))
-    run_real(edit real, edit trace, max_steps)
-    model.run(instructions, max_steps)
+    run_real(edit real, edit trace, max_steps, outages)
+    model.run(instructions, max_steps) catch mishap { model.trace.faults.push(mishap) }
     expect trace == model.trace and real.at == model.at
     expect real.registers.map(number => Int(number)) == model.registers[..]
   }
@@ -192,6 +208,8 @@ test "the random runs include plenty of each event, and of cells that are writte
   expect runs.count(run => run.overwritten_loads > 0) >= 50
   expect runs.count(run => run.trace.sensors.size > 1) >= 50
   expect runs.count(run => run.trace.commands.size > 1) >= 50
+  expect runs.count(run => run.trace.faults.has(:sense_failed)) >= 20
+  expect runs.count(run => run.trace.faults.has(:drive_failed)) >= 20
   expect runs.count(run => run.trace.faults.has(:divided_by_zero)) >= 20
   expect runs.count(run => run.trace.faults.any(fault => fault is :went_outside(_, _))) >= 20
 }
