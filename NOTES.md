@@ -3,7 +3,6 @@
 ## Open questions about the spec
 - **May a routine run forever?** The spec only says that the *analysis* ends. Control routines often loop for good, so an endless one is accepted if it's safe, and a controller decides how many steps to give it.
 - **What may a sensor report?** "Whatever the sensors report" is taken to mean any 32-bit number, and a different one at each reading. A sensor can't be given a range, so a routine has to test or clamp what it reads.
-- **Should a command be sent again if `drive` fails?** Today it isn't. If "close the valve" fails and the controller just calls `run` again, the valve stays open. Repeating it would instead risk a second dose of something that did happen.
 - **Should the package limit what an upload may cost?** Today the controller has to. A crafted upload can take seconds to verify, and an accepted one of three instructions can fill the memory as it runs. README.md has the figures. A limit would turn away some safe routines.
 - **How many safe routines may be turned away?** Those in README.md's list are.
 - **Should a label or a buffer from another builder always be refused?** Today it's taken for this builder's own of the same number, if there is one. The routine is still safe, but it may jump to the wrong place or read the wrong buffer.
@@ -15,6 +14,7 @@
 4. The verifier always answers. No upload makes it loop forever or crash.
 5. A rejection names an instruction that couldn't be proved safe, with the ranges that were known there.
 6. Ordinary safe routines are accepted, and a few thousand of them, of a few hundred instructions each, are checked in seconds. Dividing by a register that's known not to be zero, as README.md defines that, is never a reason to reject one.
+7. `run` never goes past a command until `drive` has taken it without failing.
 
 ## Other rules
 - An instruction that the verifier can show is never reached is never a reason to reject a routine.
@@ -25,4 +25,3 @@
 - Instructions, buffers and labels are numbered from 0 in messages.
 - A label that's never jumped to needn't be placed. A label from another builder is only noticed if this one hasn't made that many. Either way, the routine that's verified is the one that runs.
 - A fault leaves the machine at the faulty instruction, and a step of a machine that has stopped does nothing.
-- If a controller's `sense` fails, the machine stays at that instruction, and the next `run` asks again. If its `drive` fails, the machine has already moved on, so the command isn't repeated.

@@ -51,6 +51,11 @@ It has 16 registers, `:r0` to `:r15`, and the buffers that the routine declares.
 
 Results wrap, so the least number divided by -1 is itself. A quotient is rounded toward zero, and a remainder has its dividend's sign. A shift uses the low five bits of its distance, and a right shift keeps the sign. The verdict only holds for a controller that runs routines by these rules, with the registers cleared at each start.
 
+## When the hardware fails
+If a controller's `sense` or `drive` fails, `run` passes the failure on at once, and leaves the machine at that instruction, with its registers and cells unchanged. The next `run` first asks the same sensor, or sends the same command. A command whose `drive` succeeded isn't sent again.
+
+So a command that took effect, and then failed, is repeated. A controller that doesn't want the repeat should handle the failure inside its own `drive`. One that calls `step` gets each command once, as the machine moves on, and has to deliver it.
+
 ## Guarding a division
 A division or a remainder is accepted if its divisor is known not to be zero. That's known of a register:
 - on the side of an `:equal` or `:not_equal` branch where it differs from 0. The 0 may be a number, or a register that can only be 0, on either side of the comparison.
@@ -90,7 +95,9 @@ The verdict:
 The interpreter:
 - Registers and cells start at 0. A load gives the last number that was stored in that very cell, and nothing is ever written outside a buffer.
 - A step does what its instruction says. It faults only on a bad index or divisor, says which, and then changes no register or cell.
-- `run` takes the steps that it's given, unless the routine stops or something fails. A `sense` gets the latest reading, from its own sensor. `drive` gets each of the routine's commands and no others, and in a call that succeeds it gets each just once.
+- `run` takes the steps that it's given, unless the routine stops or something fails. A `sense` gets the latest reading, from its own sensor.
+- `run` never goes past a command until `drive` has taken it without failing. `drive` only gets the command that the machine is at, and gets it just once in a call. If `drive` succeeds, the machine moves on.
+- If `drive` fails, `run` fails without another step or callback. After a `sense` or a `drive` has failed, the machine is as it was before that instruction.
 
 Making a routine:
 - `Routine(…)` keeps the instructions and buffers as they're given, and fails exactly when a target or a buffer doesn't exist.
@@ -105,7 +112,7 @@ Where the proofs stop:
 - That the predictions are tight enough to accept ordinary routines. That includes the rules for guarding a division, which src/nonzero.tests holds against a separate model.
 - The speed. test/fleet.stet allows 5 seconds for each of three batches of 3,000 routines (safe, unsafe and full of tangled loops), and for one routine of 320,000 instructions. A routine that's designed to be slow may take longer than these. No test measures memory.
 - That each operation and comparison means what this page says, and that `run` asks a sensor just once for each `sense`. src/model.tests holds the interpreter against a separate model for these.
-- That `run` passes on a fault, or the failure of a `sense` or a `drive`, and where the machine is left after such a failure.
+- That `run` passes on a fault or the failure of a `sense`, and that a controller gets its own error back unchanged.
 - That each builder call adds the right instruction, and that `finish` only fails on a real mistake.
 - The wording of messages, including how a hazard is printed.
 

@@ -140,7 +140,7 @@ pub fn run_on_hardware(edit machine: Machine, max_steps: Size) {
 
   // Each step starts where the last one left off, and only the steps change the machine.
   claim before Machine.step(stepped, _) { is_as_last_left(stepped, old machine) }
-  claim if succeeds { is_as_last_left(machine, old machine) }
+  claim if succeeds or fails Outage(_) { is_as_last_left(machine, old machine) }
 
   // A `sense` gets the latest reading, which came from its own sensor.
   claim before Machine.step(stepped, reading) {
@@ -149,19 +149,30 @@ pub fn run_on_hardware(edit machine: Machine, max_steps: Size) {
     }
   }
 
-  // The hardware gets each of the routine's commands once, and no others.
+  // The hardware only gets the command that the machine is at, and takes it before the machine goes
+  // on. So if it fails, the next call starts with the same command.
   claim before Hardware.drive(command) {
-    last Machine.step returned some(given) and given == command
+    (Machine.step never called and command_due(old machine) == command)
+      or (last Machine.step(left) returned _ and command_due(left) == command)
   }
 
-  claim after Machine.step returned some(given) { Hardware.drive(given) called }
-  claim if succeeds {
-    Hardware.drive.calls.size == Machine.step.calls.count(call => call.result is some(some(_)))
+  claim before Machine.step(stepped, _) {
+    if command_due(stepped) is some(due) {
+      last Hardware.drive(taken) returned _
+        and taken == due
+        and Hardware.drive.calls.size == commands_passed() + 1
+    }
   }
+
+  // Each command is sent once, and a failure ends the call.
+  claim before Hardware.drive(_) { Hardware.drive.calls.size == commands_passed() }
+  claim before Hardware.sense(_) { Hardware.drive never failed _ }
+  claim before Machine.step(_, _) { Hardware.drive never failed _ }
+  claim if Hardware.drive failed _ { fails Outage }
+  claim if succeeds { Hardware.drive.calls.size == commands_passed() }
 
   // However the call ends, the machine has gone past just as many commands as the hardware took.
-  claim Hardware.drive.calls.count(call => call.result is some(_))
-    == Machine.step.calls.count(call => call.result is some(some(_)))
+  claim Hardware.drive.calls.count(call => call.result is not none) == commands_passed()
 
   machine.run(max_steps, sensor => Hardware.sense(sensor), command => Hardware.drive(command))
 }
@@ -169,4 +180,13 @@ pub fn run_on_hardware(edit machine: Machine, max_steps: Size) {
 spec fn is_as_last_left(machine: Machine, at_first: Machine) -> Bool {
   (Machine.step never called and identical(machine, at_first))
     or (last Machine.step(left) returned _ and identical(machine, left))
+}
+
+spec fn command_due(machine: Machine) -> Command? {
+  :drive(actuator, level) = try machine.routine.instructions.get(machine.at) else return none
+  Command { actuator, level: machine.read(level) }
+}
+
+spec fn commands_passed() -> Int {
+  Machine.step.calls.count(call => call.result is some(some(_)))
 }

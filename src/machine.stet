@@ -70,7 +70,7 @@ pub fn Machine.new(take routine: Routine) -> Machine {
 pub fn Machine.has_stopped(self) -> Bool { @at >= @routine.instructions.size }
 
 // Runs until the routine stops, or for `max_steps` instructions. Another call carries on from
-// there.
+// there. If `sense` or `drive` fails, the machine stays at that instruction, to try it again.
 pub fn Machine.run<E>(
   edit self,
   max_steps: Size,
@@ -80,7 +80,10 @@ pub fn Machine.run<E>(
   for _ in 0..max_steps {
     next = @routine.instructions.get(@at) else return
     reading = if next is :sense(_, sensor) { sense(sensor) } else { 0 }
-    if @step(reading) is some(command) { drive(command) }
+
+    // The command goes out before the step, so that the machine can't get past one that fails.
+    if next is :drive(actuator, level) { drive(Command { actuator, level: @read(level) }) }
+    _ = @step(reading)
   }
 }
 

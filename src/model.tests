@@ -178,12 +178,11 @@ fn any_instruction(edit rng: Rng, size: Size) -> Instruction {
 }
 
 // Gives both a random routine in a few turns of different lengths, and compares them after each.
-fn run_both(edit rng: Rng) -> Model {
+fn run_both(edit rng: Rng, outages: Outages = 0) -> Model {
   size = Size(rng.between(1, 40))
   var instructions = List.filled_by(size, _ => any_instruction(edit rng, size))
   instructions.push(:jump(0))
 
-  outages: Outages = if rng.chance(0.5) { 0 } else { rng.next() & rng.next() }
   var real = Machine(Routine(buffer_sizes, instructions)), trace = Trace {}
   var model = Model { outages }
   for _ in 0..6 {
@@ -208,10 +207,26 @@ test "the random runs include plenty of each event, and of cells that are writte
   expect runs.count(run => run.overwritten_loads > 0) >= 50
   expect runs.count(run => run.trace.sensors.size > 1) >= 50
   expect runs.count(run => run.trace.commands.size > 1) >= 50
-  expect runs.count(run => run.trace.faults.has(:sense_failed)) >= 20
-  expect runs.count(run => run.trace.faults.has(:drive_failed)) >= 20
   expect runs.count(run => run.trace.faults.has(:divided_by_zero)) >= 20
   expect runs.count(run => run.trace.faults.any(fault => fault is :went_outside(_, _))) >= 20
+}
+
+// About one call in four fails.
+fn run_both_with_outages(edit rng: Rng) -> Model {
+  outages = rng.next() & rng.next()
+  run_both(edit rng, outages)
+}
+
+test "the interpreter agrees with the model when the hardware fails" (seed: u64) {
+  var rng = random.new(seed)
+  for _ in 0..5 { _ = run_both_with_outages(edit rng) }
+}
+
+test "the runs with outages include plenty of each kind" {
+  var rng = random.new(1)
+  runs = List.filled_by(300, _ => run_both_with_outages(edit rng))
+  expect runs.count(run => run.trace.faults.has(:sense_failed)) >= 20
+  expect runs.count(run => run.trace.faults.has(:drive_failed)) >= 20
 }
 
 fn expect_same_meanings(left: i32, right: i32) {
