@@ -37,6 +37,8 @@ That prints `water for 30 minutes`. With 8 in place of the 7, it prints `instruc
 | `predict(routine).before(at)` | Returns the ranges before an instruction, or none if no run gets there. `get(:r0)` gives one register's `low`, `high`, `bits` and `skips_zero`, and its `has(n)` says whether a number is possible. |
 | `Machine(routine)` | The plain interpreter. `run(max_steps, sense, drive)` or `step(reading)` fails with a `Fault` on a bad index or divisor. |
 
+A label or a buffer means something only to the builder that made it, and a mix-up may go unnoticed. One from another builder is taken for this builder's own of the same number, if there is one. The routine that's verified is still the one that runs, but it may jump to the wrong place or use the wrong buffer.
+
 ## The machine
 It has 16 registers, `:r0` to `:r15`, and the buffers that the routine declares. Registers and cells hold signed 32-bit numbers, and start at 0. An operand is `:register(r)` or `:number(n)`.
 
@@ -50,6 +52,8 @@ It has 16 registers, `:r0` to `:r15`, and the buffers that the routine declares.
 | `jump(label)`, `stop()` | Jumps, or ends the run, as going past the last instruction does. |
 
 Results wrap, so the least number divided by -1 is itself. A quotient is rounded toward zero, and a remainder has its dividend's sign. A shift uses the low five bits of its distance, and a right shift keeps the sign. The verdict only holds for a controller that runs routines by these rules, with the registers cleared at each start.
+
+A sensor may report any 32-bit number, and a different one each time, so a routine has to test or clamp what it reads. A safe routine that never stops is accepted, and the controller decides how many steps to give it.
 
 ## When the hardware fails
 If a controller's `sense` or `drive` fails, `run` passes the failure on at once, and leaves the machine at that instruction, with its registers and cells unchanged. The next `run` first asks the same sensor, or sends the same command. A command whose `drive` succeeded isn't sent again.
@@ -66,7 +70,7 @@ It stays known until the register is written, through other branches and loops, 
 Such a register's value doesn't have 0. If its `low`, `high` and `bits` alone would allow 0, then `skips_zero` is true, and it prints as in `-5 to 5, but not 0`.
 
 ## Safe routines that are turned away
-Each register has one interval, one set of known bits and whether it may be zero, and nothing else is remembered. So:
+Each register has one interval, one set of known bits and whether it may be zero, and nothing else is remembered. So a safe routine may be turned away unless it keeps to these:
 - Test the register that you go on to use, and not a copy of it.
 - Test or clamp a number after you load it, since a buffer may hold anything.
 - End a count with `:less` or `:greater`. With `:not_equal`, a step of 3 or a limit that isn't fixed looks as if it could be missed.
@@ -76,6 +80,9 @@ Each register has one interval, one set of known bits and whether it may be zero
 
 ## How it widens
 Ranges are only widened where a jump goes backward. The first two times that a register grows there, it's just merged, and so is one that the loop doesn't compute. After that its moving end goes to the next number that the loop compares it with, caps it by or resets it to. A low end also stops at 1 and 0, and a high end that has no such number left tries each buffer's end. The 48th time, the register may be anything. But widening never adds 0 to a register that hasn't had it, and gaining just 0 doesn't count as one of those times. src/widening.stet has the details.
+
+## Limiting an upload
+Limiting what an upload may cost is the controller's job. The package sets no limit on time or memory.
 
 test/fleet.stet checks 3,000 routines of about 330 instructions, with nested loops, in about 0.4 seconds on one core, and fails if that takes over 5. At worst, the time grows with the square of an upload's size, so limit how many instructions and buffers it may have. One that's designed to be slow took 0.1 seconds with 300 instructions and 47 buffers, and 6 seconds with 8,000 instructions. The predictions take about 320 bytes for each instruction.
 
