@@ -241,6 +241,9 @@ fn shift_by(value: Value, direction: Direction, distance: Distance) -> Value? {
   match direction {
     :left => {
       factor = 1 << distance
+
+      // This spares a long search, which a program that imports the package would have to repeat.
+      prove every x: i32 { x <<% distance == i32.wrap(x * factor) }
       wrapped(value.low * factor, value.high * factor, value.bits.shift_left(distance))
     }
     :right =>
