@@ -14,7 +14,7 @@ None.
 
 ## Other rules
 - An instruction that the verifier can show is never reached is never a reason to reject a routine.
-- Only `:equal` and `:not_equal` against 0 rule zero out of the middle of a range. Being equal to a register that skips 0, or sharing bits with a mask, doesn't.
+- A register doesn't come to skip 0 by being equal to one that does, or by sharing bits with a mask.
 - A buffer may have from 0 to 2^31 cells, which is all that an index can reach. The interpreter only keeps the cells that were written.
 - Declaring dozens of buffers of different sizes, even unused ones, can get a safe loop turned away, since widening spends a round on each size.
 - Sensor and actuator numbers, and the levels that are driven, aren't checked. They're the controller's business.

@@ -103,7 +103,7 @@ The interpreter:
 - Registers and cells start at 0. A load gives the last number that was stored in that very cell, and nothing is ever written outside a buffer.
 - A step does what its instruction says. It faults only on a bad index or divisor, says which, and then changes no register or cell.
 - `run` takes the steps that it's given, unless the routine stops or something fails. A `sense` gets the latest reading, from its own sensor.
-- `run` never goes past a command until `drive` has taken it without failing. `drive` only gets the command that the machine is at, and gets it just once in a call. If `drive` succeeds, the machine moves on.
+- `run` never goes past a command until `drive` has taken it without failing. `drive` only gets the command that the machine is at, and if it succeeds, the machine moves on without sending that command again.
 - If `drive` fails, `run` fails without another step or callback. After a `sense` or a `drive` has failed, the machine is as it was before that instruction.
 
 Making a routine:
