@@ -7,6 +7,7 @@ must only panic explicitly
 import ./src/analysis
 import ./src/bits
 import ./src/builder
+import ./src/declaration
 import ./src/instruction
 import ./src/machine
 import ./src/ranges
@@ -48,7 +49,8 @@ pub type Operation = instruction.Operation
 pub type Condition = instruction.Condition
 pub type Instruction = instruction.Instruction
 
-pub type BufferSize = routine.BufferSize
+pub type BufferSize = declaration.BufferSize
+pub type Declaration = declaration.Declaration
 pub type Routine = routine.Routine
 pub type Malformed = routine.Malformed
 

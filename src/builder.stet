@@ -1,9 +1,10 @@
 // Builds a routine by calls, with labels in place of positions.
 
+import ./declaration { BufferSize }
 import ./instruction {
   Actuator, Buffer, Condition, Instruction, Operand, Operation, Register, Sensor,
 }
-import ./routine { BufferSize, Malformed, Routine }
+import ./routine { Malformed, Routine }
 
 // A place to jump to. It only has a meaning to the builder that made it.
 pub type Label { number: Size }

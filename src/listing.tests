@@ -1,8 +1,9 @@
 // Lets a test write a routine as a listing, with one instruction or label on each line.
 
 import ./builder { Builder, Label }
+import ./declaration { BufferSize }
 import ./instruction { Condition, Operand, Operation, Register }
-import ./routine { BufferSize, Routine }
+import ./routine { Routine }
 
 // These are in the order of their types' cases.
 const operations = ["+", "-", "*", "/", "%", "min", "max", "&", "|", "^", "<<", ">>"]

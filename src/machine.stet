@@ -22,6 +22,8 @@ pub type Machine {
   claim every cell, _ in @cells {
     cell.0 < @routine.buffer_sizes.size and 0 <= cell.1 < @routine.buffer_sizes[cell.0]
   }
+  // Nor is anything written to a table.
+  claim every cell, _ in @cells { @routine.buffers.get(cell.0) is some(:buffer(_, _)) }
   // However a machine has been run, it's within any predictions that hold for its routine. Only
   // this claim knows of them: the interpreter's code doesn't.
   claim every predictions: Predictions {
@@ -30,7 +32,7 @@ pub type Machine {
 
 // The number that a load of this cell would give.
 pub spec fn Machine.held_in(self, buffer: Buffer, index: i32) -> i32 {
-  @cells.get((buffer, index)) else 0
+  @cells.get((buffer, index)) else @routine.buffers.get(buffer)?.starting_number(index) else 0
 }
 
 pub data Command { actuator: Actuator, level: i32 }
@@ -61,7 +63,14 @@ pub fn Machine.new(take routine: Routine) -> Machine {
   claim result.routine == old routine and result.at == 0
   claim result.registers == [0; register_count]
   claim every buffer: Buffer {
-    every index: i32 { result.held_in(buffer, index) == 0 }
+    every index: i32 {
+      if result.routine.buffers.get(buffer) is some(:buffer(_, numbers) | :table(numbers))
+          and 0 <= index < numbers.size {
+        result.held_in(buffer, index) == numbers[index]
+      } else {
+        result.held_in(buffer, index) == 0
+      }
+    }
   }
 
   Machine { routine }
@@ -142,7 +151,10 @@ pub fn Machine.step(edit self, reading: i32) -> Command? fails Fault {
     }
     :sense(into, _) => @registers[Int(into)] = reading
     :drive(actuator, level) => command = Command { actuator, level: @read(level) }
-    :load(into, buffer, index) => @registers[Int(into)] = @cells.get(@cell(buffer, index)) else 0
+    :load(into, buffer, index) => {
+      cell = @cell(buffer, index)
+      @registers[Int(into)] = @cells.get(cell) else @routine.buffers[buffer].starting_number(cell.1)
+    }
     :store(buffer, index, value) => @cells[@cell(buffer, index)] = @read(value)
     :jump(target) => next = target
     :branch(left, condition, right, target) => {

@@ -2,9 +2,10 @@
 // code with it: it computes in Ints, and keeps a log of the stores in place of the cells.
 
 import random { Rng }
+import ./declaration { Declaration }
 import ./instruction { Condition, Instruction, Operand, Operation, Register }
 import ./machine { Fault, Machine }
-import ./routine { BufferSize, Routine }
+import ./routine { Routine }
 
 // What a controller sees of a run, including the calls that failed.
 data Trace { sensors: List<Int> = [], commands: List<(Int, Int)> = [], faults: List<Mishap> = [] }
@@ -111,7 +112,8 @@ fn Model.run(edit self, instructions: [Instruction], max_steps: Size) fails Mish
       :load(into, buffer, index) => {
         found = @stores.filter(store => store.buffer == buffer and store.index == @number(index))
         if found.size > 1 { @overwritten_loads += 1 }
-        @registers[Int(into)] = found.last()?.number else 0
+        @registers[Int(into)] =
+          found.last()?.number else starting_numbers[buffer].get(@number(index)) else 0
       }
       :store(buffer, index, value) =>
         @stores.push(Store { buffer, index: @number(index), number: @number(value) })
@@ -140,7 +142,15 @@ fn run_real(edit real: Machine, edit trace: Trace, max_steps: Size, outages: Out
   }
 }
 
-const buffer_sizes: List<BufferSize> = [1 << 31, 1 << 31, 3]
+const buffer_sizes = [1 << 31, 1 << 31, 3, 4]
+const starting_numbers: List<List<i32>> = [[], [7, -9, 256], [1], [3, 0, -1, 2]]
+
+const buffers: List<Declaration> = [
+  :buffer(buffer_sizes[0], starting_numbers[0]),
+  :buffer(buffer_sizes[1], starting_numbers[1]),
+  :buffer(buffer_sizes[2], starting_numbers[2]),
+  :table(starting_numbers[3]),
+]
 
 // There are few enough that a cell is often used again, and they're alike in their low bits.
 const numbers: List<i32> = [0, 1, 2, 3, 256, 65_536, 1 << 30, i32.max_value()]
@@ -170,7 +180,8 @@ fn any_instruction(edit rng: Rng, size: Size) -> Instruction {
     2..=9 => :compute(register, operand, operation, any_operand(edit rng))
     10..=12 => :sense(register, device)
     13..=15 => :drive(device, operand)
-    16..=24 => :load(register, buffer, any_index(edit rng))
+    16..=24 =>
+      :load(register, if buffer == 2 { 2 + device % 2 } else { buffer }, any_index(edit rng))
     25..=35 => :store(buffer, any_index(edit rng), operand)
     36..=38 => :branch(register, Condition.all[rng.below(Condition.all.size)], operand, target)
     else => if rng.chance(0.5) { :jump(target) } else { :stop }
@@ -183,7 +194,7 @@ fn run_both(edit rng: Rng, outages: Outages = 0) -> Model {
   var instructions = List.filled_by(size, _ => any_instruction(edit rng, size))
   instructions.push(:jump(0))
 
-  var real = Machine(Routine(buffer_sizes, instructions)), trace = Trace {}
+  var real = Machine(Routine.declaring(buffers, instructions)), trace = Trace {}
   var model = Model { outages }
   for _ in 0..6 {
     max_steps = Size(rng.below(50))

@@ -1,8 +1,8 @@
 // What one instruction may do to the registers, for any readings and whatever the buffers hold.
 // It's only for claims: the interpreter is proved to keep to it, and the analysis to allow for it.
 
+import ./declaration { BufferSize }
 import ./instruction { Instruction, Operand, Register, register_count }
-import ./routine { BufferSize }
 
 pub type Registers = [i32; register_count]
 

@@ -3,9 +3,10 @@
 part proofs/verifier
 
 import ./analysis { Predictions, predict }
+import ./declaration { BufferSize }
 import ./instruction { Buffer, Instruction, Operand, register_count }
 import ./ranges { Ranges, admits }
-import ./routine { BufferSize, Routine }
+import ./routine { Routine }
 import ./semantics { Registers, faults, number_of }
 import ./value { Value }
 

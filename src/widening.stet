@@ -1,9 +1,9 @@
 // Makes the ranges at the top of a loop grow in a few large steps, so that the analysis ends.
 
+import ./declaration { BufferSize }
 import ./instruction { Register, register_count }
 import ./landmarks { Landmark, Loop }
 import ./ranges { Ranges, includes }
-import ./routine { BufferSize }
 import ./value { Value }
 
 // Each time that a backward jump makes a register grow is one round. The first rounds are plain
