@@ -1,10 +1,10 @@
 // Builds a routine by calls, with labels in place of positions.
 
-import ./declaration { BufferSize }
+import ./declaration { BufferSize, Declaration }
 import ./instruction {
   Actuator, Buffer, Condition, Instruction, Operand, Operation, Register, Sensor,
 }
-import ./routine { Malformed, Routine }
+import ./routine { Malformed, Routine, check_declarations }
 
 // A place to jump to. It only has a meaning to the builder that made it.
 pub type Label { number: Size }
@@ -25,7 +25,7 @@ LabelError is Shown {
 // Until `finish`, each jump holds its label's number in place of a target. A mistake is only
 // reported there too, so that the other calls can't fail.
 pub type Builder {
-  buffer_sizes: List<BufferSize> = [],
+  buffers: List<Declaration> = [],
   instructions: List<Instruction> = [],
   label_count: Size = 0,
   placements: List<(Label, Size)> = [],
@@ -33,10 +33,16 @@ pub type Builder {
 
 pub fn Builder.new() -> Builder { Builder {} }
 
-// Declares a buffer with this many cells, which all start at 0.
-pub fn Builder.buffer(edit self, size: BufferSize) -> Buffer {
-  @buffer_sizes.push(size)
-  @buffer_sizes.size - 1
+// Declares a buffer with this many cells. The first ones start as `numbers`, and the rest at 0.
+pub fn Builder.buffer(edit self, size: BufferSize, numbers: [i32] = []) -> Buffer {
+  @buffers.push(:buffer(size, numbers))
+  @buffers.size - 1
+}
+
+// Declares a buffer that has a cell for each number, and can't be stored to.
+pub fn Builder.table(edit self, numbers: [i32]) -> Buffer {
+  @buffers.push(:table(numbers))
+  @buffers.size - 1
 }
 
 // Makes a label that will be placed later, for a forward jump.
@@ -120,11 +126,13 @@ spec fn Builder.becomes(self, added: Instruction, finished: Instruction) -> Bool
 pub fn Builder.finish(self) -> Routine fails LabelError | Malformed {
   claim never panics
   claim if succeeds {
-    result.buffer_sizes == @buffer_sizes
+    result.buffers == @buffers
       and result.instructions.size == @instructions.size
       and every at in 0..@instructions.size { @becomes(@instructions[at], result.instructions[at]) }
   }
 
+  // A jump to a bad label is a flaw in an instruction, so the declarations come before it.
+  check_declarations(@buffers)
   positions = @label_positions()
   var instructions = copy @instructions
   for edit instruction in instructions {
@@ -134,7 +142,7 @@ pub fn Builder.finish(self) -> Routine fails LabelError | Malformed {
     }
   }
 
-  Routine(@buffer_sizes, instructions)
+  Routine.declaring(@buffers, instructions)
 }
 
 fn Builder.label_positions(self) -> List<Size?> {

@@ -95,6 +95,28 @@ test "a buffer that this builder hasn't declared is refused" {
   expect builder.finish() fails Malformed.unknown_buffer(0)
 }
 
+test "tables are numbered among the buffers" {
+  var builder = Builder()
+  expect [builder.buffer(2), builder.table([4, 5]), builder.buffer(3, [6]), builder.table([])]
+    == [0, 1, 2, 3]
+  expect builder.finish().buffers == [:buffer(2, []), :table([4, 5]), :buffer(3, [6]), :table([])]
+}
+
+test "a store to a table is refused, but a flawed declaration is reported before any instruction" {
+  var builder = Builder()
+  minutes = builder.table([4])
+  builder.stop()
+  builder.store(minutes, :number(0), :number(1))
+  expect builder.finish() fails Malformed.store_to_table(1, 0)
+
+  _ = builder.buffer(2, [1, 2, 3])
+  expect builder.finish() fails Malformed.too_many_numbers(1)
+
+  builder.jump(builder.label())
+  _ = builder.buffer(0, [1])
+  expect builder.finish() fails Malformed.too_many_numbers(1)
+}
+
 expect "{LabelError.never_placed(2)}" == "label 2 is jumped to, but was never placed"
 expect "{LabelError.placed_twice(2)}" == "label 2 is placed twice"
 expect "{LabelError.unknown(2)}" == "label 2 belongs to another builder"

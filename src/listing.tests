@@ -1,7 +1,8 @@
-// Lets a test write a routine as a listing, with one instruction or label on each line.
+// Lets a test write a routine as a listing, with one instruction or label on each line. A line
+// may also have several, as in `top: r0 = sense; goto top`.
 
 import ./builder { Builder, Label }
-import ./declaration { BufferSize }
+import ./declaration { BufferSize, Declaration }
 import ./instruction { Condition, Operand, Operation, Register }
 import ./routine { Routine }
 
@@ -10,8 +11,19 @@ const operations = ["+", "-", "*", "/", "%", "min", "max", "&", "|", "^", "<<", 
 const conditions = ["==", "!=", "<", "<=", ">", ">=", "&", "!&"]
 
 pub fn assemble(buffer_sizes: [BufferSize], listing: Str) -> Routine {
+  assemble_with(buffer_sizes.map(size => Declaration.buffer(size, [])), listing)
+}
+
+pub fn assemble_with(buffers: [Declaration], text: Str) -> Routine {
   var builder = Builder(), labels = Map<Text, Label>()
-  for size in buffer_sizes { _ = builder.buffer(size) }
+  for declaration in buffers {
+    _ = match declaration {
+      :buffer(size, numbers) => builder.buffer(size, numbers)
+      :table(numbers) => builder.table(numbers)
+    }
+  }
+
+  listing = text.replace("; ", "\n").replace(": ", ":\n")
   for line in listing.lines() {
     if line.strip_suffix(":") is some(name) { labels[name] = builder.label() }
   }

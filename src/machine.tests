@@ -1,5 +1,5 @@
 import ./builder { Builder }
-import ./listing { assemble }
+import ./listing { assemble, assemble_with }
 
 test "a loop adds up three readings, and drives an actuator with the total" {
   var builder = Builder()
@@ -112,6 +112,25 @@ test "a cell is 0 until it's written, and buffers are separate" {
   )
   machine.run(9, _ => 0, _ => {})
   expect machine.registers[..2] == [7, 0]
+}
+
+test "each new machine begins with the starting numbers, whatever another did" {
+  routine = assemble_with([:buffer(1 << 31, [7, 9])], """
+    r0 = load 0 1; drive 0 r0; store 0 1 3
+    r0 = load 0 1; drive 0 r0
+    r0 = load 0 2147483647; drive 0 r0
+    """)
+  for _ in 0..2 {
+    var machine = Machine(routine), levels = List<i32>()
+    machine.run(100, _ => 0, command => levels.push(command.level))
+    expect levels == [9, 3, 0]
+  }
+}
+
+test "a table is loaded and checked as a buffer is" {
+  var machine = Machine(assemble_with([:table([4, 5])], "r0 = load 0 1; r1 = load 0 2"))
+  expect machine.run(9, _ => 0, _ => {}) fails :outside_buffer(0, 2)
+  expect machine.registers[0] == 5
 }
 
 // Runs a listing to its end, with two of the largest buffers.
