@@ -32,7 +32,8 @@ pub fn verify(take candidate: Routine) -> Accepted fails Rejection {
   verifier.verify(candidate)
 }
 
-// Works out what the registers may hold at each instruction, even in a routine that isn't safe.
+// Works out what the registers may hold at each instruction, and what each buffer may hold, even in
+// a routine that isn't safe.
 pub fn predict(candidate: Routine) -> Predictions {
   claim terminates
   claim never panics

@@ -2,24 +2,46 @@
 
 part proofs/analysis
 
-import ./instruction { register_count }
+import ./contents { buffer_value, covers_store, may_hold }
+import ./instruction { Buffer, register_count }
 import ./landmarks { Loop }
 import ./ranges { Ranges, admits, covers_advance, covers_jump, includes }
 import ./routine { Routine }
+import ./value { Value, allows, merge_either }
 import ./widening { Round, are_spent_registers_open, rounds_left, zeros_left }
 
-// What the registers may hold at each place in a routine, in any run.
-pub type Predictions { ranges: List<Ranges?> }
+// What the registers may hold at each place in a routine, and what each buffer may hold, in any
+// run.
+pub type Predictions {
+  ranges: List<Ranges?>,
+
+  // For each buffer, what may be stored in it, and then the same with its starting numbers.
+  stored: List<Value?>,
+  buffers: List<Value?>,
+}
 
 // Returns the ranges just before the instruction at this position, or none if no run gets there.
 // The position just past the last instruction has those at the end of a run.
 pub fn Predictions.before(self, at: Int) -> Ranges? { try @ranges.get(at) }
 
+// Returns what any cell of this buffer may hold, or none if it has no cells.
+pub fn Predictions.buffer(self, buffer: Buffer) -> Value? { try @buffers.get(buffer) }
+
+pub spec fn Predictions.stored_in(self, buffer: Buffer) -> Value? { try @stored.get(buffer) }
+
 // Whether these predictions hold at the start of a run, and no step can leave them.
 pub spec fn Predictions.hold_for(self, routine: Routine) -> Bool {
   @ranges.size == routine.instructions.size + 1
     and admits(@ranges[0], [0; register_count])
-    and every at in 0..routine.instructions.size { is_passed_on(routine, @ranges, at) }
+    and (every at in 0..routine.instructions.size { is_passed_on(routine, @ranges, at) })
+    and @stored.size == routine.buffers.size
+    and (every at in 0..routine.instructions.size {
+      covers_store(routine.instructions[at], @ranges[at], @stored)
+    })
+    and @buffers.size == routine.buffers.size
+    and (every buffer in 0..@buffers.size {
+      @buffers[buffer] == buffer_value(routine.buffers[buffer], @stored[buffer])
+    })
 }
 
 // Whether the ranges at the places that this instruction leads to allow for all that it may do.
@@ -48,7 +70,33 @@ pub fn predict(routine: Routine) -> Predictions {
     at = if search.is_pending[at] { search.visit(routine, at) } else { at + 1 }
   }
 
-  Predictions { ranges: take search.ranges }
+  stored = stored_by(routine, search.ranges)
+  Predictions.of(routine, take search.ranges, stored)
+}
+
+fn Predictions.of(
+  routine: Routine,
+  take ranges: List<Ranges?>,
+  take stored: List<Value?>,
+) -> Predictions {
+  require stored.size == routine.buffers.size
+
+  buffers = List.filled_by(stored.size, at => buffer_value(routine.buffers[at], stored[at]))
+  Predictions { ranges, stored, buffers }
+}
+
+// For each buffer, merges the numbers of all the stores to it that may be reached.
+fn stored_by(routine: Routine, ranges: [Ranges?]) -> List<Value?> {
+  require ranges.size == routine.instructions.size + 1
+
+  var stored: List<Value?> = List.filled(routine.buffers.size, none)
+  for at, instruction in routine.instructions {
+    if instruction is :store(buffer, _, value) and ranges[at] is some(here) {
+      stored[buffer] = merge_either(stored[buffer], here.read(value))
+    }
+  }
+
+  stored
 }
 
 // Each list has an item for each instruction, and one for the end.

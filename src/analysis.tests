@@ -1,4 +1,4 @@
-import ./listing { assemble }
+import ./listing { assemble, assemble_with }
 import ./samples { between }
 import ./value { Value }
 
@@ -72,4 +72,17 @@ test "a loop may be entered at its bottom" {
 test "a branch may jump to itself, or to the next instruction" {
   expect final_r0("r0 = sense\nhere:\nif r0 < 0 goto here") == between(0, i32.max_value())
   expect final_r0("r0 = sense\nif r0 < 0 goto next\nnext:\nr1 = 1") == Value.anything()
+}
+
+test "a buffer's value merges its starting numbers with the stores to it that may be reached" {
+  predictions = predict(
+    assemble_with(
+      [:buffer(2, [4]), :buffer(1, [-5]), :table([6, 7]), :table([])],
+      "store 0 0 12; store 1 0 5; stop; store 0 0 99",
+    )
+  )
+  expect predictions.buffer(0) == between(0, 12, "??00")
+  expect predictions.buffer(1) == Value.exactly(-5).merge(Value.exactly(5))
+  expect predictions.buffer(2) == between(6, 7)
+  expect predictions.buffer(3) is none and predictions.buffer(4) is none
 }

@@ -6,6 +6,7 @@ import ./instruction { Actuator, Buffer, Instruction, Operand, Sensor, register_
 import ./ranges { admits }
 import ./routine { Routine }
 import ./semantics { Registers, can_advance, faults, jumps, number_of }
+import ./value { allows }
 
 pub type Machine {
   pub readonly routine: Routine,
@@ -25,9 +26,14 @@ pub type Machine {
   // Nor is anything written to a table.
   claim every cell, _ in @cells { @routine.buffers.get(cell.0) is some(:buffer(_, _)) }
   // However a machine has been run, it's within any predictions that hold for its routine. Only
-  // this claim knows of them: the interpreter's code doesn't.
+  // these claims know of them: the interpreter's code doesn't.
   claim every predictions: Predictions {
     if predictions.hold_for(@routine) { admits(predictions.before(@at), @registers) }
+  }
+  claim every predictions: Predictions {
+    if predictions.hold_for(@routine) {
+      every cell, number in @cells { allows(predictions.stored_in(cell.0), number) }
+    }
   }
 
 // The number that a load of this cell would give.

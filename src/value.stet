@@ -106,6 +106,16 @@ fn Value.span(self, other: Value) -> Value {
   Value { low: min(@low, other.low), high: max(@high, other.high), bits: @bits.merge(other.bits) }
 }
 
+// Merges as where paths meet, though either may have no number at all.
+pub fn merge_either(first: Value?, second: Value?) -> Value? {
+  claim every x: i32 {
+    if allows(first, x) or allows(second, x) { allows(result, x) }
+  }
+
+  one = first else return second
+  one.merge(second else return one)
+}
+
 // Spans two cases of an operation's result, either of which may be impossible.
 pub fn merge_cases(first: Value?, second: Value?) -> Value? {
   claim every x: i32 {

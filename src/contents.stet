@@ -1,0 +1,62 @@
+// What a buffer's cells may hold: their own starting numbers, and whatever is stored in the buffer.
+
+import ./bits { Bits }
+import ./declaration { Declaration }
+import ./instruction { Instruction }
+import ./ranges { Ranges, admits }
+import ./semantics { Registers, number_of }
+import ./value { Value, allows, merge_either }
+
+// Whether a cell may hold this number, if `stored` has all that's stored in its buffer.
+pub spec fn may_hold(declaration: Declaration, stored: Value?, cell: i32, number: i32) -> Bool {
+  0 <= cell < declaration.size()
+    and (number == declaration.starting_number(cell) or allows(stored, number))
+}
+
+// Whether `stored`, which has an item for each buffer, allows for every run that stores from
+// `here`.
+pub spec fn covers_store(instruction: Instruction, here: Ranges?, stored: [Value?]) -> Bool {
+  :store(buffer, _, value) = instruction else return true
+  buffer < stored.size and every registers: Registers {
+    if admits(here, registers) { allows(stored[buffer], number_of(value, registers)) }
+  }
+}
+
+// One value for all of a buffer's cells, or none if it has no cells.
+pub fn buffer_value(declaration: Declaration, stored: Value?) -> Value? {
+  claim (result is none) == (declaration.size() == 0)
+  claim every cell: i32 {
+    every number: i32 {
+      if may_hold(declaration, stored, cell, number) { allows(result, number) }
+    }
+  }
+
+  merge_either(try starting_value(declaration, Value.anything()), stored)
+}
+
+// Merges the starting numbers of the cells that this index may pick. Returns none if it picks none.
+pub fn starting_value(declaration: Declaration, index: Value) -> Value? {
+  claim every cell: i32 {
+    if index.has(cell) and 0 <= cell < declaration.size() {
+      allows(result, declaration.starting_number(cell))
+    }
+  }
+
+  (numbers, last) = (declaration.numbers(), i32(declaration.size() - 1))
+  inside = try index.within(0, last)
+  var low = i32.max_value(), high = i32.min_value(), bits = Bits.contradictory(), has_zero = false
+  for cell in inside.low..min(Int(inside.high) + 1, numbers.size) {
+    if not inside.has(i32(cell)) { continue }
+    number = numbers[cell]
+    low = min(low, number)
+    high = max(high, number)
+    bits = bits.merge(Bits.exactly(number))
+    has_zero |= number == 0
+  }
+
+  listed = Value.of(low, high, bits)
+  value = if has_zero { listed } else { listed?.without_zero() }
+
+  // The cells past the list all start at 0, so there's no need to look at them one by one.
+  if inside.high >= numbers.size { merge_either(value, Value.exactly(0)) } else { value }
+}
