@@ -1,14 +1,12 @@
-// Follows a routine's control flow until the ranges before each instruction stop growing.
+// Predicts a routine's registers and buffers, each of which depends on the other.
 
-part proofs/analysis
-
-import ./contents { buffer_value, covers_store, may_hold }
+import ./contents { Contents, buffer_value, covers_store }
+import ./growth { Growth }
 import ./instruction { Buffer, register_count }
-import ./landmarks { Loop }
-import ./ranges { Ranges, admits, covers_advance, covers_jump, includes }
+import ./ranges { Ranges, admits, includes }
 import ./routine { Routine }
+import ./search { Search, leads_into }
 import ./value { Value, allows, merge_either }
-import ./widening { Round, are_spent_registers_open, rounds_left, zeros_left }
 
 // What the registers may hold at each place in a routine, and what each buffer may hold, in any
 // run.
@@ -32,47 +30,80 @@ pub spec fn Predictions.stored_in(self, buffer: Buffer) -> Value? { try @stored.
 // Whether these predictions hold at the start of a run, and no step can leave them.
 pub spec fn Predictions.hold_for(self, routine: Routine) -> Bool {
   @ranges.size == routine.instructions.size + 1
-    and admits(@ranges[0], [0; register_count])
-    and (every at in 0..routine.instructions.size { is_passed_on(routine, @ranges, at) })
     and @stored.size == routine.buffers.size
+    and @buffers.size == routine.buffers.size
+    and admits(@ranges[0], [0; register_count])
+    and (every at in 0..routine.instructions.size {
+      leads_into(routine, at, @ranges[at], @ranges, @stored)
+    })
     and (every at in 0..routine.instructions.size {
       covers_store(routine.instructions[at], @ranges[at], @stored)
     })
-    and @buffers.size == routine.buffers.size
     and (every buffer in 0..@buffers.size {
       @buffers[buffer] == buffer_value(routine.buffers[buffer], @stored[buffer])
     })
 }
 
-// Whether the ranges at the places that this instruction leads to allow for all that it may do.
-spec fn is_passed_on(routine: Routine, ranges: [Ranges?], at: Size) -> Bool {
-  require at < routine.instructions.size, ranges.size == routine.instructions.size + 1
-
-  covers_advance(routine.instructions[at], ranges[at], ranges[at + 1])
-    and covers_jump(routine.instructions[at], ranges[at], ranges[routine.jump_target(at)])
+// Whether these predictions allow for no registers that the others don't.
+pub spec fn Predictions.are_within(self, other: Predictions) -> Bool {
+  every at in 0..@ranges.size { includes(other.before(at), @ranges[at]) }
 }
 
 // Works for any routine, whether or not it's safe.
 pub fn predict(routine: Routine) -> Predictions {
+  claim result.hold_for(routine) and result.are_within(predict_blindly(routine))
+  claim terminates
+
+  // Knowing more about a load can get a loop widened further. Staying within the blind predictions
+  // means that it can never get a routine turned away.
+  blind = predict_blindly(routine)
+  if not routine.instructions.any(each => each is :load(_, _, _)) { return blind }
+
+  var contents = Contents { stored: List.filled(routine.buffers.size, none) }
+  sharpen(routine, blind, edit contents)
+}
+
+// Takes every load to give any number, as this package did before it had tables. A routine that
+// these predictions show to be safe may be in use, so a change mustn't make them looser.
+pub fn predict_blindly(routine: Routine) -> Predictions {
   claim result.hold_for(routine)
   claim terminates
 
-  end = routine.instructions.size
-  var search = Search(routine), at: Size = 0
+  var search = Search(routine)
+  search.settle(routine, [], Contents {
+    stored: List.filled(routine.buffers.size, Value.anything()),
+  })
 
-  // The earliest pending instruction goes first. So paths are merged before what follows them is
-  // looked at, and an inner loop settles before the loop around it goes on.
-  while at < end {
-    // When this gets to the end, nothing is pending, so every instruction has been passed on.
-    invariant search.is_valid(routine) and search.is_done_above(at)
-    decreases (search.growth_left(), end - at)
-
-    at = if search.is_pending[at] { search.visit(routine, at) } else { at + 1 }
-  }
-
-  stored = stored_by(routine, search.ranges)
-  Predictions.of(routine, take search.ranges, stored)
+  stored = stored_by(routine, search, [])
+  Predictions.of(routine, search.into_ranges([]), stored)
 }
+
+// Searches again, within predictions that are known to hold. The contents grow until they have all
+// that the search finds to be stored.
+fn sharpen(routine: Routine, known: Predictions, edit contents: Contents) -> Predictions {
+  proved require known.hold_for(routine) and contents.stored.size == routine.buffers.size
+  claim result.hold_for(routine) and result.are_within(known)
+
+  var search = Search(routine), growth = Growth(routine)
+  loop {
+    decreases growth.rounds_left()
+
+    search.settle(routine, known.ranges, contents)
+    var stored = stored_by(routine, search, known.ranges)
+    for buffer in 0..stored.size {
+      stored[buffer] = intersect_either(stored[buffer], known.stored[buffer])
+    }
+
+    before = copy contents.stored
+    if not growth.widen(edit contents.stored, stored) {
+      return Predictions.of(routine, search.into_ranges(known.ranges), stored)
+    }
+
+    search.reopen(routine, before, contents.stored)
+  }
+}
+
+fn intersect_either(first: Value?, second: Value?) -> Value? { (try first).intersect(try second) }
 
 fn Predictions.of(
   routine: Routine,
@@ -86,122 +117,13 @@ fn Predictions.of(
 }
 
 // For each buffer, merges the numbers of all the stores to it that may be reached.
-fn stored_by(routine: Routine, ranges: [Ranges?]) -> List<Value?> {
-  require ranges.size == routine.instructions.size + 1
-
+fn stored_by(routine: Routine, search: Search, limits: [Ranges?]) -> List<Value?> {
   var stored: List<Value?> = List.filled(routine.buffers.size, none)
   for at, instruction in routine.instructions {
-    if instruction is :store(buffer, _, value) and ranges[at] is some(here) {
+    if instruction is :store(buffer, _, value) and search.before(at, limits) is some(here) {
       stored[buffer] = merge_either(stored[buffer], here.read(value))
     }
   }
 
   stored
-}
-
-// Each list has an item for each instruction, and one for the end.
-type Search {
-  ranges: List<Ranges?>,
-
-  // Whether the ranges here have changed since they were last passed on.
-  is_pending: List<Bool>,
-
-  // Whether there's a way to get here other than from the instruction above.
-  is_target: List<Bool>,
-
-  // How many times a backward jump has made each register grow here.
-  rounds: List<[Round; register_count]>,
-}
-
-fn Search.new(routine: Routine) -> Search {
-  claim result.is_valid(routine)
-
-  count = routine.instructions.size + 1
-  var search = Search {
-    ranges: List.filled(count, none),
-    is_pending: List.filled(count, false),
-    is_target: List.filled(count, false),
-    rounds: List.filled(count, [0; register_count]),
-  }
-
-  for at in 0..routine.instructions.size { search.is_target[routine.jump_target(at)] = true }
-  search.ranges[0] = Ranges.at_start()
-  search.is_pending[0] = true
-  search
-}
-
-// Passes this instruction's ranges on, and returns the first position that may now be pending.
-fn Search.visit(edit self, routine: Routine, at: Size) -> Size {
-  claim never panics
-
-  proved require @is_valid(routine) and at < routine.instructions.size
-  proved require @is_done_above(at) and @is_pending[at]
-  claim @is_valid(routine) and @is_done_above(result)
-  claim @growth_left() < (old self).growth_left()
-    or (@growth_left() == (old self).growth_left() and result == at + 1)
-
-  instruction = routine.instructions[at]
-  ranges = @ranges[at] else panic("a pending instruction has ranges")
-  @is_pending[at] = false
-  if ranges.after(instruction) is some(next) { @flow_forward(at + 1, next) }
-
-  jumping = ranges.on_jump(instruction) else return at + 1
-  target = routine.jump_target(at)
-  if target > at {
-    @flow_forward(target, jumping)
-    return at + 1
-  }
-
-  if @flow_backward(routine, at, target, jumping) { target } else { at + 1 }
-}
-
-fn Search.flow_forward(edit self, to: Size, arriving: Ranges) {
-  proved require @has_size(@ranges.size) and to < @ranges.size
-  proved require @has_rounds_in_order()
-  claim @has_received(old self, to, arriving) and @has_rounds_in_order()
-  claim @growth_left() <= (old self).growth_left()
-
-  // With only one way in, the new ranges stand for all that came before, so there's no merge.
-  if @is_target[to] and edit @ranges[to] is some(known) {
-    if not known.absorb(arriving) { return }
-  } else {
-    @ranges[to] = arriving
-  }
-
-  @is_pending[to] = true
-}
-
-// Returns whether the ranges grew. Every loop has a backward jump, so widening just here is enough
-// to end the search.
-fn Search.flow_backward(
-  edit self,
-  routine: Routine,
-  from: Size,
-  to: Size,
-  arriving: Ranges,
-) -> Bool {
-  proved require @has_size(routine.instructions.size + 1) and to <= from < routine.instructions.size
-  proved require @has_rounds_in_order() and @is_target[to]
-  claim @has_received(old self, to, arriving) and @has_rounds_in_order()
-  claim if result { @growth_left() < (old self).growth_left() } else { self == old self }
-
-  if @ranges[to] is some(known) {
-    body = Loop {
-      top: to,
-      instructions: routine.instructions[to..from + 1],
-      ranges: @ranges[to..from + 1],
-    }
-
-    var widened = known
-    if not widening.widen(edit widened, edit @rounds[to], arriving, body, routine.buffer_sizes) {
-      return false
-    }
-
-    @ranges[to] = widened
-  } else {
-    @ranges[to] = arriving
-  }
-
-  @is_pending[to] = true
-  true
 }

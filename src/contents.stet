@@ -3,8 +3,8 @@
 import ./bits { Bits }
 import ./declaration { Declaration }
 import ./instruction { Instruction }
-import ./ranges { Ranges, admits }
-import ./semantics { Registers, number_of }
+import ./ranges { Ranges, admits, covers_advance }
+import ./semantics { Registers, number_of, only_changes }
 import ./value { Value, allows, merge_either }
 
 // Whether a cell may hold this number, if `stored` has all that's stored in its buffer.
@@ -20,6 +20,54 @@ pub spec fn covers_store(instruction: Instruction, here: Ranges?, stored: [Value
   buffer < stored.size and every registers: Registers {
     if admits(here, registers) { allows(stored[buffer], number_of(value, registers)) }
   }
+}
+
+// Whether `next` allows for every run that goes on from `here` to the next instruction, while
+// nothing but the numbers in `stored` has been stored.
+pub spec fn covers_next(
+  instruction: Instruction,
+  here: Ranges?,
+  next: Ranges?,
+  buffers: [Declaration],
+  stored: [Value?],
+) -> Bool {
+  :load(into, buffer, index) = instruction else return covers_advance(instruction, here, next)
+  buffer < buffers.size and buffer < stored.size and every before: Registers {
+    every after: Registers {
+      if admits(here, before)
+          and only_changes(into, before, after)
+          and may_hold(
+            buffers[buffer],
+            stored[buffer],
+            number_of(index, before),
+            after[Int(into)],
+          ) {
+        admits(next, after)
+      }
+    }
+  }
+}
+
+// What a search takes to be stored in each buffer.
+pub data Contents { stored: List<Value?> }
+
+// The ranges when a run goes on from this instruction to the next one, or none if no run does.
+pub fn Contents.after(
+  self,
+  ranges: Ranges,
+  instruction: Instruction,
+  buffers: [Declaration],
+) -> Ranges? {
+  proved require @stored.size == buffers.size
+  proved require if instruction is :load(_, buffer, _) { buffer < buffers.size } else { true }
+  claim covers_next(instruction, ranges, result, buffers, @stored)
+
+  if instruction is :load(into, buffer, index) and @stored[buffer] != Value.anything() {
+    start = starting_value(buffers[buffer], ranges.read(index))
+    return ranges.with_value(into, try merge_either(start, @stored[buffer]))
+  }
+
+  ranges.after(instruction)
 }
 
 // One value for all of a buffer's cells, or none if it has no cells.

@@ -1,5 +1,5 @@
 // Lets a test write a routine as a listing, with one instruction or label on each line. A line
-// may also have several, as in `top: r0 = sense; goto top`.
+// may also have several, as in `top: r0 = sense 0; goto top`.
 
 import ./builder { Builder, Label }
 import ./declaration { BufferSize, Declaration }
@@ -49,6 +49,7 @@ fn add_line(edit builder: Builder, labels: Map<Text, Label>, line: Str) {
     ["store", buffer, index, value] =>
       builder.store(Size(number(buffer)), operand(index), operand(value))
     [into, "=", "sense"] => builder.sense(register(into), 0)
+    [into, "=", "sense", sensor] => builder.sense(register(into), Size(number(sensor)))
     [into, "=", "load", buffer, index] =>
       builder.load(register(into), Size(number(buffer)), operand(index))
     [into, "=", value] => builder.set(register(into), operand(value))

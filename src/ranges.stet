@@ -88,6 +88,20 @@ internal fn Ranges.absorb(edit self, other: Ranges) -> Bool {
   has_grown
 }
 
+// Keeps just the numbers that both have.
+internal fn Ranges.intersect(self, other: Ranges) -> Ranges? {
+  claim every registers: Registers {
+    admits(result, registers) == (@has(registers) and other.has(registers))
+  }
+
+  var both = self
+  for at in 0..register_count {
+    both.values[at] = try @values[at].intersect(other.values[at])
+  }
+
+  both
+}
+
 // The ranges when a run goes on from this instruction to the next one, or none if no run does.
 internal fn Ranges.after(self, instruction: Instruction) -> Ranges? {
   claim covers_advance(instruction, self, result)
@@ -97,7 +111,7 @@ internal fn Ranges.after(self, instruction: Instruction) -> Ranges? {
     :compute(into, left, operation, right) =>
       @with_value(into, try arithmetic.compute(@read(left), operation, @read(right)))
 
-    // Nothing is assumed about a sensor, or about what a buffer holds.
+    // Nothing is assumed about a sensor. `Contents.after` knows more about a load.
     :sense(into, _) | :load(into, _, _) => @with_value(into, Value.anything())
     :drive(_, _) | :store(_, _, _) => self
     :branch(left, condition, right, _) => @given(left, opposite(condition), right)
@@ -139,7 +153,7 @@ fn Ranges.given(self, left: Register, condition: Condition, right: Operand) -> R
   narrowed
 }
 
-fn Ranges.with_value(self, register: Register, value: Value) -> Ranges {
+internal fn Ranges.with_value(self, register: Register, value: Value) -> Ranges {
   var changed = self
   changed.values[Int(register)] = value
   changed

@@ -28,7 +28,7 @@ pub spec fn can_advance(instruction: Instruction, before: Registers, after: Regi
   }
 }
 
-spec fn only_changes(register: Register, before: Registers, after: Registers) -> Bool {
+pub spec fn only_changes(register: Register, before: Registers, after: Registers) -> Bool {
   every at in 0..register_count { at == Int(register) or after[at] == before[at] }
 }
 

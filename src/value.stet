@@ -160,6 +160,15 @@ internal fn Value.with_bits(self, bits: Bits) -> Value? {
   @narrowed(@low, @high, @bits.intersect(bits))
 }
 
+// Keeps just the numbers that both have.
+internal fn Value.intersect(self, other: Value) -> Value? {
+  claim every x: i32 { allows(result, x) == (@has(x) and other.has(x)) }
+
+  if other.covers(self) { return self }
+  both = try @narrowed(max(@low, other.low), min(@high, other.high), @bits.intersect(other.bits))
+  if other.skips_zero { both.without_zero() } else { both }
+}
+
 // Takes a new interval and new bits, and goes on skipping 0 if it did.
 fn Value.narrowed(self, low: i32, high: i32, bits: Bits) -> Value? {
   claim every x: i32 {

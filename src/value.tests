@@ -41,6 +41,12 @@ test "a merge has both sides' numbers, and can't be sharpened" (first: [i32; 3],
   expect merged.has(0) == (first.has(0) or second.has(0))
 }
 
+test "an intersection has just the numbers that both sides have" {
+  expect between(0, 9).intersect(between(3, 20, "?0")) == between(4, 8, "?0")
+  expect between(-3, 20).intersect(nonzero(-9, 9)) == nonzero(-3, 9)
+  expect nonzero(-9, 9).intersect(between(0, 0)) is none
+}
+
 test "0 is only skipped if the interval and the bits would allow it" {
   expect nonzero(-9, 9).skips_zero and not nonzero(-9, 9).has(0)
   expect nonzero(0, 8, "?00") == between(4, 8, "?00") and nonzero(-9, 0) == between(-9, -1)

@@ -8,6 +8,9 @@ fn verdict(listing: Str) -> Text {
   "accepted"
 }
 
+// After this, a load may give any number.
+const filled = "r15 = sense; store 0 0 r15"
+
 const bad_index = "may index outside buffer 0, of size 24: its index is"
 const bad_divisor = "may divide by zero: its divisor is"
 
@@ -25,7 +28,7 @@ test "a reading has to be bounded on both sides before it's an index" {
   expect verdict("r0 = sense\nr0 = r0 min 23\nr0 = r0 max 0\nstore 0 r0 1") == "accepted"
   expect verdict("r0 = sense\nr0 = r0 & 15\nstore 0 r0 1") == "accepted"
   expect verdict("r0 = sense\nr0 = r0 % 24\nstore 0 r0 1") == "instruction 2 {bad_index} -23 to 23"
-  expect verdict("r0 = load 0 0\nstore 0 r0 1") == "instruction 1 {bad_index} any number"
+  expect verdict("{filled}; r0 = load 0 0; store 0 r0 1") == "instruction 3 {bad_index} any number"
 }
 
 test "a divisor is cleared by its interval or by its bits" {
@@ -51,6 +54,7 @@ test "a divisor is cleared by a test for zero" {
 
 test "the mean of the valid readings is accepted" {
   expect verdict("""
+    {filled}
     top:
     r2 = load 0 r0
     if r2 < 0 goto skip
@@ -240,6 +244,7 @@ test "a long timetable may have an entry whose time is read from a dial" {
 
 test "a binary search is accepted" {
   expect verdict("""
+    {filled}
     r1 = 24
     r5 = sense
     top:
@@ -260,6 +265,7 @@ test "a binary search is accepted" {
 
 test "an insertion sort is accepted" {
   expect verdict("""
+    {filled}
     r0 = 1
     outer:
     r2 = load 0 r0
@@ -281,6 +287,7 @@ test "an insertion sort is accepted" {
 
 test "reversing a buffer from both ends is accepted" {
   expect verdict("""
+    {filled}
     r1 = 23
     top:
     r2 = load 0 r0
@@ -298,8 +305,7 @@ test "reversing a buffer from both ends is accepted" {
 test "some safe routines are turned away" {
   expect verdict("r0 = sense\nr1 = r0\nif r1 <= 0 goto end\nr1 = 1 / r0\nend:")
     == "instruction 3 {bad_divisor} any number"
-  expect verdict("store 0 0 1\nr0 = load 0 0\nr1 = 1 / r0")
-    == "instruction 2 {bad_divisor} any number"
+  expect verdict("store 0 0 1\nr0 = load 0 0\nr1 = 1 / r0") == "instruction 2 {bad_divisor} 0 to 1"
 }
 
 // README.md names these too, each with a way round it.

@@ -1,6 +1,6 @@
 // What the search keeps true as it goes.
 
-part of analysis
+part of search
 
 spec fn Search.has_size(self, size: Int) -> Bool {
   @ranges.size == size
@@ -9,20 +9,29 @@ spec fn Search.has_size(self, size: Int) -> Bool {
     and @rounds.size == size
 }
 
-// Each instruction's ranges have been passed on, unless they're still pending.
-spec fn Search.is_valid(self, routine: Routine) -> Bool {
+spec fn Search.is_laid_out(self, routine: Routine) -> Bool {
   end = routine.instructions.size
   @has_size(end + 1)
     and @has_rounds_in_order()
     and admits(@ranges[0], [0; register_count])
     and (every at in 0..end { @is_target[routine.jump_target(at)] })
-    and (every at in 0..end {
-      if @is_pending[at] { @ranges[at] is not none }
-    })
-    and (every at in 0..end { @is_pending[at] or is_passed_on(routine, @ranges, at) })
 }
 
-spec fn Search.is_done_above(self, at: Int) -> Bool {
+// Nothing has been reached yet, apart from what's pending.
+pub spec fn Search.is_fresh(self, routine: Routine) -> Bool {
+  @is_laid_out(routine) and every at in 0..@ranges.size { @is_pending[at] or @ranges[at] is none }
+}
+
+// Each instruction's ranges have been passed on, unless they're still pending.
+pub spec fn Search.is_valid(self, routine: Routine, limits: [Ranges?], stored: [Value?]) -> Bool {
+  @is_laid_out(routine)
+    and stored.size == routine.buffers.size
+    and every at in 0..routine.instructions.size {
+      @is_pending[at] or leads_into(routine, at, @before(at, limits), @ranges, stored)
+    }
+}
+
+pub spec fn Search.is_done_above(self, at: Int) -> Bool {
   at <= @is_pending.size and every above in 0..at { not @is_pending[above] }
 }
 

@@ -1,0 +1,191 @@
+// Follows a routine's control flow until the ranges before each instruction stop growing.
+//
+// A search may be given `limits`, which are ranges that are already known to hold at each place. It
+// then leaves out whatever they rule out. An empty list rules out nothing.
+
+part proofs/search
+
+import ./contents { Contents, covers_next }
+import ./instruction { register_count }
+import ./landmarks { Loop }
+import ./ranges { Ranges, admits, covers_jump, includes }
+import ./routine { Routine }
+import ./value { Value }
+import ./widening { Round, are_spent_registers_open, rounds_left, zeros_left }
+
+// Whether the ranges at the places that this instruction leads to allow for all that it may do.
+pub spec fn leads_into(
+  routine: Routine,
+  at: Size,
+  here: Ranges?,
+  ranges: [Ranges?],
+  stored: [Value?],
+) -> Bool {
+  require at < routine.instructions.size, ranges.size == routine.instructions.size + 1
+
+  covers_next(routine.instructions[at], here, ranges[at + 1], routine.buffers, stored)
+    and covers_jump(routine.instructions[at], here, ranges[routine.jump_target(at)])
+}
+
+// Each list has an item for each instruction, and one for the end.
+pub type Search {
+  pub readonly ranges: List<Ranges?>,
+
+  // Whether the ranges here have changed since they were last passed on.
+  is_pending: List<Bool>,
+
+  // Whether there's a way to get here other than from the instruction above.
+  is_target: List<Bool>,
+
+  // How many times a backward jump has made each register grow here.
+  rounds: List<[Round; register_count]>,
+}
+
+pub fn Search.new(routine: Routine) -> Search {
+  claim result.is_fresh(routine)
+
+  count = routine.instructions.size + 1
+  var search = Search {
+    ranges: List.filled(count, none),
+    is_pending: List.filled(count, false),
+    is_target: List.filled(count, false),
+    rounds: List.filled(count, [0; register_count]),
+  }
+
+  for at in 0..routine.instructions.size { search.is_target[routine.jump_target(at)] = true }
+  search.ranges[0] = Ranges.at_start()
+  search.is_pending[0] = true
+  search
+}
+
+// The ranges at this place, as far as the search has got.
+pub fn Search.before(self, at: Size, limits: [Ranges?]) -> Ranges? {
+  require at < @ranges.size
+
+  limited(@ranges[at], limits, at)
+}
+
+pub fn Search.into_ranges(take self, limits: [Ranges?]) -> List<Ranges?> {
+  var ranges = take @ranges
+  for at in 0..min(ranges.size, limits.size) { ranges[at] = limited(ranges[at], limits, at) }
+  ranges
+}
+
+fn limited(ranges: Ranges?, limits: [Ranges?], at: Size) -> Ranges? {
+  limit = limits.get(at) else return ranges
+  (try ranges).intersect(try limit)
+}
+
+// Goes on until nothing is pending.
+pub fn Search.settle(edit self, routine: Routine, limits: [Ranges?], contents: Contents) {
+  proved require @is_valid(routine, limits, contents.stored)
+  claim @is_valid(routine, limits, contents.stored) and @is_done_above(routine.instructions.size)
+  claim terminates
+
+  end = routine.instructions.size
+  var at: Size = 0
+
+  // The earliest pending instruction goes first. So paths are merged before what follows them is
+  // looked at, and an inner loop settles before the loop around it goes on.
+  while at < end {
+    invariant @is_valid(routine, limits, contents.stored) and @is_done_above(at)
+    decreases (@growth_left(), end - at)
+
+    at = if @is_pending[at] { @visit(routine, at, limits, contents) } else { at + 1 }
+  }
+}
+
+// Makes each load pending if what's stored in its buffer has changed. Each register gets its rounds
+// back, since it hasn't grown by going round a loop if it only follows a buffer.
+pub fn Search.reopen(edit self, routine: Routine, before: [Value?], stored: [Value?]) {
+  for at, instruction in routine.instructions {
+    @rounds[at] = [0; register_count]
+    if instruction is :load(_, buffer, _) and stored[buffer] != before[buffer] {
+      @is_pending[at] = true
+    }
+  }
+}
+
+// Passes this instruction's ranges on, and returns the first position that may now be pending.
+fn Search.visit(
+  edit self,
+  routine: Routine,
+  at: Size,
+  limits: [Ranges?],
+  contents: Contents,
+) -> Size {
+  claim never panics
+
+  proved require @is_valid(routine, limits, contents.stored) and at < routine.instructions.size
+  proved require @is_done_above(at) and @is_pending[at]
+  claim @is_valid(routine, limits, contents.stored) and @is_done_above(result)
+  claim @growth_left() < (old self).growth_left()
+    or (@growth_left() == (old self).growth_left() and result == at + 1)
+
+  instruction = routine.instructions[at]
+  @is_pending[at] = false
+  ranges = @before(at, limits) else return at + 1
+  if contents.after(ranges, instruction, routine.buffers) is some(next) {
+    @flow_forward(at + 1, next)
+  }
+
+  jumping = ranges.on_jump(instruction) else return at + 1
+  target = routine.jump_target(at)
+  if target > at {
+    @flow_forward(target, jumping)
+    return at + 1
+  }
+
+  if @flow_backward(routine, at, target, jumping) { target } else { at + 1 }
+}
+
+fn Search.flow_forward(edit self, to: Size, arriving: Ranges) {
+  proved require @has_size(@ranges.size) and to < @ranges.size
+  proved require @has_rounds_in_order()
+  claim @has_received(old self, to, arriving) and @has_rounds_in_order()
+  claim @growth_left() <= (old self).growth_left()
+
+  // With only one way in, the new ranges stand for all that came before, so there's no merge.
+  if @is_target[to] and edit @ranges[to] is some(known) {
+    if not known.absorb(arriving) { return }
+  } else {
+    @ranges[to] = arriving
+  }
+
+  @is_pending[to] = true
+}
+
+// Returns whether the ranges grew. Every loop has a backward jump, so widening just here is enough
+// to end the search.
+fn Search.flow_backward(
+  edit self,
+  routine: Routine,
+  from: Size,
+  to: Size,
+  arriving: Ranges,
+) -> Bool {
+  proved require @has_size(routine.instructions.size + 1) and to <= from < routine.instructions.size
+  proved require @has_rounds_in_order() and @is_target[to]
+  claim @has_received(old self, to, arriving) and @has_rounds_in_order()
+  claim if result { @growth_left() < (old self).growth_left() } else { self == old self }
+
+  if @ranges[to] is some(known) {
+    body = Loop {
+      top: to,
+      instructions: routine.instructions[to..from + 1],
+      ranges: @ranges[to..from + 1],
+    }
+
+    var widened = known
+    if not widening.widen(edit widened, edit @rounds[to], arriving, body, routine.buffer_sizes) {
+      return false
+    }
+
+    @ranges[to] = widened
+  } else {
+    @ranges[to] = arriving
+  }
+
+  @is_pending[to] = true
+  true
+}
