@@ -6,7 +6,7 @@ import ./instruction { Buffer, register_count }
 import ./ranges { Ranges, admits, includes }
 import ./routine { Routine }
 import ./search { Search, leads_into }
-import ./value { Value, allows, merge_either }
+import ./value { Value, allows, intersect_either, merge_either }
 
 // What the registers may hold at each place in a routine, and what each buffer may hold, in any
 // run.
@@ -95,15 +95,13 @@ fn sharpen(routine: Routine, known: Predictions, edit contents: Contents) -> Pre
     }
 
     before = copy contents.stored
-    if not growth.widen(edit contents.stored, stored) {
+    if not growth.widen(edit contents.stored, stored, known.stored, routine, search.ranges) {
       return Predictions.of(routine, search.into_ranges(known.ranges), stored)
     }
 
     search.reopen(routine, before, contents.stored)
   }
 }
-
-fn intersect_either(first: Value?, second: Value?) -> Value? { (try first).intersect(try second) }
 
 fn Predictions.of(
   routine: Routine,

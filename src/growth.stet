@@ -1,19 +1,45 @@
-// Makes what's taken to be stored in a buffer grow a limited number of times, so that the analysis
-// ends even if what's stored depends on what was loaded.
+// Makes what's taken to be stored in a buffer grow in a few large steps, so that the analysis ends
+// even if what's stored depends on what was loaded.
 
+import ./landmarks { Landmark }
+import ./origins { Origins, Trails }
+import ./ranges { Ranges }
 import ./routine { Routine }
-import ./value { Value, allows }
+import ./value { Value, allows, intersect_either }
+import ./widening { stretch }
 
-// Each time that a buffer grows is one round. In the last two it may hold anything, at first apart
-// from 0 if that hasn't been stored.
+// Each time that a buffer grows is one round. Until this one, only a buffer whose own numbers come
+// back to it is stretched, to the nearest landmark. From here on any buffer is, to the farthest.
+const first_hurried_round = 24
+
+// In the last two rounds a buffer may hold anything, at first apart from 0 if that wasn't stored.
 const max_rounds = 48
 
-type Round = u8 where it <= max_rounds
+// An end is stretched when it has moved this often without passing a landmark. Any sooner, and it
+// may only be settling, as a count does a step past its limit if it's tested before its step.
+const moves_per_stretch = 3
 
-pub type Growth { rounds: List<Round> }
+type Round = u8 where it <= max_rounds
+type Moves = u8 where it < moves_per_stretch
+
+pub type Growth { rounds: List<Round>, trends: List<Trend>, trails: Trails }
+
+// How one buffer has been growing.
+type Trend {
+  low_moves: Moves = 0,
+  high_moves: Moves = 0,
+
+  // Those of its last round.
+  landmarks: Set<Landmark> = Set(),
+}
 
 pub fn Growth.new(routine: Routine) -> Growth {
-  Growth { rounds: List.filled(routine.buffers.size, 0) }
+  count = routine.buffers.size
+  Growth {
+    rounds: List.filled(count, 0),
+    trends: List.filled(count, Trend {}),
+    trails: Trails(routine),
+  }
 }
 
 pub spec fn Growth.rounds_left(self) -> Int {
@@ -23,7 +49,15 @@ pub spec fn Growth.rounds_left(self) -> Int {
 }
 
 // Adds the numbers that were found to be stored in each buffer, and returns whether any were new.
-pub fn Growth.widen(edit self, edit stored: [Value?], found: [Value?]) -> Bool {
+// `limits` has all that could ever be stored.
+pub fn Growth.widen(
+  edit self,
+  edit stored: [Value?],
+  found: [Value?],
+  limits: [Value?],
+  routine: Routine,
+  ranges: [Ranges?],
+) -> Bool {
   var has_grown = false
   for buffer in 0..stored.size {
     arriving = found[buffer] else continue
@@ -33,11 +67,71 @@ pub fn Growth.widen(edit self, edit stored: [Value?], found: [Value?]) -> Bool {
 
     (before, round) = (stored[buffer] else arriving, @rounds[buffer])
     merged = before.merge(arriving)
-    wider = if round >= max_rounds - 1 { Value.anything() } else { merged }
+    wider = if round >= max_rounds - 1 {
+      Value.anything()
+    } else if merged == before {
+      merged
+    } else {
+      origins = @trails.origins(routine, ranges, buffer)
+      guess = @trends[buffer].guess(before, merged, origins, round >= first_hurried_round)
+      merged.merge(intersect_either(guess, limits[buffer]) else merged)
+    }
 
     // As with a register, widening never adds 0. It has to arrive.
     stored[buffer] = if merged.has(0) or round == max_rounds { wider } else { wider.without_zero() }
   }
 
   has_grown
+}
+
+// Guesses how far the buffer will grow, or returns none if it's too soon to say.
+fn Trend.guess(
+  edit self,
+  before: Value,
+  merged: Value,
+  origins: Origins,
+  is_hurried: Bool,
+) -> Value? {
+  // A landmark that has moved since the last round probably comes from the count itself.
+  steady = origins.landmarks.filter(landmark => @landmarks.has(landmark))
+  moving = origins.landmarks.filter(landmark => not @landmarks.has(landmark))
+  @landmarks = Set.of(origins.landmarks)
+  if not origins.is_circular and not is_hurried { return none }
+
+  is_low_due = is_due(edit @low_moves, before.low, merged.low, steady, moving, is_hurried)
+  is_high_due = is_due(edit @high_moves, before.high, merged.high, steady, moving, is_hurried)
+  if not is_low_due and not is_high_due { return none }
+
+  stretched = stretch(before, merged, steady, [], is_hurried)
+  stretched.within(
+    if is_low_due { stretched.low } else { merged.low },
+    if is_high_due { stretched.high } else { merged.high },
+  )
+}
+
+// Notes an end's move, and returns whether it's time to stretch it.
+fn is_due(
+  edit moves: Moves,
+  from: i32,
+  to: i32,
+  steady: [Landmark],
+  moving: [Landmark],
+  is_hurried: Bool,
+) -> Bool {
+  if from == to { return false }
+  if not is_hurried and steady.any(landmark => from < landmark <= to or to <= landmark < from) {
+    moves = 0
+    return false
+  }
+
+  moves = (moves + 1) % moves_per_stretch
+  if moves > 0 { return false }
+
+  // A moving landmark may come from another count, which will soon have stopped. That's worth a
+  // wait if there's no steady one to go to.
+  is_hurried or has_one_ahead(steady, from, to) or not has_one_ahead(moving, from, to)
+}
+
+fn has_one_ahead(landmarks: [Landmark], from: i32, to: i32) -> Bool {
+  landmarks.any(landmark => if to > from { landmark >= to } else { landmark <= to })
 }

@@ -71,6 +71,14 @@ internal fn Instruction.target(self) -> Size? {
   if self is :jump(target) | :branch(_, _, _, target) { target } else { none }
 }
 
+// Returns the register that this instruction writes.
+internal fn Instruction.written(self) -> Register? {
+  match self {
+    :set(into, _) | :compute(into, _, _, _) | :sense(into, _) | :load(into, _, _) => into
+    :drive(_, _) | :store(_, _, _) | :jump(_) | :branch(_, _, _, _) | :stop => none
+  }
+}
+
 // Returns the buffer that this instruction reads or writes, and the index that it uses.
 internal fn Instruction.access(self) -> (Buffer, Operand)? {
   if self is :load(_, buffer, index) | :store(buffer, index, _) { (buffer, index) } else { none }

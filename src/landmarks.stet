@@ -85,13 +85,13 @@ fn can_limit(instruction: Instruction, sources: RegisterSet) -> Bool {
 }
 
 // The farthest that an operation's result goes, if this operand limits it.
-fn add_caps(edit found: List<Landmark>, operation: Operation, cap: Value) {
+pub fn add_caps(edit found: List<Landmark>, operation: Operation, cap: Value) {
   if operation is :minimum | :maximum | :bit_and { found.extend([cap.low, cap.high]) }
   if operation is :remainder { found.extend([1 - Int(cap.high), Int(cap.high) - 1]) }
 }
 
 // A counter stops at its limit or its reset, or one away, depending on where its step comes.
-fn add_neighbors(edit found: List<Landmark>, limit: Value) {
+pub fn add_neighbors(edit found: List<Landmark>, limit: Value) {
   for end in [limit.low, limit.high] { found.extend([Int(end) - 1, end, Int(end) + 1]) }
 }
 

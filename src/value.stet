@@ -169,6 +169,15 @@ internal fn Value.intersect(self, other: Value) -> Value? {
   if other.skips_zero { both.without_zero() } else { both }
 }
 
+// Keeps just the numbers that both have, though either may have no number at all.
+pub fn intersect_either(first: Value?, second: Value?) -> Value? {
+  claim every x: i32 {
+    allows(result, x) == (allows(first, x) and allows(second, x))
+  }
+
+  (try first).intersect(try second)
+}
+
 // Takes a new interval and new bits, and goes on skipping 0 if it did.
 fn Value.narrowed(self, low: i32, high: i32, bits: Bits) -> Value? {
   claim every x: i32 {

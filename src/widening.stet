@@ -111,7 +111,7 @@ pub fn widen(
 // Takes each end that has moved on to a landmark, or to a number that safety depends on. A low end
 // never skips 1, for a divisor, or 0, for an index. There may be many buffers, so a high end only
 // tries their ends if no landmark is left.
-fn stretch(
+pub fn stretch(
   before: Value,
   merged: Value,
   landmarks: [Landmark],

@@ -1,0 +1,115 @@
+// Follows the numbers that are stored in a buffer back to where they're made, to guess where
+// they'll stop growing. As with a loop's landmarks, a wrong guess can only get a safe routine
+// rejected.
+
+import ./instruction { Buffer, Operand, Register }
+import ./landmarks { Landmark, add_caps, add_neighbors }
+import ./ranges { Ranges }
+import ./routine { Routine }
+
+pub data Origins {
+  // Whether a number that's loaded from the buffer can go into one that's stored in it.
+  is_circular: Bool = false,
+
+  // The numbers that cap or test what's stored, anywhere on its way.
+  landmarks: List<Landmark> = [],
+}
+
+// What it takes to follow a routine backward.
+pub type Trails {
+  // For each place, the instructions that lead straight to it.
+  entrances: List<List<Size>>,
+
+  // For each buffer, the stores to it.
+  stores: List<List<Size>>,
+}
+
+pub fn Trails.new(routine: Routine) -> Trails {
+  var entrances = List.filled(routine.instructions.size + 1, List<Size>())
+  var stores = List.filled(routine.buffers.size, List<Size>())
+  for at, instruction in routine.instructions {
+    if instruction is not :jump(_) | :stop { entrances[at + 1].push(at) }
+    if instruction.target() is some(target) { entrances[target].push(at) }
+    if instruction is :store(buffer, _, _) { stores[buffer].push(at) }
+  }
+
+  Trails { entrances, stores }
+}
+
+pub fn Trails.origins(self, routine: Routine, ranges: [Ranges?], buffer: Buffer) -> Origins {
+  var origins = Origins {}, buffers = Set.of([buffer])
+
+  // The instructions that have a hand in what's stored. Each is looked at once, in the order found.
+  var makers = Set.of(@stores[buffer])
+  for next in 0..routine.instructions.size {
+    if next >= makers.size { break }
+    at = makers.key_at(next)
+    here = ranges[at] else continue
+    var inputs = List<Operand>()
+    match routine.instructions[at] {
+      :store(_, _, value) | :set(_, value) => inputs.push(value)
+      :compute(_, left, operation, right) => {
+        inputs.extend([left, right])
+        add_caps(edit origins.landmarks, operation, here.read(right))
+        if operation is not :remainder {
+          add_caps(edit origins.landmarks, operation, here.read(left))
+        }
+      }
+      :load(_, loaded, _) => {
+        origins.is_circular |= loaded == buffer
+        if buffers.add(loaded) { makers.extend(@stores[loaded]) }
+      }
+      else => {}
+    }
+
+    for input in inputs {
+      :register(register) = input else continue
+      route = @route_to(routine, at, register, edit makers)
+      add_tests(edit origins.landmarks, routine, ranges, register, route)
+    }
+  }
+
+  origins
+}
+
+// Returns the places from which this register's number can get to `end` without being written over,
+// and adds the instructions that write it to `makers`.
+fn Trails.route_to(
+  self,
+  routine: Routine,
+  end: Size,
+  register: Register,
+  edit makers: Set<Size>,
+) -> Set<Size> {
+  var route = Set.of([end])
+  for next in 0..routine.instructions.size {
+    if next >= route.size { break }
+    for from in @entrances[route.key_at(next)] {
+      if routine.instructions[from].written() == register {
+        makers.add(from)
+      } else {
+        route.add(from)
+      }
+    }
+  }
+
+  route
+}
+
+// A test can only limit the register if one of its sides leaves the route. That leaves out the
+// likes of `if hour == 6 { water }`, which would each cost a search.
+fn add_tests(
+  edit found: List<Landmark>,
+  routine: Routine,
+  ranges: [Ranges?],
+  register: Register,
+  route: Set<Size>,
+) {
+  for at in route {
+    :branch(left, _, right, target) = routine.instructions[at] else continue
+    here = ranges[at] else continue
+    if route.has(at + 1) and route.has(target) { continue }
+    if left == register { add_neighbors(edit found, here.read(right)) }
+    if right == :register(register) { add_neighbors(edit found, here.get(left)) }
+  }
+}
