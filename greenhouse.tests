@@ -1,6 +1,7 @@
 // Makes routines at random, and holds the verifier's answers against real runs of them.
 
 import random { Rng }
+import ./src/samples { between, merged }
 
 const buffer_sizes: List<BufferSize> = [8, 24]
 
@@ -20,35 +21,58 @@ fn any_operand(edit rng: Rng) -> Operand {
   if rng.chance(0.4) { :register(any_register(edit rng)) } else { :number(any_number(edit rng)) }
 }
 
+// Two buffers, which may have starting numbers, and a table.
+fn any_buffers(edit rng: Rng) -> List<Declaration> {
+  var lists = List<List<i32>>()
+  for most in [8, 24, 24] {
+    lists.push(List.filled_by(Size(rng.below(most + 1)), _ => any_number(edit rng)))
+  }
+
+  [:buffer(8, lists[0]), :buffer(24, lists[1]), :table(lists[2])]
+}
+
 fn any_instruction(edit rng: Rng, size: Size) -> Instruction {
   (register, operand) = (any_register(edit rng), any_operand(edit rng))
   operation = Operation.all[rng.below(Operation.all.size)]
   target = Size(rng.below(size + 1))
-  match rng.below(40) {
+  match rng.below(44) {
     0..=2 => :set(register, operand)
     3..=7 => :compute(register, :register(register), :add, :number(i32(rng.between(-2, 4))))
     8..=19 => :compute(register, :register(any_register(edit rng)), operation, operand)
     20..=21 => :compute(register, operand, operation, any_operand(edit rng))
     22..=25 => :sense(register, 0)
-    26 => :load(register, Size(rng.below(2)), :register(any_register(edit rng)))
+    26 => :load(register, Size(rng.below(3)), :register(any_register(edit rng)))
     27 => :store(Size(rng.below(2)), :register(register), operand)
     28..=36 => :branch(register, Condition.all[rng.below(Condition.all.size)], operand, target)
     37..=38 => :jump(target)
+    39..=40 => :load(register, Size(rng.below(3)), :number(i32(rng.below(3))))
+    41..=42 => :store(Size(rng.below(2)), :number(i32(rng.below(3))), operand)
     else => if rng.chance(0.5) { :drive(0, operand) } else { :stop }
   }
 }
 
 fn any_routine(edit rng: Rng) -> Routine {
   size = Size(rng.between(1, 24))
-  Routine(buffer_sizes, List.filled_by(size, _ => any_instruction(edit rng, size)))
+  buffers = any_buffers(edit rng)
+  Routine.declaring(buffers, List.filled_by(size, _ => any_instruction(edit rng, size)))
 }
 
 // Runs the routine on random readings, and returns whether it ended in a fault.
 fn run_within_predictions(edit rng: Rng, candidate: Routine, predictions: Predictions) -> Bool {
+  for buffer, declared in candidate.buffers {
+    for cell in 0..declared.size() {
+      expect predictions.buffer(buffer)?.has(declared.numbers().get(cell) else 0) == true
+    }
+  }
+
   var real = Machine(candidate)
   for _ in 0..120 {
     expect predictions.before(real.at) is some(predicted) and predicted.has(real.registers)
     if real.has_stopped() { break }
+    if candidate.instructions[real.at] is :store(buffer, _, stored) {
+      expect predictions.buffer(buffer)?.has(real.read(stored)) == true
+    }
+
     _ = real.step(any_number(edit rng)) catch _ { return true }
   }
 
@@ -102,4 +126,74 @@ test "any list of instructions is either malformed or answered" (instructions: L
 
   var real = Machine(candidate)
   expect real.run(100, _ => -1, _ => {}) succeeds
+}
+
+// Merges the starting numbers that this index may pick with all the stores to the buffer that are
+// predicted to be reached. It's written from README.md, a cell and a store at a time.
+fn model_load(
+  candidate: Routine,
+  predictions: Predictions,
+  buffer: Buffer,
+  index: Value,
+) -> Value? {
+  var parts = List<Value>()
+  declared = candidate.buffers[buffer]
+  for cell in 0..declared.size() {
+    start = declared.numbers().get(cell) else 0
+    if index.has(i32(cell)) { parts.push(between(start, start)) }
+  }
+
+  for at, step in candidate.instructions {
+    if step is :store(target, _, stored)
+        and target == buffer
+        and predictions.before(at) is some(here) {
+      parts.push(here.read(stored))
+    }
+  }
+
+  merged(parts)
+}
+
+// Three stages, which may loop. Only the first stores to buffer 0, and only the second to buffer 1,
+// and each only loads from the table and what the stages before it stored to.
+fn routine_without_feedback(edit rng: Rng) -> Routine {
+  var steps = List<Instruction>()
+  for stage in 0..3 {
+    for _ in 0..12 {
+      var step = any_instruction(edit rng, 12)
+      if edit step is :jump(target) | :branch(_, _, _, target) { target += 12 * stage }
+      if edit step is :load(_, buffer, _) and buffer >= stage { buffer = 2 }
+      if edit step is :store(buffer, _, _) { buffer = stage }
+      steps.push(if step is :store(2, _, _) { :drive(0, :number(0)) } else { step })
+    }
+  }
+
+  buffers = any_buffers(edit rng)
+  Routine.declaring(buffers, steps)
+}
+
+test "where no buffer feeds itself, each load and each buffer has just the model's numbers" (
+  seed: u64,
+) {
+  var rng = random.new(seed)
+  for _ in 0..10 {
+    candidate = routine_without_feedback(edit rng)
+    (steps, predictions) = (candidate.instructions, predict(candidate))
+    for buffer in 0..3 {
+      expect predictions.buffer(buffer)
+        == model_load(candidate, predictions, buffer, between(0, 99))
+    }
+
+    for at, step in steps {
+      :load(into, buffer, index) = step else continue
+      here = predictions.before(at) else continue
+      if at + 1 == steps.size
+          or steps.any(other => other is :jump(to) | :branch(_, _, _, to) and to == at + 1) {
+        continue
+      }
+
+      expect predictions.before(at + 1)?.get(into)
+        == model_load(candidate, predictions, buffer, here.read(index))
+    }
+  }
 }

@@ -56,11 +56,23 @@ pub fn predict(routine: Routine) -> Predictions {
 
   // Knowing more about a load can get a loop widened further. Staying within the blind predictions
   // means that it can never get a routine turned away.
-  blind = predict_blindly(routine)
-  if not routine.instructions.any(each => each is :load(_, _, _)) { return blind }
+  var best = predict_blindly(routine)
+  if not routine.instructions.any(each => each is :load(_, _, _)) { return best }
 
+  // Widening may leave the loads allowing for more than is stored. Each further try starts from
+  // what the last one found, which makes one more link exact in any chain of buffers.
   var contents = Contents { stored: List.filled(routine.buffers.size, none) }
-  sharpen(routine, blind, edit contents)
+  for _ in 0..=routine.buffers.size {
+    best = sharpen(routine, best, edit contents)
+    is_loose = routine.instructions.any(
+      each => each is :load(_, buffer, _) and contents.stored[buffer] != best.stored[buffer]
+    )
+
+    if not is_loose { break }
+    contents.stored = best.stored
+  }
+
+  best
 }
 
 // Takes every load to give any number, as this package did before it had tables. A routine that

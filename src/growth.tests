@@ -121,6 +121,20 @@ test "counts in separate buffers keep their own limits" {
   }
 }
 
+test "a state that's stepped by a table is narrowed to the table's numbers" {
+  states = List.filled_by(100, at => i32((at + 1) % 100))
+  listing = "top: r0 = load 0 0; r0 = load 1 r0; store 0 0 r0; goto top"
+  expect verdict([:buffer(1, []), :table(states)], listing) == "accepted"
+  expect first_buffer([:buffer(1, []), :table(states)], listing) == "0 to 99"
+}
+
+test "a chain of buffers is exact, even if it has more links than there are rounds" {
+  links = List.filled_by(60, at => "r0 = load {at + 1} 0; r0 = r0 + 1; store {at} 0 r0")
+  order = if each(true, false) { links } else { links.reversed() }
+  expect first_buffer(List.filled(61, :buffer(1, [])), "top: {order.join("; ")}; goto top")
+    == "0 to 60"
+}
+
 test "a count with no limit is answered, and only gains 0 if that may be stored" {
   buffers: List<Declaration> = [:buffer(1, [1])]
   count = "top: r0 = load 0 0; r0 = r0 + 1"

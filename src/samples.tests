@@ -29,6 +29,13 @@ pub fn spanning(numbers: [i32; 3]) -> Value {
   Value.exactly(numbers[0]).merge(Value.exactly(numbers[1])).merge(Value.exactly(numbers[2]))
 }
 
+// Merges these as where paths meet.
+pub fn merged(values: [Value]) -> Value? {
+  var all = try values.first()
+  for value in values { all = all.merge(value) }
+  all
+}
+
 // A few numbers that are close together, around zero or around a place where arithmetic wraps.
 // Generated i32s seldom are, so their intervals would be too wide to show a mistake at one end.
 pub data Cluster { center: Center, offsets: [Offset; 3] }
