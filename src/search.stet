@@ -1,7 +1,8 @@
 // Follows a routine's control flow until the ranges before each instruction stop growing.
 //
 // A search may be given `limits`, which are ranges that are already known to hold at each place. It
-// then leaves out whatever they rule out. An empty list rules out nothing.
+// then leaves out whatever they rule out. The blind search, which takes every load to give any
+// number, comes first and has none.
 
 part proofs/search
 
@@ -136,7 +137,7 @@ fn Search.visit(
     return at + 1
   }
 
-  if @flow_backward(routine, at, target, jumping) { target } else { at + 1 }
+  if @flow_backward(routine, at, target, jumping, not limits.is_empty()) { target } else { at + 1 }
 }
 
 fn Search.flow_forward(edit self, to: Size, arriving: Ranges) {
@@ -163,6 +164,7 @@ fn Search.flow_backward(
   from: Size,
   to: Size,
   arriving: Ranges,
+  knows_loads: Bool,
 ) -> Bool {
   proved require @has_size(routine.instructions.size + 1) and to <= from < routine.instructions.size
   proved require @has_rounds_in_order() and @is_target[to]
@@ -174,6 +176,7 @@ fn Search.flow_backward(
       top: to,
       instructions: routine.instructions[to..from + 1],
       ranges: @ranges[to..from + 1],
+      knows_loads,
     }
 
     var widened = known

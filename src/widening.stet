@@ -89,12 +89,10 @@ pub fn widen(
     (register, merged) = (Register.all[at], before.merge(arriving.values[at]))
     wider = if rounds[at] == max_rounds {
       Value.anything()
-    } else if round < first_widening_round or not body.computes(register) {
-      // Stretching is left to the loop that computes the register, since that one has its
-      // landmarks.
-      merged
-    } else {
+    } else if should_stretch(register, round, body) {
       stretch(before, merged, body.landmarks(register), buffer_sizes, round >= first_hurried_round)
+    } else {
+      merged
     }
 
     // Widening never adds 0. It has to arrive.
@@ -106,6 +104,13 @@ pub fn widen(
   }
 
   has_grown
+}
+
+// Stretching is left to the loop that computes the register, since that one has its landmarks. One
+// that's only looked up usually settles by itself, so it's left until the rounds are running out.
+fn should_stretch(register: Register, round: Round, body: Loop) -> Bool {
+  (round >= first_widening_round and body.computes(register))
+    or (round >= first_hurried_round and body.looks_up(register))
 }
 
 // Takes each end that has moved on to a landmark, or to a number that safety depends on. A low end
