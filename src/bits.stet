@@ -24,9 +24,6 @@ Bits is Shown {
 
 internal fn Bits.unknown() -> Bits { Bits { zeros: 0, ones: 0 } }
 
-// No number fits this, so merging it with other bits gives just those.
-internal fn Bits.contradictory() -> Bits { Bits { zeros: u32.max_value(), ones: u32.max_value() } }
-
 internal fn Bits.exactly(number: i32) -> Bits {
   claim every x: i32 { result.has(x) == (x == number) }
 

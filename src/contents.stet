@@ -92,19 +92,36 @@ pub fn starting_value(declaration: Declaration, index: Value) -> Value? {
 
   (numbers, last) = (declaration.numbers(), i32(declaration.size() - 1))
   inside = try index.within(0, last)
-  var low = i32.max_value(), high = i32.min_value(), bits = Bits.contradictory(), has_zero = false
-  for cell in inside.low..min(Int(inside.high) + 1, numbers.size) {
-    if not inside.has(i32(cell)) { continue }
-    number = numbers[cell]
-    low = min(low, number)
-    high = max(high, number)
-    bits = bits.merge(Bits.exactly(number))
-    has_zero |= number == 0
-  }
-
-  listed = Value.of(low, high, bits)
-  value = if has_zero { listed } else { listed?.without_zero() }
 
   // The cells past the list all start at 0, so there's no need to look at them one by one.
-  if inside.high >= numbers.size { merge_either(value, Value.exactly(0)) } else { value }
+  if inside.low >= numbers.size { return Value.exactly(0) }
+  listed = merge_listed(numbers, inside)
+  if inside.high >= numbers.size { merge_either(listed, Value.exactly(0)) } else { listed }
+}
+
+// A long table is merged at each visit to each of its loads, so this loop is written to be
+// vectorized. It has no branches, and everything in it is 32 bits wide.
+simd fn merge_listed(numbers: [i32], index: Value) -> Value? {
+  require 0 <= index.low < numbers.size
+  claim every cell: i32 {
+    if index.has(cell) and cell < numbers.size { allows(result, numbers[cell]) }
+  }
+
+  first = numbers[index.low]
+  var low = first, high = first, in_all = first, in_any = first, has_zero = i32(first == 0)
+  (known, ones) = (index.bits.zeros | index.bits.ones, index.bits.ones)
+  var cell = u32(index.low)
+  for listed in numbers[Int(index.low)..min(Int(index.high) + 1, numbers.size)] {
+    // The first cell is always picked, so it can stand in for one that isn't.
+    number = if cell & known == ones { listed } else { first }
+    cell +%= 1
+    low = min(low, number)
+    high = max(high, number)
+    in_all &= number
+    in_any |= number
+    has_zero |= i32(number == 0)
+  }
+
+  value = try Value.of(low, high, Bits { zeros: ~u32.wrap(in_any), ones: u32.wrap(in_all) })
+  if has_zero != 0 { value } else { value.without_zero() }
 }

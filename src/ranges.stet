@@ -88,18 +88,18 @@ internal fn Ranges.absorb(edit self, other: Ranges) -> Bool {
   has_grown
 }
 
-// Keeps just the numbers that both have.
-internal fn Ranges.intersect(self, other: Ranges) -> Ranges? {
+// Keeps just the numbers that `limit` has too. Returns false if that leaves a register with none.
+internal fn Ranges.keep_within(edit self, limit: Ranges) -> Bool {
   claim every registers: Registers {
-    admits(result, registers) == (@has(registers) and other.has(registers))
+    (result and @has(registers)) == ((old self).has(registers) and limit.has(registers))
   }
 
-  var both = self
   for at in 0..register_count {
-    both.values[at] = try @values[at].intersect(other.values[at])
+    if limit.values[at].covers(@values[at]) { continue }
+    @values[at] = @values[at].intersect(limit.values[at]) else return false
   }
 
-  both
+  true
 }
 
 // The ranges when a run goes on from this instruction to the next one, or none if no run does.

@@ -73,8 +73,13 @@ pub fn Search.into_ranges(take self, limits: [Ranges?]) -> List<Ranges?> {
 }
 
 fn limited(ranges: Ranges?, limits: [Ranges?], at: Size) -> Ranges? {
-  limit = limits.get(at) else return ranges
-  (try ranges).intersect(try limit)
+  var kept = try ranges
+  if cut_to_limit(edit kept, limits, at) { kept } else { none }
+}
+
+// Returns false if the limit at this place rules out all of these ranges.
+fn cut_to_limit(edit ranges: Ranges, limits: [Ranges?], at: Size) -> Bool {
+  at >= limits.size or (limits[at] is some(limit) and ranges.keep_within(limit))
 }
 
 // Goes on until nothing is pending.
@@ -125,7 +130,10 @@ fn Search.visit(
 
   instruction = routine.instructions[at]
   @is_pending[at] = false
-  ranges = @before(at, limits) else return at + 1
+  var ranges = copy @ranges[at] else return at + 1
+
+  // It's widening that takes ranges past their limits, and that's only done at a jump's target.
+  if @is_target[at] and not cut_to_limit(edit ranges, limits, at) { return at + 1 }
   if contents.after(ranges, instruction, routine.buffers) is some(next) {
     @flow_forward(at + 1, next)
   }

@@ -6,13 +6,16 @@ import random { Rng }
 
 const fleet_size = 3000
 
-// The spec says "in seconds". A batch takes well under one, which leaves room for a slow machine.
+// The spec says "in seconds". Most batches take under two, and the one with tables takes three.
+// They take twice that under `stet test --scripts`.
 const time_limit = 5s
+const time_limit_with_tables = 12s
 
 const usual_jobs = 60
 const minute = Register.r0
 const slot = Register.r1
 const hours_per_day = 24
+const minutes_per_day = 1440
 
 // A main loop that keeps a clock and a ring of readings, around some ordinary jobs. A careless
 // routine has one more job, which reads one cell too far.
@@ -109,6 +112,55 @@ fn add_appointment(edit builder: Builder, time: i32) {
   builder.place(done)
 }
 
+// A day's flows are in a table, which dozens of jobs divide by. The clock is kept in a register, or
+// else in a cell.
+fn routine_with_table(edit rng: Rng, keeps_clock_in_cell: Bool) -> Routine {
+  var builder = Builder()
+  flows = builder.table(List.filled_by(minutes_per_day, _ => i32(rng.between(1, 600))))
+  clock = builder.buffer(1)
+  top = builder.label_here()
+  if keeps_clock_in_cell { builder.load(minute, clock, :number(0)) }
+  for _ in 0..usual_jobs {
+    (cell, flow) = (Register.all[rng.between(2, 8)], Register.all[rng.between(9, 15)])
+    time = i32(rng.between(1, minutes_per_day - 1))
+    done = builder.label()
+    match rng.below(20) {
+      0..=6 => {
+        builder.compute(cell, :register(minute), :add, :number(time))
+        builder.update(cell, :remainder, :number(minutes_per_day))
+      }
+      7..=13 => {
+        builder.compute(cell, :register(minute), :maximum, :number(time))
+        builder.update(cell, :bit_and, :number(-2))
+      }
+      14 => {
+        builder.branch(minute, :greater_or_equal, :number(time), done)
+        wait = builder.label_here()
+        builder.sense(flow, 0)
+        builder.branch(flow, :less, :number(40), wait)
+        builder.compute(cell, :register(minute), :add, :number(minutes_per_day - time))
+      }
+      else => {
+        builder.set(cell, :number(time))
+        scan = builder.label_here()
+        builder.load(flow, flows, :register(cell))
+        builder.update(cell, :subtract, :number(1))
+        builder.branch(cell, :greater, :number(0), scan)
+      }
+    }
+
+    builder.load(flow, flows, :register(cell))
+    builder.compute(flow, :number(6000), :divide, :register(flow))
+    builder.place(done)
+  }
+
+  builder.update(minute, :add, :number(1))
+  builder.update(minute, :remainder, :number(minutes_per_day))
+  if keeps_clock_in_cell { builder.store(clock, :number(0), :register(minute)) }
+  builder.jump(top)
+  builder.finish()
+}
+
 // Every register counts, and every third instruction jumps back to anywhere, so that the loops
 // overlap instead of nesting. Nothing in it can fault.
 fn tangled_routine(edit rng: Rng) -> Routine {
@@ -126,7 +178,7 @@ fn tangled_routine(edit rng: Rng) -> Routine {
 }
 
 // Returns whether that many of the routines are accepted, and in time.
-fn passes(title: Str, routines: [Routine], expected: Size) -> Bool {
+fn passes(title: Str, routines: [Routine], expected: Size, limit: Duration = time_limit) -> Bool {
   start = Clock.monotonic()
   accepted = routines.count(routine => is_accepted(routine))
   took = Clock.monotonic() - start
@@ -136,8 +188,8 @@ fn passes(title: Str, routines: [Routine], expected: Size) -> Bool {
   )
 
   if accepted != expected { Log.line("{title}: {expected} should have been accepted") }
-  if took > time_limit { Log.line("{title}: that's over the limit of {time_limit}") }
-  accepted == expected and took <= time_limit
+  if took > limit { Log.line("{title}: that's over the limit of {limit}") }
+  accepted == expected and took <= limit
 }
 
 fn is_accepted(routine: Routine) -> Bool {
@@ -151,10 +203,12 @@ fn main() -> u8 {
   careless = List.filled_by(fleet_size, _ => gardeners_routine(edit rng, usual_jobs, true))
   tangled = List.filled_by(fleet_size, _ => tangled_routine(edit rng))
   long = gardeners_routine(edit rng, 1000 * usual_jobs, false)
+  tables = List.filled_by(fleet_size, at => routine_with_table(edit rng, at % 2 == 0))
 
   var is_right = passes("careful routines", careful, fleet_size)
   is_right &= passes("careless routines", careless, 0)
   is_right &= passes("tangled routines", tangled, fleet_size)
+  is_right &= passes("routines with tables", tables, fleet_size, time_limit_with_tables)
   is_right &= passes("a long routine", [long], 1)
   if is_right { 0 } else { 1 }
 }
