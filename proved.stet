@@ -2,8 +2,11 @@
 // that a controller would, and claims how they turn out. Users can't import this file.
 
 import ./greenhouse {
-  Command, Fault, Hazard, Machine, Predictions, Register, Routine, Sensor, predict, verify,
+  Buffer, Command, Fault, Hazard, Machine, Predictions, Register, Routine, Sensor, predict, verify,
 }
+import ./src/analysis { predict_blindly }
+import ./src/ranges { includes }
+import ./src/verifier { is_safe }
 
 // An accepted routine never indexes outside a buffer or divides by zero, which are the only two
 // faults. There's a reading for each step, so this covers any run of any length.
@@ -50,6 +53,39 @@ pub proof fn register_fits_its_fields(machine: Machine, register: Register, bit:
     and (not value.skips_zero or number != 0)
     and ((value.bits.ones >> bit) & 1 == 0 or is_set)
     and ((value.bits.zeros >> bit) & 1 == 0 or not is_set)
+}
+
+// Whatever any cell of any machine holds is within its buffer's value.
+pub proof fn cell_fits_its_buffer(machine: Machine, buffer: Buffer, index: i32) {
+  require buffer < machine.routine.buffer_sizes.size
+  require 0 <= index < machine.routine.buffer_sizes[buffer]
+  claim predict(machine.routine).buffer(buffer) is some(value)
+    and value.has(machine.held_in(buffer, index))
+}
+
+// However a machine has been run, its tables are as they were declared.
+pub proof fn table_never_changes(machine: Machine, buffer: Buffer, index: i32) {
+  claim if machine.routine.buffers.get(buffer) is some(:table(numbers))
+      and 0 <= index < numbers.size {
+    machine.held_in(buffer, index) == numbers[index]
+  }
+}
+
+// Knowing what buffers hold never counts against a routine. If it's shown to be safe with every
+// load giving any number, it's accepted.
+pub fn blindly_safe_routine_is_accepted(routine: Routine) -> Bool {
+  claim result or any at in 0..routine.instructions.size {
+    not is_safe(routine, at, predict_blindly(routine).before(at))
+  }
+
+  (blind, predictions) = (predict_blindly(routine), predict(routine))
+  _ = verify(routine) catch rejection {
+    prove includes(blind.before(rejection.at), predictions.before(rejection.at))
+    prove not is_safe(routine, rejection.at, blind.before(rejection.at))
+    return false
+  }
+
+  true
 }
 
 // A gardener isn't sent after the wrong number. If a run really faults, the routine is rejected at

@@ -1,12 +1,15 @@
 // Predicts a routine's registers and buffers, each of which depends on the other.
 
-import ./contents { Contents, buffer_value, covers_store }
+part proofs/analysis
+
+import ./contents { Contents, buffer_value, covers_next, covers_store }
 import ./growth { Growth }
 import ./instruction { Buffer, register_count }
-import ./ranges { Ranges, admits, includes }
+import ./ranges { Ranges, admits, covers_jump, includes }
 import ./routine { Routine }
-import ./search { Search, leads_into }
-import ./value { Value, allows, intersect_either, merge_either }
+import ./semantics { Registers }
+import ./search { Search, is_allowed, leads_into, loads_news }
+import ./value { Value, allows, has_all, intersect_either, merge_either }
 
 // What the registers may hold at each place in a routine, and what each buffer may hold, in any
 // run.
@@ -29,19 +32,20 @@ pub spec fn Predictions.stored_in(self, buffer: Buffer) -> Value? { try @stored.
 
 // Whether these predictions hold at the start of a run, and no step can leave them.
 pub spec fn Predictions.hold_for(self, routine: Routine) -> Bool {
-  @ranges.size == routine.instructions.size + 1
-    and @stored.size == routine.buffers.size
+  are_closed(routine, @ranges, @stored)
     and @buffers.size == routine.buffers.size
-    and admits(@ranges[0], [0; register_count])
-    and (every at in 0..routine.instructions.size {
-      leads_into(routine, at, @ranges[at], @ranges, @stored)
-    })
-    and (every at in 0..routine.instructions.size {
-      covers_store(routine.instructions[at], @ranges[at], @stored)
-    })
-    and (every buffer in 0..@buffers.size {
+    and every buffer in 0..@buffers.size {
       @buffers[buffer] == buffer_value(routine.buffers[buffer], @stored[buffer])
-    })
+    }
+}
+
+spec fn are_closed(routine: Routine, ranges: [Ranges?], stored: [Value?]) -> Bool {
+  end = routine.instructions.size
+  ranges.size == end + 1
+    and stored.size == routine.buffers.size
+    and admits(ranges[0], [0; register_count])
+    and (every at in 0..end { leads_into(routine, at, ranges[at], ranges, stored) })
+    and (every at in 0..end { covers_store(routine.instructions[at], ranges[at], stored) })
 }
 
 // Whether these predictions allow for no registers that the others don't.
@@ -63,12 +67,14 @@ pub fn predict(routine: Routine) -> Predictions {
   // what the last one found, which makes one more link exact in any chain of buffers.
   var contents = Contents { stored: List.filled(routine.buffers.size, none) }
   for _ in 0..=routine.buffers.size {
-    best = sharpen(routine, best, edit contents)
-    is_loose = routine.instructions.any(
-      each => each is :load(_, buffer, _) and contents.stored[buffer] != best.stored[buffer]
-    )
+    invariant best.hold_for(routine) and best.are_within(predict_blindly(routine))
+    invariant contents.stored.size == routine.buffers.size
 
-    if not is_loose { break }
+    best = sharpen(routine, best, edit contents)
+    if not routine.instructions.any(each => loads_news(each, contents.stored, best.stored)) {
+      break
+    }
+
     contents.stored = best.stored
   }
 
@@ -80,14 +86,16 @@ pub fn predict(routine: Routine) -> Predictions {
 pub fn predict_blindly(routine: Routine) -> Predictions {
   claim result.hold_for(routine)
   claim terminates
+  claim never panics
 
+  unknown = Contents { stored: List.filled(routine.buffers.size, Value.anything()) }
   var search = Search(routine)
-  search.settle(routine, [], Contents {
-    stored: List.filled(routine.buffers.size, Value.anything()),
-  })
-
+  search.settle(routine, [], unknown)
   stored = stored_by(routine, search, [])
-  Predictions.of(routine, search.into_ranges([]), stored)
+  spec settled = search
+  ranges = search.into_ranges([])
+  proof holds_blindly(routine, settled, unknown.stored, ranges, stored)
+  Predictions.of(routine, ranges, stored)
 }
 
 // Searches again, within predictions that are known to hold. The contents grow until they have all
@@ -98,17 +106,19 @@ fn sharpen(routine: Routine, known: Predictions, edit contents: Contents) -> Pre
 
   var search = Search(routine), growth = Growth(routine)
   loop {
+    invariant search.is_valid(routine, known.ranges, contents.stored)
+    invariant growth.fits(routine, contents.stored)
     decreases growth.rounds_left()
 
     search.settle(routine, known.ranges, contents)
-    var stored = stored_by(routine, search, known.ranges)
-    for buffer in 0..stored.size {
-      stored[buffer] = intersect_either(stored[buffer], known.stored[buffer])
-    }
-
+    found = stored_by(routine, search, known.ranges)
+    stored = List.filled_by(found.size, at => intersect_either(found[at], known.stored[at]))
     before = copy contents.stored
     if not growth.widen(edit contents.stored, stored, known.stored, routine, search.ranges) {
-      return Predictions.of(routine, search.into_ranges(known.ranges), stored)
+      spec settled = search
+      ranges = search.into_ranges(known.ranges)
+      proof holds_within(routine, settled, known, contents.stored, found, ranges, stored)
+      return Predictions.of(routine, ranges, stored)
     }
 
     search.reopen(routine, before, contents.stored)
@@ -120,7 +130,8 @@ fn Predictions.of(
   take ranges: List<Ranges?>,
   take stored: List<Value?>,
 ) -> Predictions {
-  require stored.size == routine.buffers.size
+  proved require are_closed(routine, ranges, stored)
+  claim result.hold_for(routine) and result.ranges == old ranges
 
   buffers = List.filled_by(stored.size, at => buffer_value(routine.buffers[at], stored[at]))
   Predictions { ranges, stored, buffers }
@@ -128,8 +139,19 @@ fn Predictions.of(
 
 // For each buffer, merges the numbers of all the stores to it that may be reached.
 fn stored_by(routine: Routine, search: Search, limits: [Ranges?]) -> List<Value?> {
+  proved require search.ranges.size == routine.instructions.size + 1
+  claim result.size == routine.buffers.size
+  claim every at in 0..routine.instructions.size {
+    covers_store(routine.instructions[at], search.before(at, limits), result)
+  }
+
   var stored: List<Value?> = List.filled(routine.buffers.size, none)
   for at, instruction in routine.instructions {
+    invariant stored.size == routine.buffers.size
+    invariant every done in 0..at {
+      covers_store(routine.instructions[done], search.before(done, limits), stored)
+    }
+
     if instruction is :store(buffer, _, value) and search.before(at, limits) is some(here) {
       stored[buffer] = merge_either(stored[buffer], here.read(value))
     }

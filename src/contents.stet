@@ -110,11 +110,25 @@ simd fn merge_listed(numbers: [i32], index: Value) -> Value? {
   first = numbers[index.low]
   var low = first, high = first, in_all = first, in_any = first, has_zero = i32(first == 0)
   (known, ones) = (index.bits.zeros | index.bits.ones, index.bits.ones)
+  prove every x: i32 {
+    if index.bits.has(x) { u32.wrap(x) & known == ones }
+  } by bits
+
   var cell = u32(index.low)
-  for listed in numbers[Int(index.low)..min(Int(index.high) + 1, numbers.size)] {
+  for _done, listed in numbers[Int(index.low)..min(Int(index.high) + 1, numbers.size)] {
+    invariant cell == index.low + _done
+    invariant every past in Int(index.low)..index.low + _done {
+      if u32.wrap(past) & known == ones {
+        low <= numbers[past] <= high
+          and bits_between(in_all, in_any).has(numbers[past])
+          and (has_zero != 0 or numbers[past] != 0)
+      }
+    }
+
     // The first cell is always picked, so it can stand in for one that isn't.
     number = if cell & known == ones { listed } else { first }
     cell +%= 1
+    proof takes_in(in_all, in_any, number)
     low = min(low, number)
     high = max(high, number)
     in_all &= number
@@ -122,6 +136,19 @@ simd fn merge_listed(numbers: [i32], index: Value) -> Value? {
     has_zero |= i32(number == 0)
   }
 
-  value = try Value.of(low, high, Bits { zeros: ~u32.wrap(in_any), ones: u32.wrap(in_all) })
+  value = try Value.of(low, high, bits_between(in_all, in_any))
   if has_zero != 0 { value } else { value.without_zero() }
+}
+
+// What's known of some numbers, given the bits that are set in all of them and in any of them.
+fn bits_between(in_all: i32, in_any: i32) -> Bits {
+  Bits { zeros: ~u32.wrap(in_any), ones: u32.wrap(in_all) }
+}
+
+proof fn takes_in(in_all: i32, in_any: i32, number: i32) {
+  claim every x: i32 {
+    if x == number or bits_between(in_all, in_any).has(x) {
+      bits_between(in_all & number, in_any | number).has(x)
+    }
+  } by bits
 }

@@ -5,7 +5,7 @@ import ./landmarks { Landmark }
 import ./origins { Origins, Trails }
 import ./ranges { Ranges }
 import ./routine { Routine }
-import ./value { Value, allows, intersect_either }
+import ./value { Value, has_all, intersect_either }
 import ./widening { stretch }
 
 // Each time that a buffer grows is one round. Until this one, only a buffer whose own numbers come
@@ -33,6 +33,17 @@ type Trend {
   landmarks: Set<Landmark> = Set(),
 }
 
+// A buffer that has no rounds left may hold anything, so it can't grow again.
+pub spec fn Growth.fits(self, routine: Routine, stored: [Value?]) -> Bool {
+  @trails.fit(routine)
+    and @rounds.size == routine.buffers.size
+    and @trends.size == @rounds.size
+    and stored.size == @rounds.size
+    and every buffer in 0..stored.size {
+      @rounds[buffer] < max_rounds or stored[buffer] == Value.anything()
+    }
+}
+
 pub fn Growth.new(routine: Routine) -> Growth {
   count = routine.buffers.size
   Growth {
@@ -58,8 +69,24 @@ pub fn Growth.widen(
   routine: Routine,
   ranges: [Ranges?],
 ) -> Bool {
+  proved require @fits(routine, stored) and found.size == stored.size and limits.size == stored.size
+  proved require ranges.size == routine.instructions.size + 1
+  claim never panics
+  claim @fits(routine, stored)
+  claim if result {
+    @rounds_left() < (old self).rounds_left()
+  } else {
+    stored == old stored
+      and every buffer in 0..stored.size { has_all(stored[buffer], found[buffer]) }
+  }
+
   var has_grown = false
   for buffer in 0..stored.size {
+    invariant @fits(routine, stored)
+    invariant @rounds_left() + Int(has_grown) <= (old self).rounds_left()
+    invariant has_grown
+      or (stored == old stored and every done in 0..buffer { has_all(stored[done], found[done]) })
+
     arriving = found[buffer] else continue
     if stored[buffer] is some(known) and known.covers(arriving) { continue }
     has_grown = true

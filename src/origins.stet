@@ -24,7 +24,23 @@ pub type Trails {
   stores: List<List<Size>>,
 }
 
+pub spec fn Trails.fit(self, routine: Routine) -> Bool {
+  end = routine.instructions.size
+  @entrances.size == end + 1
+    and @stores.size == routine.buffers.size
+    and are_above(@entrances, end)
+    and are_above(@stores, end)
+}
+
+spec fn are_above(lists: [List<Size>], end: Int) -> Bool {
+  every list in lists {
+    every at in list { at < end }
+  }
+}
+
 pub fn Trails.new(routine: Routine) -> Trails {
+  claim result.fit(routine)
+
   var entrances = List.filled(routine.instructions.size + 1, List<Size>())
   var stores = List.filled(routine.buffers.size, List<Size>())
   for at, instruction in routine.instructions {
@@ -37,11 +53,16 @@ pub fn Trails.new(routine: Routine) -> Trails {
 }
 
 pub fn Trails.origins(self, routine: Routine, ranges: [Ranges?], buffer: Buffer) -> Origins {
+  proved require @fit(routine) and ranges.size == @entrances.size and buffer < @stores.size
+  claim never panics
+
   var origins = Origins {}, buffers = Set.of([buffer])
 
   // The instructions that have a hand in what's stored. Each is looked at once, in the order found.
   var makers = Set.of(@stores[buffer])
   for next in 0..routine.instructions.size {
+    invariant every maker in makers { maker < routine.instructions.size }
+
     if next >= makers.size { break }
     at = makers.key_at(next)
     here = ranges[at] else continue
@@ -81,6 +102,11 @@ fn Trails.route_to(
   register: Register,
   edit makers: Set<Size>,
 ) -> Set<Size> {
+  proved require @fit(routine) and end < routine.instructions.size
+  proved require every maker in makers { maker < routine.instructions.size }
+  claim every maker in makers { maker < routine.instructions.size }
+  claim every at in result { at < routine.instructions.size }
+
   var route = Set.of([end])
   for next in 0..routine.instructions.size {
     if next >= route.size { break }
@@ -105,6 +131,9 @@ fn add_tests(
   register: Register,
   route: Set<Size>,
 ) {
+  proved require ranges.size > routine.instructions.size
+  proved require every at in route { at < routine.instructions.size }
+
   for at in route {
     :branch(left, _, right, target) = routine.instructions[at] else continue
     here = ranges[at] else continue

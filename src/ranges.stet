@@ -95,6 +95,13 @@ internal fn Ranges.keep_within(edit self, limit: Ranges) -> Bool {
   }
 
   for at in 0..register_count {
+    invariant every rest in at..register_count { @values[rest] == (old @values)[rest] }
+    invariant every done in 0..at {
+      every x: i32 {
+        @values[done].has(x) == ((old @values)[done].has(x) and limit.values[done].has(x))
+      }
+    }
+
     if limit.values[at].covers(@values[at]) { continue }
     @values[at] = @values[at].intersect(limit.values[at]) else return false
   }

@@ -7,10 +7,11 @@
 part proofs/search
 
 import ./contents { Contents, covers_next }
-import ./instruction { register_count }
+import ./instruction { Instruction, register_count }
 import ./landmarks { Loop }
 import ./ranges { Ranges, admits, covers_jump, includes }
 import ./routine { Routine }
+import ./semantics { Registers }
 import ./value { Value }
 import ./widening { Round, are_spent_registers_open, rounds_left, zeros_left }
 
@@ -67,14 +68,25 @@ pub fn Search.before(self, at: Size, limits: [Ranges?]) -> Ranges? {
 }
 
 pub fn Search.into_ranges(take self, limits: [Ranges?]) -> List<Ranges?> {
+  claim result.size == (old @ranges).size
+  claim every at in 0..result.size { result[at] == (old self).before(at, limits) }
+
   var ranges = take @ranges
   for at in 0..min(ranges.size, limits.size) { ranges[at] = limited(ranges[at], limits, at) }
   ranges
 }
 
 fn limited(ranges: Ranges?, limits: [Ranges?], at: Size) -> Ranges? {
+  claim every registers: Registers {
+    admits(result, registers) == (admits(ranges, registers) and is_allowed(limits, at, registers))
+  }
+
   var kept = try ranges
   if cut_to_limit(edit kept, limits, at) { kept } else { none }
+}
+
+pub spec fn is_allowed(limits: [Ranges?], at: Size, registers: Registers) -> Bool {
+  at >= limits.size or admits(limits[at], registers)
 }
 
 // Returns false if the limit at this place rules out all of these ranges.
@@ -104,12 +116,23 @@ pub fn Search.settle(edit self, routine: Routine, limits: [Ranges?], contents: C
 // Makes each load pending if what's stored in its buffer has changed. Each register gets its rounds
 // back, since it hasn't grown by going round a loop if it only follows a buffer.
 pub fn Search.reopen(edit self, routine: Routine, before: [Value?], stored: [Value?]) {
+  proved require @is_laid_out(routine)
+  proved require before.size == routine.buffers.size and stored.size == before.size
+  claim @is_laid_out(routine) and @ranges == old @ranges
+  claim every at in 0..routine.instructions.size {
+    @is_pending[at]
+      or (not (old @is_pending)[at] and not loads_news(routine.instructions[at], before, stored))
+  }
+
   for at, instruction in routine.instructions {
     @rounds[at] = [0; register_count]
-    if instruction is :load(_, buffer, _) and stored[buffer] != before[buffer] {
-      @is_pending[at] = true
-    }
+    if loads_news(instruction, before, stored) { @is_pending[at] = true }
   }
+}
+
+// Whether this is a load from a buffer that the two lists differ on.
+pub fn loads_news(instruction: Instruction, before: [Value?], stored: [Value?]) -> Bool {
+  instruction is :load(_, buffer, _) and stored.get(buffer) != before.get(buffer)
 }
 
 // Passes this instruction's ranges on, and returns the first position that may now be pending.

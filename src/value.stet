@@ -33,6 +33,12 @@ pub spec fn allows(possible: Value?, number: i32) -> Bool {
   possible is some(value) and value.has(number)
 }
 
+pub spec fn has_all(wider: Value?, narrower: Value?) -> Bool {
+  every x: i32 {
+    if allows(narrower, x) { allows(wider, x) }
+  }
+}
+
 internal fn Value.anything() -> Value {
   claim every x: i32 { result.has(x) }
 

@@ -9,7 +9,7 @@ spec fn Search.has_size(self, size: Int) -> Bool {
     and @rounds.size == size
 }
 
-spec fn Search.is_laid_out(self, routine: Routine) -> Bool {
+pub spec fn Search.is_laid_out(self, routine: Routine) -> Bool {
   end = routine.instructions.size
   @has_size(end + 1)
     and @has_rounds_in_order()
