@@ -114,7 +114,14 @@ fn sharpen(routine: Routine, known: Predictions, edit contents: Contents) -> Pre
     found = stored_by(routine, search, known.ranges)
     stored = List.filled_by(found.size, at => intersect_either(found[at], known.stored[at]))
     before = copy contents.stored
-    if not growth.widen(edit contents.stored, stored, known.stored, routine, search.ranges) {
+    if not growth.widen(
+      edit contents.stored,
+      stored,
+      known.stored,
+      routine,
+      search.ranges,
+      known.ranges,
+    ) {
       spec settled = search
       ranges = search.into_ranges(known.ranges)
       proof holds_within(routine, settled, known, contents.stored, found, ranges, stored)

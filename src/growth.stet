@@ -60,17 +60,19 @@ pub spec fn Growth.rounds_left(self) -> Int {
 }
 
 // Adds the numbers that were found to be stored in each buffer, and returns whether any were new.
-// `limits` has all that could ever be stored.
+// `most` has all that could ever be stored, and `limits` all that the search's `ranges` could
+// become.
 pub fn Growth.widen(
   edit self,
   edit stored: [Value?],
   found: [Value?],
-  limits: [Value?],
+  most: [Value?],
   routine: Routine,
   ranges: [Ranges?],
+  limits: [Ranges?],
 ) -> Bool {
-  proved require @fits(routine, stored) and found.size == stored.size and limits.size == stored.size
-  proved require ranges.size == routine.instructions.size + 1
+  proved require @fits(routine, stored) and found.size == stored.size and most.size == stored.size
+  proved require ranges.size == routine.instructions.size + 1 and limits.size == ranges.size
   claim never panics
   claim @fits(routine, stored)
   claim if result {
@@ -99,9 +101,9 @@ pub fn Growth.widen(
     } else if merged == before {
       merged
     } else {
-      origins = @trails.origins(routine, ranges, buffer)
+      origins = @trails.origins(routine, ranges, limits, buffer)
       guess = @trends[buffer].guess(before, merged, origins, round >= first_hurried_round)
-      merged.merge(intersect_either(guess, limits[buffer]) else merged)
+      merged.merge(intersect_either(guess, most[buffer]) else merged)
     }
 
     // As with a register, widening never adds 0. It has to arrive.

@@ -107,6 +107,17 @@ test "a count keeps a limit that comes from a table, or from another count" {
   expect first_buffer([:buffer(1, []), :table([4, 25]), :buffer(1, [])], listing) == "0 to 25"
 }
 
+test "a count keeps its limit if it's shifted or scaled on its way back to its cell" {
+  (start, step, high) = each(
+    (i32(600), "r0 = r0 - 599; r0 = r0 % 60; r0 = r0 + 600", i32(659)),
+    (i32(0), "r0 = r0 / 4; r0 = r0 + 1; r0 = r0 % 100; r0 = r0 * 4", i32(396)),
+  )
+
+  listing = "top: r0 = load 0 0; {each("", idle)}{step}; done: store 0 0 r0; goto top"
+  held = predict(assemble_with([:buffer(1, [start])], listing)).buffer(0)
+  expect held?.low == start and held?.high == high
+}
+
 test "counts in separate buffers keep their own limits" {
   var listing = "top:\n"
   for buffer in 0..40 {

@@ -52,8 +52,16 @@ pub fn Trails.new(routine: Routine) -> Trails {
   Trails { entrances, stores }
 }
 
-pub fn Trails.origins(self, routine: Routine, ranges: [Ranges?], buffer: Buffer) -> Origins {
-  proved require @fit(routine) and ranges.size == @entrances.size and buffer < @stores.size
+// `ranges` are those that have been found so far, and `limits` are those that no run can leave.
+pub fn Trails.origins(
+  self,
+  routine: Routine,
+  ranges: [Ranges?],
+  limits: [Ranges?],
+  buffer: Buffer,
+) -> Origins {
+  proved require @fit(routine) and buffer < @stores.size
+  proved require ranges.size == @entrances.size and limits.size == ranges.size
   claim never panics
 
   var origins = Origins {}, buffers = Set.of([buffer])
@@ -85,8 +93,17 @@ pub fn Trails.origins(self, routine: Routine, ranges: [Ranges?], buffer: Buffer)
 
     for input in inputs {
       :register(register) = input else continue
-      route = @route_to(routine, at, register, edit makers)
+      (route, writers) = @route_to(routine, at, register)
       add_tests(edit origins.landmarks, routine, ranges, register, route)
+      for writer in writers {
+        makers.add(writer)
+
+        // A number may be shifted or scaled after it's limited, so see where the last step can end.
+        if routine.instructions[at] is :store(_, _, _)
+            and limits[writer]?.after(routine.instructions[writer]) is some(widest) {
+          origins.landmarks.extend([widest.get(register).low, widest.get(register).high])
+        }
+      }
     }
   }
 
@@ -94,32 +111,30 @@ pub fn Trails.origins(self, routine: Routine, ranges: [Ranges?], buffer: Buffer)
 }
 
 // Returns the places from which this register's number can get to `end` without being written over,
-// and adds the instructions that write it to `makers`.
+// and the instructions that write it.
 fn Trails.route_to(
   self,
   routine: Routine,
   end: Size,
   register: Register,
-  edit makers: Set<Size>,
-) -> Set<Size> {
+) -> (Set<Size>, List<Size>) {
   proved require @fit(routine) and end < routine.instructions.size
-  proved require every maker in makers { maker < routine.instructions.size }
-  claim every maker in makers { maker < routine.instructions.size }
-  claim every at in result { at < routine.instructions.size }
+  claim every at in result.0 { at < routine.instructions.size }
+  claim every at in result.1 { at < routine.instructions.size }
 
-  var route = Set.of([end])
+  var route = Set.of([end]), writers = List<Size>()
   for next in 0..routine.instructions.size {
     if next >= route.size { break }
     for from in @entrances[route.key_at(next)] {
       if routine.instructions[from].written() == register {
-        makers.add(from)
+        writers.push(from)
       } else {
         route.add(from)
       }
     }
   }
 
-  route
+  (route, writers)
 }
 
 // A test can only limit the register if one of its sides leaves the route. That leaves out the
