@@ -51,23 +51,24 @@ pub spec fn covers_next(
 // What a search takes to be stored in each buffer.
 pub data Contents { stored: List<Value?> }
 
-// The ranges when a run goes on from this instruction to the next one, or none if no run does.
-pub fn Contents.after(
+// Takes the ranges on from this instruction to the next one. Returns false if no run goes there.
+pub fn Contents.advance(
   self,
-  ranges: Ranges,
+  edit ranges: Ranges,
   instruction: Instruction,
   buffers: [Declaration],
-) -> Ranges? {
+) -> Bool {
   proved require @stored.size == buffers.size
   proved require if instruction is :load(_, buffer, _) { buffer < buffers.size } else { true }
-  claim covers_next(instruction, ranges, result, buffers, @stored)
+  claim covers_next(instruction, old ranges, if result { ranges } else { none }, buffers, @stored)
 
   if instruction is :load(into, buffer, index) and @stored[buffer] != Value.anything() {
     start = starting_value(buffers[buffer], ranges.read(index))
-    return ranges.with_value(into, try merge_either(start, @stored[buffer]))
+    ranges.values[Int(into)] = merge_either(start, @stored[buffer]) else return false
+    return true
   }
 
-  ranges.after(instruction)
+  ranges.advance(instruction)
 }
 
 // One value for all of a buffer's cells, or none if it has no cells.

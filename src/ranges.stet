@@ -113,17 +113,30 @@ internal fn Ranges.keep_within(edit self, limit: Ranges) -> Bool {
 internal fn Ranges.after(self, instruction: Instruction) -> Ranges? {
   claim covers_advance(instruction, self, result)
 
-  match instruction {
-    :set(into, value) => @with_value(into, @read(value))
-    :compute(into, left, operation, right) =>
-      @with_value(into, try arithmetic.compute(@read(left), operation, @read(right)))
+  var next = self
+  if next.advance(instruction) { next } else { none }
+}
 
-    // Nothing is assumed about a sensor. `Contents.after` knows more about a load.
-    :sense(into, _) | :load(into, _, _) => @with_value(into, Value.anything())
-    :drive(_, _) | :store(_, _, _) => self
-    :branch(left, condition, right, _) => @given(left, opposite(condition), right)
-    :jump(_) | :stop => none
+// Does the same in place, since copying ranges is most of a search's work. Returns false if no run
+// goes on.
+internal fn Ranges.advance(edit self, instruction: Instruction) -> Bool {
+  claim covers_advance(instruction, old self, if result { self } else { none })
+
+  match instruction {
+    :set(into, value) => @values[Int(into)] = @read(value)
+    :compute(into, left, operation, right) => {
+      value = arithmetic.compute(@read(left), operation, @read(right)) else return false
+      @values[Int(into)] = value
+    }
+
+    // Nothing is assumed about a sensor. `Contents.advance` knows more about a load.
+    :sense(into, _) | :load(into, _, _) => @values[Int(into)] = Value.anything()
+    :drive(_, _) | :store(_, _, _) => {}
+    :branch(left, condition, right, _) => return @assume(left, opposite(condition), right)
+    :jump(_) | :stop => return false
   }
+
+  true
 }
 
 // The ranges when a run jumps from this instruction, or none if no run does. A `stop` counts as a
@@ -132,7 +145,10 @@ internal fn Ranges.on_jump(self, instruction: Instruction) -> Ranges? {
   claim covers_jump(instruction, self, result)
 
   match instruction {
-    :branch(left, condition, right, _) => @given(left, condition, right)
+    :branch(left, condition, right, _) => {
+      var narrowed = self
+      if narrowed.assume(left, condition, right) { narrowed } else { none }
+    }
     :jump(_) | :stop => self
     :set(_, _)
       | :compute(_, _, _, _)
@@ -143,25 +159,20 @@ internal fn Ranges.on_jump(self, instruction: Instruction) -> Ranges? {
   }
 }
 
-// Narrows both sides of a comparison that's known to hold.
-fn Ranges.given(self, left: Register, condition: Condition, right: Operand) -> Ranges? {
+// Narrows both sides of a comparison that's known to hold. Returns false if it can't hold.
+fn Ranges.assume(edit self, left: Register, condition: Condition, right: Operand) -> Bool {
   claim every registers: Registers {
-    if @has(registers) and condition.holds(registers[Int(left)], number_of(right, registers)) {
-      admits(result, registers)
+    if (old self).has(registers)
+        and condition.holds(registers[Int(left)], number_of(right, registers)) {
+      result and @has(registers)
     }
   }
 
-  left_value = try narrow(@get(left), condition, @read(right))
-  var narrowed = @with_value(left, left_value)
+  left_value = narrow(@get(left), condition, @read(right)) else return false
+  @values[Int(left)] = left_value
   if right is :register(other) {
-    narrowed.values[Int(other)] = try narrow(narrowed.get(other), swapped(condition), left_value)
+    @values[Int(other)] = narrow(@get(other), swapped(condition), left_value) else return false
   }
 
-  narrowed
-}
-
-internal fn Ranges.with_value(self, register: Register, value: Value) -> Ranges {
-  var changed = self
-  changed.values[Int(register)] = value
-  changed
+  true
 }

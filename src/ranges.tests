@@ -1,5 +1,11 @@
 import ./samples { between }
 
+fn Ranges.with_value(self, register: Register, value: Value) -> Ranges {
+  var changed = self
+  changed.values[Int(register)] = value
+  changed
+}
+
 // r0 is 0 to 9, r1 is 3 to 5, and the rest are 0.
 const before = Ranges.at_start().with_value(:r0, between(0, 9)).with_value(:r1, between(3, 5))
 

@@ -157,11 +157,10 @@ fn Search.visit(
 
   // It's widening that takes ranges past their limits, and that's only done at a jump's target.
   if @is_target[at] and not cut_to_limit(edit ranges, limits, at) { return at + 1 }
-  if contents.after(ranges, instruction, routine.buffers) is some(next) {
-    @flow_forward(at + 1, next)
-  }
+  taken = ranges.on_jump(instruction)
+  if contents.advance(edit ranges, instruction, routine.buffers) { @flow_forward(at + 1, ranges) }
 
-  jumping = ranges.on_jump(instruction) else return at + 1
+  jumping = taken else return at + 1
   target = routine.jump_target(at)
   if target > at {
     @flow_forward(target, jumping)
@@ -171,7 +170,7 @@ fn Search.visit(
   if @flow_backward(routine, at, target, jumping, not limits.is_empty()) { target } else { at + 1 }
 }
 
-fn Search.flow_forward(edit self, to: Size, arriving: Ranges) {
+inline fn Search.flow_forward(edit self, to: Size, arriving: Ranges) {
   proved require @has_size(@ranges.size) and to < @ranges.size
   proved require @has_rounds_in_order()
   claim @has_received(old self, to, arriving) and @has_rounds_in_order()
