@@ -22,6 +22,7 @@
 - Of several flawed declarations, the first is reported. `finish` reports it before a mistake with a label too.
 - A store that may be reached counts toward its buffer even if its index is always outside it.
 - Nothing is reached by way of a load whose index can pick no cell, unless something may be stored in that buffer.
+- A register that follows a table's links for more than about 30 steps, or a state in a cell that does for more than about 20, may be widened past the links that it really takes.
 - Declaring dozens of buffers of different sizes, even unused ones, can get a safe loop turned away, since widening spends a round on each size.
 - Sensor and actuator numbers, and the levels that are driven, aren't checked. They're the controller's business.
 - Instructions, buffers and labels are numbered from 0 in messages.

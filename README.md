@@ -7,14 +7,14 @@ Add it with `stet add DIR garden/greenhouse`, where DIR is this folder.
 import garden/greenhouse { Builder, Machine }
 
 fn main() {
-  // Waters for a time that's looked up by how moist the soil is.
+  // Gives 600 liters, at a flow that's looked up by how moist the soil is.
   var builder = Builder()
-  minutes = builder.buffer(8)
-  builder.store(minutes, :number(0), :number(30))
+  flows = builder.table([20, 20, 15, 15, 12, 10, 6, 5])
   builder.sense(:r0, 0)
   builder.update(:r0, :maximum, :number(0))
   builder.update(:r0, :minimum, :number(7))
-  builder.load(:r1, minutes, :register(:r0))
+  builder.load(:r1, flows, :register(:r0))
+  builder.compute(:r1, :number(600), :divide, :register(:r1))
   builder.drive(0, :register(:r1))
 
   accepted = greenhouse.verify(builder.finish()) catch rejection {
@@ -27,20 +27,22 @@ fn main() {
 }
 ```
 
-That prints `water for 30 minutes`. With 8 in place of the 7, it prints `instruction 4 may index outside buffer 0, of size 8: its index is 0 to 8`. demo/main.stet has a routine with a loop, and `stet build demo/main.stet -o tmp/demo` builds it.
+That prints `water for 30 minutes`. With 8 in place of the 7, it prints `instruction 3 may index outside buffer 0, of size 8: its index is 0 to 8`, and with a 0 in the table, the division is rejected. demo/main.stet has a routine with a loop, and `stet build demo/main.stet -o tmp/demo` builds it.
 
 | Call | What it does |
 |-|-|
-| `Builder()`, then `finish()` | Builds a routine. `buffer(size)` declares a buffer, and `label()`, `place(label)` and `label_here()` make places to jump to. `finish` fails on a bad label or buffer. |
+| `Builder()`, then `finish()` | Builds a routine. `buffer(size)` or `buffer(size, numbers)` declares a buffer, and `table(numbers)` a table. `label()`, `place(label)` and `label_here()` make places to jump to. `finish` fails on a bad label, or as `Routine.declaring` does. |
 | `Routine(buffer_sizes, instructions)` | Makes a routine from an upload that you've decoded yourself. It fails on a target or a buffer that doesn't exist. |
+| `Routine.declaring(buffers, instructions)` | Does the same, where each buffer is `:buffer(size, numbers)` or `:table(numbers)`. It also fails on more starting numbers than cells, which is reported first, or on a store to a table, even where no run gets. |
 | `verify(routine)` | Returns an `Accepted`, with the routine and its predictions, or fails with a `Rejection`, which has `at`, `instruction`, `hazard` and `ranges`. |
 | `predict(routine).before(at)` | Returns the ranges before an instruction, or none if no run gets there. `get(:r0)` gives one register's `low`, `high`, `bits` and `skips_zero`, and its `has(n)` says whether a number is possible. |
+| `predict(routine).buffer(number)` | Returns one value for all that a buffer's cells may hold, or none if it has no cells. |
 | `Machine(routine)` | The plain interpreter. `run(max_steps, sense, drive)` or `step(reading)` fails with a `Fault` on a bad index or divisor. |
 
 A label or a buffer means something only to the builder that made it, and a mix-up may go unnoticed. One from another builder is taken for this builder's own of the same number, if there is one. The routine that's verified is still the one that runs, but it may jump to the wrong place or use the wrong buffer.
 
 ## The machine
-It has 16 registers, `:r0` to `:r15`, and the buffers that the routine declares. Registers and cells hold signed 32-bit numbers, and start at 0. An operand is `:register(r)` or `:number(n)`.
+It has 16 registers, `:r0` to `:r15`, and the buffers that the routine declares. Registers and cells hold signed 32-bit numbers. They start at 0, except that a buffer's first cells start as the numbers that it's declared with. A table is a buffer that has a cell for each of its numbers, and can't be stored to. Each new machine starts afresh. An operand is `:register(r)` or `:number(n)`.
 
 | Builder call | Instruction |
 |-|-|
@@ -51,7 +53,7 @@ It has 16 registers, `:r0` to `:r15`, and the buffers that the routine declares.
 | `branch(register, condition, right, label)` | Jumps if `:equal`, `:not_equal`, `:less`, `:less_or_equal`, `:greater`, `:greater_or_equal`, `:shares_bits` or `:shares_no_bits` holds. |
 | `jump(label)`, `stop()` | Jumps, or ends the run, as going past the last instruction does. |
 
-Results wrap, so the least number divided by -1 is itself. A quotient is rounded toward zero, and a remainder has its dividend's sign. A shift uses the low five bits of its distance, and a right shift keeps the sign. The verdict only holds for a controller that runs routines by these rules, with the registers cleared at each start.
+Results wrap, so the least number divided by -1 is itself. A quotient is rounded toward zero, and a remainder has its dividend's sign. A shift uses the low five bits of its distance, and a right shift keeps the sign. The verdict only holds for a controller that runs routines by these rules, with the registers and the cells set back at each start.
 
 A sensor may report any 32-bit number, and a different one each time, so a routine has to test or clamp what it reads. A safe routine that never stops is accepted, and the controller decides how many steps to give it.
 
@@ -60,19 +62,29 @@ If a controller's `sense` or `drive` fails, `run` passes the failure on at once,
 
 So a command that took effect, and then failed, is repeated. A controller that doesn't want the repeat should handle the failure inside its own `drive`. One that calls `step` gets each command once, as the machine moves on, and has to deliver it.
 
+## What a load may give
+A load's prediction merges two things, as where paths meet:
+- the starting numbers of just those cells that its index may pick, going by the index's interval, its bits and whether it may be 0.
+- whatever may be stored anywhere in that buffer, by any store that may be reached, even one that comes later.
+
+So **unlike numbers belong in separate buffers.** If a ring's position is kept in the same buffer as its readings, it's taken to be any reading. A table may mix them, as long as the indexes tell them apart, as even and odd ones do. A divisor that's stored before it's loaded still needs a starting number that isn't 0.
+
+If what's stored in a buffer depends on what was loaded from it, it may be predicted more loosely. But a count that's kept in a cell keeps its limit, if that's a remainder, a mask, a cap or a test before it's stored.
+
 ## Guarding a division
 A division or a remainder is accepted if its divisor is known not to be zero. That's known of a register:
 - on the side of an `:equal` or `:not_equal` branch where it differs from 0. The 0 may be a number, or a register that can only be 0, on either side of the comparison.
 - wherever its interval or its bits rule zero out.
+- after a load, if none of the numbers that it merges can be 0.
 
-It stays known until the register is written, through other branches and loops, and a copy that's then made by `set` has it too. Where paths meet, it's kept if every path has it. Don't count on it after arithmetic, or after a store and a load: test the result again.
+It stays known until the register is written, through other branches and loops, and a copy that's then made by `set` has it too. Where paths meet, it's kept if every path has it. Don't count on it after arithmetic: test the result again.
 
 Such a register's value doesn't have 0. If its `low`, `high` and `bits` alone would allow 0, then `skips_zero` is true, and it prints as in `-5 to 5, but not 0`.
 
 ## Safe routines that are turned away
-Each register has one interval, one set of known bits and whether it may be zero, and nothing else is remembered. So a safe routine may be turned away unless it keeps to these:
+Each register has one interval, one set of known bits and whether it may be zero. So does all that's stored in each buffer, and nothing else is remembered. So a safe routine may be turned away unless it keeps to these:
 - Test the register that you go on to use, and not a copy of it.
-- Test or clamp a number after you load it, since a buffer may hold anything.
+- Test or clamp a number before every store to its buffer, or else after you load it.
 - End a count with `:less` or `:greater`. With `:not_equal`, a step of 3 or a limit that isn't fixed looks as if it could be missed.
 - Compute an index from the loop's counter, and don't step a second register beside it.
 - Put a counter's test or cap next to its step, with no jump between them.
@@ -81,10 +93,14 @@ Each register has one interval, one set of known bits and whether it may be zero
 ## How it widens
 Ranges are only widened where a jump goes backward. The first two times that a register grows there, it's just merged, and so is one that the loop doesn't compute. After that its moving end goes to the next number that the loop compares it with, caps it by or resets it to. A low end also stops at 1 and 0, and a high end that has no such number left tries each buffer's end. The 48th time, the register may be anything. But widening never adds 0 to a register that hasn't had it, and gaining just 0 doesn't count as one of those times. src/widening.stet has the details.
 
+A routine is first analyzed with every load giving any number, as it was before there were tables. If it has loads, it's analyzed again, within those ranges, so knowing more about a load never loosens a prediction. That starts with nothing stored, and goes on until the stores add nothing new. A buffer whose own numbers come back to it is widened to the next number that they're tested against or capped by, and any buffer is once it has grown 24 times. What's then found to be stored is the start of another try, which narrows it again. src/growth.stet has the details.
+
 ## Limiting an upload
 Limiting what an upload may cost is the controller's job. The package sets no limit on time or memory.
 
-test/fleet.stet checks 3,000 routines of about 330 instructions, with nested loops, in about 0.4 seconds on one core, and fails if that takes over 5. At worst, the time grows with the square of an upload's size, so limit how many instructions and buffers it may have. One that's designed to be slow took 0.1 seconds with 300 instructions and 47 buffers, and 6 seconds with 8,000 instructions. The predictions take about 320 bytes for each instruction.
+test/fleet.stet checks 3,000 routines of about 330 instructions, with nested loops and loads, in about 1.5 seconds on one core. With a table of 1,440 entries that each loads in about 75 places, it takes about 2.5. A long timetable of waits can make that four times as slow. A routine with loads takes about three times as long as it would with none.
+
+The time can grow with the square of an upload's size, and again with the number of its buffers, so limit how many instructions, buffers and starting numbers it may have. Routines that were designed to be slow took 0.1 seconds with 300 instructions, and 30 seconds with 8,000 instructions and 2,500 buffers. Each load reads the starting numbers that it may pick, and 40 loads from a table of 2^26 took 2 seconds. Cells with no starting number cost nothing. The predictions take about 320 bytes for each instruction, and up to three times that while they're being worked out.
 
 Limit the buffers' sizes too. A `Machine` takes about 36 bytes for each cell that's been written, and an accepted routine may fill every buffer that it declares.
 
@@ -93,21 +109,22 @@ These hold for every routine and every sequence of readings. A run is any number
 
 The verdict:
 - An accepted routine never indexes outside a buffer or divides by zero, and `accepted.routine` is the routine that was given.
-- At each step of a run, every register is from the `low` to the `high` that were predicted there, fits the `bits`, and isn't 0 if it was predicted not to be, including when arithmetic wraps. That's true of a rejected routine too.
+- At each step of a run, every register is from the `low` to the `high` that were predicted there, fits the `bits`, and isn't 0 if it was predicted not to be, including when arithmetic wraps or it was loaded. Every cell is within its buffer's value. That's true of a rejected routine too.
+- A routine that's shown to be safe with every load giving any number is accepted.
 - `verify` and `predict` always end, and never panic, unless memory runs out.
 - A rejection names the first instruction in the routine that would fault for some registers within its predicted ranges, and gives those ranges.
 - Its `hazard` holds the range of that instruction's divisor, which has zero in it, or of its index, which reaches outside the buffer, along with that buffer and its size. If a run really faults there, the hazard has the number that caused it.
 - Sharpening an interval and known bits by each other neither loses a number nor adds one, and leaves both ends on numbers that the bits allow.
 
 The interpreter:
-- Registers and cells start at 0. A load gives the last number that was stored in that very cell, and nothing is ever written outside a buffer.
+- Registers start at 0, and cells at their starting numbers. A load gives the last number that was stored in that very cell, or else its starting number. Nothing is ever written outside a buffer, and a table's cells never change.
 - A step does what its instruction says. It faults only on a bad index or divisor, says which, and then changes no register or cell.
 - `run` takes the steps that it's given, unless the routine stops or something fails. A `sense` gets the latest reading, from its own sensor.
 - `run` never goes past a command until `drive` has taken it without failing. `drive` only gets the command that the machine is at, and if it succeeds, the machine moves on without sending that command again.
 - If `drive` fails, `run` fails without another step or callback. After a `sense` or a `drive` has failed, the machine is as it was before that instruction.
 
 Making a routine:
-- `Routine(…)` keeps the instructions and buffers as they're given, and fails exactly when a target or a buffer doesn't exist.
+- `Routine(…)` keeps the instructions and buffers as they're given, and fails exactly when a target or a buffer doesn't exist. So does `Routine.declaring`, which also fails exactly when a buffer has too many starting numbers or a table is stored to, and reports a flawed declaration before a flawed instruction.
 - If `finish` succeeds, the routine has the builder's instructions and buffers, and each jump goes to the place that was recorded for its label. That `place` records the right one is only tested.
 
 Where the proofs stop:
@@ -116,8 +133,9 @@ Where the proofs stop:
 - `run` is proved with callbacks that may give any reading, or fail with an error of their own, but that return and don't panic.
 
 ## What's only tested
-- That the predictions are tight enough to accept ordinary routines. That includes the rules for guarding a division, which src/nonzero.tests holds against a separate model.
-- The speed. test/fleet.stet allows 5 seconds for each of three batches of 3,000 routines (safe, unsafe and full of tangled loops), and for one routine of 320,000 instructions. A routine that's designed to be slow may take longer than these. No test measures memory.
+- That the predictions are tight enough to accept ordinary routines. That includes the rules for guarding a division, which src/nonzero.tests holds against a separate model, the rule for loads, which greenhouse.tests holds against another, and that a count in a cell keeps its limit.
+- That the analysis with every load giving any number accepts all that the package did before it had tables. The tests from then still check it, and when tables were added, the two gave the same ranges for 60,000 random routines.
+- The speed. test/fleet.stet allows 5 seconds for each of three batches of 3,000 routines (safe, unsafe and full of tangled loops), and for one routine of 320,000 instructions. It allows 12 for 3,000 with tables. A routine that's designed to be slow may take longer than these. No test measures memory.
 - That each operation and comparison means what this page says, and that `run` asks a sensor just once for each `sense`. src/model.tests holds the interpreter against a separate model for these.
 - That `run` passes on a fault or the failure of a `sense`, and that a controller gets its own error back unchanged.
 - That each builder call adds the right instruction, and that `finish` only fails on a real mistake.
