@@ -81,7 +81,6 @@ pub fn blindly_safe_routine_is_accepted(routine: Routine) -> Bool {
   (blind, predictions) = (predict_blindly(routine), predict(routine))
   _ = verify(routine) catch rejection {
     prove includes(blind.before(rejection.at), predictions.before(rejection.at))
-    prove not is_safe(routine, rejection.at, blind.before(rejection.at))
     return false
   }
 

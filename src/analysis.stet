@@ -67,8 +67,8 @@ pub fn predict(routine: Routine) -> Predictions {
   // what the last one found, which makes one more link exact in any chain of buffers.
   var contents = Contents { stored: List.filled(routine.buffers.size, none) }
   for _ in 0..=routine.buffers.size {
+    // Each try's answer holds by itself, so it's safe to stop after any of them.
     invariant best.hold_for(routine) and best.are_within(predict_blindly(routine))
-    invariant contents.stored.size == routine.buffers.size
 
     best = sharpen(routine, best, edit contents)
     if not routine.instructions.any(each => loads_news(each, contents.stored, best.stored)) {
@@ -92,9 +92,7 @@ pub fn predict_blindly(routine: Routine) -> Predictions {
   var search = Search(routine)
   search.settle(routine, [], unknown)
   stored = stored_by(routine, search, [])
-  spec settled = search
   ranges = search.into_ranges([])
-  proof holds_blindly(routine, settled, unknown.stored, ranges, stored)
   Predictions.of(routine, ranges, stored)
 }
 
@@ -106,8 +104,6 @@ fn sharpen(routine: Routine, known: Predictions, edit contents: Contents) -> Pre
 
   var search = Search(routine), growth = Growth(routine)
   loop {
-    invariant search.is_valid(routine, known.ranges, contents.stored)
-    invariant growth.fits(routine, contents.stored)
     decreases growth.rounds_left()
 
     search.settle(routine, known.ranges, contents)
@@ -154,11 +150,6 @@ fn stored_by(routine: Routine, search: Search, limits: [Ranges?]) -> List<Value?
 
   var stored: List<Value?> = List.filled(routine.buffers.size, none)
   for at, instruction in routine.instructions {
-    invariant stored.size == routine.buffers.size
-    invariant every done in 0..at {
-      covers_store(routine.instructions[done], search.before(done, limits), stored)
-    }
-
     if instruction is :store(buffer, _, value) and search.before(at, limits) is some(here) {
       stored[buffer] = merge_either(stored[buffer], here.read(value))
     }

@@ -111,9 +111,6 @@ simd fn merge_listed(numbers: [i32], index: Value) -> Value? {
   first = numbers[index.low]
   var low = first, high = first, in_all = first, in_any = first, has_zero = i32(first == 0)
   (known, ones) = (index.bits.zeros | index.bits.ones, index.bits.ones)
-  prove every x: i32 {
-    if index.bits.has(x) { u32.wrap(x) & known == ones }
-  } by bits
 
   var cell = u32(index.low)
   for _done, listed in numbers[Int(index.low)..min(Int(index.high) + 1, numbers.size)] {

@@ -106,6 +106,7 @@ pub fn Search.settle(edit self, routine: Routine, limits: [Ranges?], contents: C
   // The earliest pending instruction goes first. So paths are merged before what follows them is
   // looked at, and an inner loop settles before the loop around it goes on.
   while at < end {
+    // When this gets to the end, nothing is pending, so every instruction has been passed on.
     invariant @is_valid(routine, limits, contents.stored) and @is_done_above(at)
     decreases (@growth_left(), end - at)
 

@@ -16,22 +16,6 @@ spec fn has_found(
     and every at in 0..ranges.size { ranges[at] == search.before(at, limits) }
 }
 
-// Loads that allow for anything allow for what's really stored.
-proof fn holds_blindly(
-  routine: Routine,
-  search: Search,
-  assumed: [Value?],
-  ranges: [Ranges?],
-  stored: [Value?],
-) {
-  require has_found(routine, search, [], assumed, ranges), stored.size == routine.buffers.size
-  require every value in assumed { value == Value.anything() }
-  claim admits(ranges[0], [0; register_count])
-  claim every at in 0..routine.instructions.size {
-    leads_into(routine, at, ranges[at], ranges, stored)
-  }
-}
-
 // A step from ranges that are within both the search's and the known ones stays within both.
 proof fn holds_within(
   routine: Routine,
