@@ -62,6 +62,7 @@ pub type LabelError = builder.LabelError
 pub type Machine = machine.Machine
 pub type Command = machine.Command
 pub type Fault = machine.Fault
+pub type CellError = machine.CellError
 
 pub type Accepted = verifier.Accepted
 pub type Rejection = verifier.Rejection

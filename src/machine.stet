@@ -65,6 +65,18 @@ spec fn Fault.describes(self, instruction: Instruction, registers: Registers) ->
   }
 }
 
+// Why the controller can't read or set a cell.
+pub type CellError = unknown_buffer(Int) | outside_buffer(Buffer, Int)
+
+CellError is Shown {
+  fn text(self) -> Text {
+    match self {
+      :unknown_buffer(buffer) => "there's no buffer {buffer}"
+      :outside_buffer(buffer, index) => "index {index} is outside buffer {buffer}"
+    }
+  }
+}
+
 pub fn Machine.new(take routine: Routine) -> Machine {
   claim result.routine == old routine and result.at == 0
   claim result.registers == [0; register_count]
@@ -157,10 +169,7 @@ pub fn Machine.step(edit self, reading: i32) -> Command? fails Fault {
     }
     :sense(into, _) => @registers[Int(into)] = reading
     :drive(actuator, level) => command = Command { actuator, level: @read(level) }
-    :load(into, buffer, index) => {
-      cell = @cell(buffer, index)
-      @registers[Int(into)] = @cells.get(cell) else @routine.buffers[buffer].starting_number(cell.1)
-    }
+    :load(into, buffer, index) => @registers[Int(into)] = @number_in(@cell(buffer, index))
     :store(buffer, index, value) => @cells[@cell(buffer, index)] = @read(value)
     :jump(target) => next = target
     :branch(left, condition, right, target) => {
@@ -180,6 +189,25 @@ pub fn Machine.read(self, operand: Operand) -> i32 {
   }
 }
 
+// Returns the number that a load of this cell would give now.
+pub fn Machine.read_cell(self, buffer: Int, index: Int) -> i32 fails CellError {
+  @number_in(@named_cell(buffer, index))
+}
+
+fn Machine.number_in(self, cell: (Buffer, i32)) -> i32 {
+  require cell.0 < @routine.buffers.size
+
+  @cells.get(cell) else @routine.buffers[cell.0].starting_number(cell.1)
+}
+
+// The cell that the controller names. Its numbers may be a gardener's, so they can be anything.
+fn Machine.named_cell(self, buffer: Int, index: Int) -> (Buffer, i32) fails CellError {
+  size = @routine.buffer_sizes.get(buffer) else fail :unknown_buffer(buffer)
+  if not 0 <= index < size { fail :outside_buffer(buffer, index) }
+  (buffer, i32(index))
+}
+
+// The cell that an instruction names.
 fn Machine.cell(self, buffer: Buffer, operand: Operand) -> (Buffer, i32) fails Fault {
   require buffer < @routine.buffer_sizes.size
 

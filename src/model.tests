@@ -81,6 +81,14 @@ fn Model.number(self, operand: Operand) -> Int {
   }
 }
 
+fn Model.stores_to(self, buffer: Int, index: Int) -> List<Store> {
+  @stores.filter(store => store.buffer == buffer and store.index == index)
+}
+
+fn Model.held_in(self, buffer: Int, index: Int) -> Int {
+  @stores_to(buffer, index).last()?.number else starting_numbers[buffer].get(index) else 0
+}
+
 fn Model.fault(self, instruction: Instruction) -> Mishap? {
   if instruction is :compute(_, _, :divide | :remainder, right) and @number(right) == 0 {
     return :divided_by_zero
@@ -110,10 +118,8 @@ fn Model.run(edit self, instructions: [Instruction], max_steps: Size) fails Mish
         @registers[Int(into)] = next_reading(edit @trace.sensors, sensor, @outages)
       :drive(actuator, level) => send(edit @trace.commands, (actuator, @number(level)), @outages)
       :load(into, buffer, index) => {
-        found = @stores.filter(store => store.buffer == buffer and store.index == @number(index))
-        if found.size > 1 { @overwritten_loads += 1 }
-        @registers[Int(into)] =
-          found.last()?.number else starting_numbers[buffer].get(@number(index)) else 0
+        if @stores_to(buffer, @number(index)).size > 1 { @overwritten_loads += 1 }
+        @registers[Int(into)] = @held_in(buffer, @number(index))
       }
       :store(buffer, index, value) =>
         @stores.push(Store { buffer, index: @number(index), number: @number(value) })
@@ -202,9 +208,20 @@ fn run_both(edit rng: Rng, outages: Outages = 0) -> Model {
     model.run(instructions, max_steps) catch mishap { model.trace.faults.push(mishap) }
     expect trace == model.trace and real.at == model.at
     expect real.registers.map(number => Int(number)) == model.registers[..]
+    expect_same_cells(real, model)
   }
 
   model
+}
+
+fn expect_same_cells(real: Machine, model: Model) {
+  for buffer, size in buffer_sizes {
+    for index in numbers {
+      if index < size {
+        expect real.read_cell(buffer, index) == model.held_in(buffer, index)
+      }
+    }
+  }
 }
 
 test "the interpreter agrees with the model" (seed: u64) {
