@@ -63,6 +63,7 @@ pub type Machine = machine.Machine
 pub type Command = machine.Command
 pub type Fault = machine.Fault
 pub type CellError = machine.CellError
+pub type Unforeseen = machine.Unforeseen
 
 pub type Accepted = verifier.Accepted
 pub type Rejection = verifier.Rejection

@@ -81,6 +81,9 @@ pub fn predict(routine: Routine) -> Predictions {
   best
 }
 
+// For each buffer, what's predicted to be stored in it, without its starting numbers.
+pub fn predict_stores(routine: Routine) -> List<Value?> { predict(routine).stored }
+
 // Takes every load to give any number, as this package did before it had tables. A routine that
 // these predictions show to be safe may be in use, so a change mustn't make them looser.
 pub fn predict_blindly(routine: Routine) -> Predictions {

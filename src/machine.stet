@@ -1,12 +1,12 @@
 // The plain interpreter. It runs any routine, verified or not, and tests each index and divisor as
 // it goes, so that the verifier's predictions can be checked against it.
 
-import ./analysis { Predictions }
+import ./analysis { Predictions, predict_stores }
 import ./instruction { Actuator, Buffer, Instruction, Operand, Sensor, register_count }
 import ./ranges { admits }
 import ./routine { Routine }
 import ./semantics { Registers, can_advance, faults, jumps, number_of }
-import ./value { allows }
+import ./value { Value, allows }
 
 pub type Machine {
   pub readonly routine: Routine,
@@ -18,6 +18,10 @@ pub type Machine {
   // Only the cells that were written are kept, so an upload can't use up the memory just by
   // declaring a huge buffer.
   cells: Map<(Buffer, i32), i32> = Map(),
+
+  // What the routine may store in each buffer. That takes as long to work out as a verdict, so it
+  // waits for the first set that needs it.
+  storable: List<Value?>? = none,
 }
   // Nothing is ever written outside a buffer, even by a routine that wasn't verified.
   claim every cell, _ in @cells {
@@ -66,14 +70,32 @@ spec fn Fault.describes(self, instruction: Instruction, registers: Registers) ->
 }
 
 // Why the controller can't read or set a cell.
-pub type CellError = unknown_buffer(Int) | outside_buffer(Buffer, Int)
+pub type CellError =
+  | unknown_buffer(Int)
+  | outside_buffer(Buffer, Int)
+  | in_table(Buffer)
+  | unforeseen(Unforeseen)
+
+// A number that the predictions don't allow for in this cell. They allow for its starting number,
+// and for what may be stored in its buffer, if anything may.
+pub data Unforeseen { buffer: Buffer, index: i32, number: i32, start: i32, stored: Value? }
 
 CellError is Shown {
   fn text(self) -> Text {
     match self {
       :unknown_buffer(buffer) => "there's no buffer {buffer}"
       :outside_buffer(buffer, index) => "index {index} is outside buffer {buffer}"
+      :in_table(buffer) => "buffer {buffer} is a table, so its cells can't be changed"
+      :unforeseen(unforeseen) => "{unforeseen}"
     }
+  }
+}
+
+Unforeseen is Shown {
+  fn text(self) -> Text {
+    opening = "cell {@index} of buffer {@buffer} can't hold {@number}, only its starting number"
+    stored = @stored else return "{opening} ({@start}), since the routine never stores there"
+    "{opening} ({@start}) or what the routine may store there ({stored})"
   }
 }
 
@@ -192,6 +214,30 @@ pub fn Machine.read(self, operand: Operand) -> i32 {
 // Returns the number that a load of this cell would give now.
 pub fn Machine.read_cell(self, buffer: Int, index: Int) -> i32 fails CellError {
   @number_in(@named_cell(buffer, index))
+}
+
+// Puts a number in a cell, if it's the cell's own starting number or one that the routine may store
+// in that buffer. The predictions allow for a load giving those at any time, so they still hold.
+pub fn Machine.set_cell(edit self, buffer: Int, index: Int, number: i32) fails CellError {
+  cell = @named_cell(buffer, index)
+  start = @routine.buffers[buffer].starting_number(cell.1)
+  if number == start {
+    @cells.swap_remove(cell)
+    return
+  }
+
+  if @routine.buffers[buffer] is :table(_) { fail :in_table(buffer) }
+  stored = @storable_in(buffer)
+  if stored?.has(number) != true {
+    fail :unforeseen(Unforeseen { buffer, index: cell.1, number, start, stored })
+  }
+
+  @cells[cell] = number
+}
+
+fn Machine.storable_in(edit self, buffer: Buffer) -> Value? {
+  if @storable is none { @storable = predict_stores(@routine) }
+  try @storable?.get(buffer)
 }
 
 fn Machine.number_in(self, cell: (Buffer, i32)) -> i32 {

@@ -206,5 +206,12 @@ test "a step of a machine that has stopped does nothing" {
   expect machine.at == 0 and machine.has_stopped()
 }
 
+test "a routine isn't analyzed until a set needs it, and a starting number takes no room" {
+  var machine = Machine(assemble([2], "store 0 0 8"))
+  machine.run(9, _ => 0, _ => {})
+  for index in 0..2 { machine.set_cell(0, index, 0) }
+  expect machine.read_cell(0, 0) == 0 and machine.cells.is_empty() and machine.storable is none
+}
+
 expect "{Fault.division_by_zero}" == "division by zero"
 expect "{Fault.outside_buffer(1, -2)}" == "index -2 is outside buffer 1"
