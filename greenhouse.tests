@@ -197,3 +197,98 @@ test "where no buffer feeds itself, each load and each buffer has just the model
     }
   }
 }
+
+fn all_cells(real: Machine) -> List<List<i32>> {
+  sizes = real.routine.buffer_sizes
+  List.filled_by(sizes.size, at => List.filled_by(sizes[at], index => real.read_cell(at, index)))
+}
+
+// Often one that the routine stores, or next to one, since few others would be taken.
+fn any_number_to_set(edit rng: Rng, real: Machine) -> i32 {
+  stores = real.routine.instructions.filter(step => step is :store(_, _, _))
+  if rng.chance(0.7) and rng.choice(stores) is some(:store(_, _, stored)) {
+    return real.read(stored) +% if rng.chance(0.7) { 0 } else { i32(rng.between(-1, 1)) }
+  }
+
+  any_number(edit rng)
+}
+
+// Tries to set a cell, which may not exist, and returns whether that changed it.
+fn set_any_cell(edit rng: Rng, edit real: Machine) -> Bool {
+  (buffer, index, number) = (rng.below(4), rng.between(-1, 3), any_number_to_set(edit rng, real))
+  before = copy real
+  var expected = all_cells(before), is_refused = false
+  real.set_cell(buffer, index, number) catch _ { is_refused = true }
+  if not is_refused { expected[buffer][index] = number }
+  expect all_cells(real) == expected and real.routine == before.routine
+  expect real.at == before.at and real.registers == before.registers
+  expected != all_cells(before)
+}
+
+// Runs a random routine with a set before each step, and returns how many sets changed a cell.
+fn run_with_sets(edit rng: Rng, edit real: Machine) -> Int {
+  predictions = predict(real.routine)
+  var changes = 0
+  for _ in 0..30 {
+    changes += Int(set_any_cell(edit rng, edit real))
+    _ = real.step(any_number(edit rng)) catch _ {
+      expect verify(real.routine) fails Rejection { .. }
+    }
+
+    expect predictions.before(real.at)?.has(real.registers) == true
+  }
+
+  cells = all_cells(real)
+  expect cells[2] == real.routine.buffers[2].numbers()
+  for buffer, numbers in cells {
+    expect numbers.all(number => predictions.buffer(buffer)?.has(number) == true)
+  }
+
+  changes
+}
+
+test "whatever is set, runs stay within the predictions, and any machine takes what was read" (
+  seed: u64,
+) {
+  var rng = random.new(seed)
+  candidate = any_routine(edit rng)
+  var first = Machine(candidate), second = Machine(candidate)
+  _ = run_with_sets(edit rng, edit first)
+  _ = run_with_sets(edit rng, edit second)
+  for buffer, numbers in all_cells(first) {
+    for index, number in numbers { second.set_cell(buffer, index, number) }
+  }
+
+  expect all_cells(second) == all_cells(first)
+}
+
+test "the random sets include plenty that change a cell" {
+  var rng = random.new(1), changes = 0
+  for _ in 0..200 {
+    var real = Machine(any_routine(edit rng))
+    changes += run_with_sets(edit rng, edit real)
+  }
+
+  expect changes >= 50
+}
+
+test "where no buffer feeds itself, a cell takes just the numbers that the model stores" (
+  seed: u64,
+) {
+  var rng = random.new(seed)
+  candidate = routine_without_feedback(edit rng)
+  var real = Machine(candidate)
+  for buffer in 0..2 {
+    // An index that picks no cell leaves just the stores.
+    stored = model_load(candidate, predict(candidate), buffer, between(-1, -1))
+    start = candidate.buffers[buffer].numbers().first() else 0
+    for _ in 0..20 {
+      number = any_number(edit rng)
+      if number == start or stored?.has(number) == true {
+        expect real.set_cell(buffer, 0, number) succeeds
+      } else {
+        expect real.set_cell(buffer, 0, number) fails :unforeseen(_)
+      }
+    }
+  }
+}

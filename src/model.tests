@@ -195,7 +195,7 @@ fn any_instruction(edit rng: Rng, size: Size) -> Instruction {
 }
 
 // Gives both a random routine in a few turns of different lengths, and compares them after each.
-fn run_both(edit rng: Rng, outages: Outages = 0) -> Model {
+fn run_both(edit rng: Rng, outages: Outages = 0, sets_per_turn: Size = 0) -> Model {
   size = Size(rng.between(1, 40))
   var instructions = List.filled_by(size, _ => any_instruction(edit rng, size))
   instructions.push(:jump(0))
@@ -203,6 +203,7 @@ fn run_both(edit rng: Rng, outages: Outages = 0) -> Model {
   var real = Machine(Routine.declaring(buffers, instructions)), trace = Trace {}
   var model = Model { outages }
   for _ in 0..6 {
+    for _ in 0..sets_per_turn { set_in_both(edit rng, edit real, edit model) }
     max_steps = Size(rng.below(50))
     run_real(edit real, edit trace, max_steps, outages)
     model.run(instructions, max_steps) catch mishap { model.trace.faults.push(mishap) }
@@ -212,6 +213,24 @@ fn run_both(edit rng: Rng, outages: Outages = 0) -> Model {
   }
 
   model
+}
+
+// The model has no predictions, so it only knows that a cell has to take any number that it has
+// held, and that a table's takes no other.
+fn set_in_both(edit rng: Rng, edit real: Machine, edit model: Model) {
+  (buffer, index) = (rng.below(buffers.size), numbers[rng.below(numbers.size)])
+  start = starting_numbers[buffer].get(index) else 0
+  number = if rng.chance(0.2) { start } else { i32(model.number(any_operand(edit rng))) }
+  is_inside = index < buffer_sizes[buffer]
+  is_known = number == start or model.stores_to(buffer, index).any(store => store.number == number)
+
+  real.set_cell(buffer, index, number) catch _ {
+    expect not (is_inside and is_known)
+    return
+  }
+
+  expect is_inside and (buffers[buffer] is :buffer(_, _) or number == start)
+  model.stores.push(Store { buffer, index, number })
 }
 
 fn expect_same_cells(real: Machine, model: Model) {
@@ -255,6 +274,14 @@ test "the runs with outages include plenty of each kind" {
   runs = List.filled_by(300, _ => run_both_with_outages(edit rng))
   expect runs.count(run => run.trace.faults.has(:sense_failed)) >= 20
   expect runs.count(run => run.trace.faults.has(:drive_failed)) >= 20
+}
+
+test "the interpreter agrees with the model when the controller sets cells too" (seed: u64) {
+  var rng = random.new(seed)
+  for _ in 0..5 {
+    outages = rng.next() & rng.next()
+    _ = run_both(edit rng, outages, sets_per_turn: 4)
+  }
 }
 
 fn expect_same_meanings(left: i32, right: i32) {
