@@ -71,6 +71,48 @@ pub proof fn table_never_changes(machine: Machine, buffer: Buffer, index: i32) {
   }
 }
 
+pub type Action = step(i32) | set(Int, Int, i32)
+
+// Whatever a controller sets or tries to set, between any two steps, an accepted routine never
+// faults, and stays within its predictions.
+pub fn sets_never_cause_a_fault(upload: Routine, actions: [Action]) -> Bool {
+  claim result
+  claim never panics
+  claim terminates
+
+  accepted = verify(upload) catch _ { return true }
+  var machine = Machine(accepted.routine)
+  for action in actions {
+    invariant machine.routine == upload
+
+    match action {
+      :step(reading) => _ = machine.step(reading) catch _ { return false }
+      :set(buffer, index, number) => machine.set_cell(buffer, index, number) catch _ {}
+    }
+  }
+
+  is_predicted(machine, accepted.predictions)
+}
+
+// A number that was read from a cell can be set in that cell of any machine for the same routine,
+// whatever either has been through, and is then what's read there.
+pub fn what_was_read_can_be_set(
+  source: Machine,
+  edit target: Machine,
+  buffer: Int,
+  index: Int,
+) -> Bool {
+  require source.routine == target.routine
+  claim result
+
+  predictions = predict(source.routine)
+  prove is_predicted(source, predictions)
+  number = source.read_cell(buffer, index) catch _ { return true }
+  target.set_cell(buffer, index, number) catch _ { return false }
+  read_back = target.read_cell(buffer, index) catch _ { return false }
+  read_back == number
+}
+
 // Knowing what buffers hold never counts against a routine. If it's shown to be safe with every
 // load giving any number, it's accepted.
 pub fn blindly_safe_routine_is_accepted(routine: Routine) -> Bool {

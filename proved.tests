@@ -35,3 +35,28 @@ test "the promises hold for a routine that's accepted, and for one that faults"
   expect controller_never_faults(routine, [3, 0, 40, 40, 40])
   expect controller_stays_within_predictions(routine, [3, 0, 40, 40, 40])
 }
+
+test "the promises about sets hold for a number that's taken, and for one that's refused" {
+  routine = Routine(
+    [1],
+    [
+      :store(0, :number(0), :number(5)),
+      :load(:r0, 0, :number(0)),
+      :compute(:r0, :register(:r0), :add, :number(1)),
+      :compute(:r0, :number(60), :divide, :register(:r0)),
+    ],
+  )
+
+  number: i32 = each(0, -1)
+  expect sets_never_cause_a_fault(routine, [
+    :step(0),
+    :set(0, 0, number),
+    :step(0),
+    :step(0),
+    :step(0),
+  ])
+
+  var source = Machine(routine), target = Machine(routine)
+  _ = source.step(0)
+  expect what_was_read_can_be_set(source, edit target, 0, 0) and target.read_cell(0, 0) == 5
+}

@@ -30,6 +30,8 @@ pub fn Predictions.buffer(self, buffer: Buffer) -> Value? { try @buffers.get(buf
 
 pub spec fn Predictions.stored_in(self, buffer: Buffer) -> Value? { try @stored.get(buffer) }
 
+pub spec fn Predictions.store_just(self, stored: [Value?]) -> Bool { @stored == stored }
+
 // Whether these predictions hold at the start of a run, and no step can leave them.
 pub spec fn Predictions.hold_for(self, routine: Routine) -> Bool {
   are_closed(routine, @ranges, @stored)

@@ -1,7 +1,7 @@
 // The plain interpreter. It runs any routine, verified or not, and tests each index and divisor as
 // it goes, so that the verifier's predictions can be checked against it.
 
-import ./analysis { Predictions, predict_stores }
+import ./analysis { Predictions, predict, predict_stores }
 import ./instruction { Actuator, Buffer, Instruction, Operand, Sensor, register_count }
 import ./ranges { admits }
 import ./routine { Routine }
@@ -29,20 +29,48 @@ pub type Machine {
   }
   // Nor is anything written to a table.
   claim every cell, _ in @cells { @routine.buffers.get(cell.0) is some(:buffer(_, _)) }
-  // However a machine has been run, it's within any predictions that hold for its routine. Only
-  // these claims know of them: the interpreter's code doesn't.
+  claim if @storable is some(list) { predict(@routine).store_just(list) }
+  // However a machine has been run, it's within any predictions that hold for its routine, and that
+  // allow for what the controller may have set. A step knows nothing of them.
   claim every predictions: Predictions {
-    if predictions.hold_for(@routine) { admits(predictions.before(@at), @registers) }
+    if predictions.hold_for(@routine) and allow_for_sets(predictions, @storable) {
+      admits(predictions.before(@at), @registers)
+    }
   }
   claim every predictions: Predictions {
-    if predictions.hold_for(@routine) {
+    if predictions.hold_for(@routine) and allow_for_sets(predictions, @storable) {
       every cell, number in @cells { allows(predictions.stored_in(cell.0), number) }
     }
   }
 
+// Until `storable` is worked out, nothing but starting numbers can have been set.
+spec fn allow_for_sets(predictions: Predictions, storable: List<Value?>?) -> Bool {
+  list = storable else return true
+  predictions.store_just(list)
+}
+
 // The number that a load of this cell would give.
 pub spec fn Machine.held_in(self, buffer: Buffer, index: i32) -> i32 {
   @cells.get((buffer, index)) else @routine.buffers.get(buffer)?.starting_number(index) else 0
+}
+
+pub spec fn Machine.has_cell(self, buffer: Int, index: Int) -> Bool {
+  0 <= buffer < @routine.buffer_sizes.size and 0 <= index < @routine.buffer_sizes[buffer]
+}
+
+// Whether a set of this cell to this number takes effect, given the routine's predictions.
+pub spec fn Machine.takes(
+  self,
+  buffer: Int,
+  index: Int,
+  number: i32,
+  predictions: Predictions,
+) -> Bool {
+  @has_cell(buffer, index) and match @routine.buffers[buffer] {
+    :table(numbers) => number == numbers[index]
+    :buffer(_, numbers) =>
+      number == (numbers.get(index) else 0) or allows(predictions.stored_in(buffer), number)
+  }
 }
 
 pub data Command { actuator: Actuator, level: i32 }
@@ -213,12 +241,30 @@ pub fn Machine.read(self, operand: Operand) -> i32 {
 
 // Returns the number that a load of this cell would give now.
 pub fn Machine.read_cell(self, buffer: Int, index: Int) -> i32 fails CellError {
+  claim never panics
+  claim fails == not @has_cell(buffer, index)
+  claim if succeeds { result == @held_in(buffer, i32(index)) }
+
   @number_in(@named_cell(buffer, index))
 }
 
 // Puts a number in a cell, if it's the cell's own starting number or one that the routine may store
 // in that buffer. The predictions allow for a load giving those at any time, so they still hold.
 pub fn Machine.set_cell(edit self, buffer: Int, index: Int, number: i32) fails CellError {
+  claim never panics
+  claim terminates
+  claim succeeds == (old self).takes(buffer, index, number, predict(@routine))
+  claim @routine == old @routine and @at == old @at and @registers == old @registers
+  claim every other: Buffer {
+    every place: i32 {
+      if succeeds and other == buffer and place == index {
+        @held_in(other, place) == number
+      } else {
+        @held_in(other, place) == (old self).held_in(other, place)
+      }
+    }
+  }
+
   cell = @named_cell(buffer, index)
   start = @routine.buffers[buffer].starting_number(cell.1)
   if number == start {

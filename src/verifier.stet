@@ -13,7 +13,7 @@ import ./value { Value }
 // Only `verify` makes one of these, so a controller that asks for one can't run an unchecked
 // routine.
 pub type Accepted { pub readonly routine: Routine, pub readonly predictions: Predictions }
-  claim @predictions.hold_for(@routine)
+  claim @predictions.hold_for(@routine) and @predictions == predict(@routine)
   claim every at in 0..@routine.instructions.size { is_safe(@routine, at, @predictions.before(at)) }
 
 // Whether the instruction at this position can't fault, with any registers that are in these
