@@ -38,6 +38,7 @@ That prints `water for 30 minutes`. With 8 in place of the 7, it prints `instruc
 | `predict(routine).before(at)` | Returns the ranges before an instruction, or none if no run gets there. `get(:r0)` gives one register's `low`, `high`, `bits` and `skips_zero`, and its `has(n)` says whether a number is possible. |
 | `predict(routine).buffer(number)` | Returns one value for all that a buffer's cells may hold, or none if it has no cells. |
 | `Machine(routine)` | The plain interpreter. `run(max_steps, sense, drive)` or `step(reading)` fails with a `Fault` on a bad index or divisor. |
+| `machine.read_cell(buffer, index)`, `machine.set_cell(buffer, index, number)` | Reads or sets one cell. Each fails with a `CellError` if there's no such cell, and a set also does if it's refused. |
 
 A label or a buffer means something only to the builder that made it, and a mix-up may go unnoticed. One from another builder is taken for this builder's own of the same number, if there is one. The routine that's verified is still the one that runs, but it may jump to the wrong place or use the wrong buffer.
 
@@ -53,7 +54,7 @@ It has 16 registers, `:r0` to `:r15`, and the buffers that the routine declares.
 | `branch(register, condition, right, label)` | Jumps if `:equal`, `:not_equal`, `:less`, `:less_or_equal`, `:greater`, `:greater_or_equal`, `:shares_bits` or `:shares_no_bits` holds. |
 | `jump(label)`, `stop()` | Jumps, or ends the run, as going past the last instruction does. |
 
-Results wrap, so the least number divided by -1 is itself. A quotient is rounded toward zero, and a remainder has its dividend's sign. A shift uses the low five bits of its distance, and a right shift keeps the sign. The verdict only holds for a controller that runs routines by these rules, with the registers and the cells set back at each start.
+Results wrap, so the least number divided by -1 is itself. A quotient is rounded toward zero, and a remainder has its dividend's sign. A shift uses the low five bits of its distance, and a right shift keeps the sign. The verdict only holds for a controller that runs routines by these rules, with the registers and the cells set back at each start, and no cell set in a way that `set_cell` would refuse.
 
 A sensor may report any 32-bit number, and a different one each time, so a routine has to test or clamp what it reads. A safe routine that never stops is accepted, and the controller decides how many steps to give it.
 
@@ -61,6 +62,44 @@ A sensor may report any 32-bit number, and a different one each time, so a routi
 If a controller's `sense` or `drive` fails, `run` passes the failure on at once, and leaves the machine at that instruction, with its registers and cells unchanged. The next `run` first asks the same sensor, or sends the same command. A command whose `drive` succeeded isn't sent again.
 
 So a command that took effect, and then failed, is repeated. A controller that doesn't want the repeat should handle the failure inside its own `drive`. One that calls `step` gets each command once, as the machine moves on, and has to deliver it.
+
+## Reading and setting cells
+`read_cell` gives the number that a load of that cell would give now. `set_cell` changes that one cell, and leaves the machine's position and registers alone, so a register that has already loaded the cell keeps the old number. Both work between any two steps, before the first, and after a stop, a fault or a failure of the hardware.
+
+```stet
+// Returns every cell of every buffer, for the controller to keep somewhere safe.
+fn save(machine: Machine) -> List<List<i32>> {
+  sizes = machine.routine.buffer_sizes
+  List.filled_by(sizes.size, buffer => {
+    List.filled_by(sizes[buffer], index => machine.read_cell(buffer, index))
+  })
+}
+
+// After a power cut, the routine starts again from its first instruction, with its history.
+fn restore(accepted: Accepted, saved: List<List<i32>>) -> Machine {
+  var machine = Machine(accepted.routine)
+  for buffer, numbers in saved {
+    for index, number in numbers { machine.set_cell(buffer, index, number) }
+  }
+
+  machine
+}
+```
+
+A number that was read from a cell can always be set in that cell of any machine for the same routine, so `restore` only fails on a history that's damaged, or from another routine.
+
+The verdict relies on what the cells may hold. So **a set is refused unless the number is that cell's own starting number, or one that the routine is predicted to store in that buffer.** That's so for a rejected routine's machine too. `predict(routine).buffer(n)` may allow more than this, since it takes in the other cells' starting numbers. A refusal changes nothing, and the machine can carry on.
+
+| `CellError` | When | It prints as in |
+|-|-|-|
+| `:unknown_buffer` | The buffer doesn't exist. | `there's no buffer 2` |
+| `:outside_buffer` | The index is outside the buffer. | `index 3 is outside buffer 0` |
+| `:in_table` | A table's cell is set to any number but its own. | `buffer 0 is a table, so its cells can't be changed` |
+| `:unforeseen` | Another cell is set to a number that it can't hold. | `cell 0 of buffer 0 can't hold 1440, only its starting number (0) or what the routine may store there (0 to 1439)` |
+
+So a buffer that the routine never stores to can't be changed, even where that would be harmless.
+
+The first time that a machine is asked to set a buffer's cell to anything but its starting number, it analyzes its routine, which takes as long as `verify` does. It keeps the answer, so test/history.stet puts back 10,080 cells in under 2 milliseconds. Making a machine, running it and reading its cells analyze nothing.
 
 ## What a load may give
 A load's prediction merges two things, as where paths meet:
@@ -102,10 +141,10 @@ test/fleet.stet checks 3,000 routines of about 330 instructions, with nested loo
 
 The time can grow with the square of an upload's size, and again with the number of its buffers, so limit how many instructions, buffers and starting numbers it may have. Routines that were designed to be slow took 0.1 seconds with 300 instructions, and 30 seconds with 8,000 instructions and 2,500 buffers. Each load reads the starting numbers that it may pick, and 40 loads from a table of 2^26 took 2 seconds. Cells with no starting number cost nothing. The predictions take about 320 bytes for each instruction, and up to three times that while they're being worked out.
 
-Limit the buffers' sizes too. A `Machine` takes about 36 bytes for each cell that's been written, and an accepted routine may fill every buffer that it declares.
+Limit the buffers' sizes too. A `Machine` takes about 36 bytes for each cell that's been written, and an accepted routine may fill every buffer that it declares. A cell that's set counts as written, unless it's set to its starting number.
 
 ## What's proved
-These hold for every routine and every sequence of readings. A run is any number of calls of `Machine.step` or `Machine.run`, even if a controller's `sense` or `drive` fails along the way. proved.stet states the promises about whole runs.
+These hold for every routine and every sequence of readings. A run is any number of calls of `Machine.step`, `Machine.run` or `Machine.set_cell`, even if a controller's `sense` or `drive` fails along the way. proved.stet states the promises about whole runs.
 
 The verdict:
 - An accepted routine never indexes outside a buffer or divides by zero, and `accepted.routine` is the routine that was given.
@@ -117,11 +156,17 @@ The verdict:
 - Sharpening an interval and known bits by each other neither loses a number nor adds one, and leaves both ends on numbers that the bits allow.
 
 The interpreter:
-- Registers start at 0, and cells at their starting numbers. A load gives the last number that was stored in that very cell, or else its starting number. Nothing is ever written outside a buffer, and a table's cells never change.
+- Registers start at 0, and cells at their starting numbers. A load gives the last number that was stored or set in that very cell, or else its starting number. Nothing is ever written outside a buffer, and a table's cells never change.
 - A step does what its instruction says. It faults only on a bad index or divisor, says which, and then changes no register or cell.
 - `run` takes the steps that it's given, unless the routine stops or something fails. A `sense` gets the latest reading, from its own sensor.
 - `run` never goes past a command until `drive` has taken it without failing. `drive` only gets the command that the machine is at, and if it succeeds, the machine moves on without sending that command again.
 - If `drive` fails, `run` fails without another step or callback. After a `sense` or a `drive` has failed, the machine is as it was before that instruction.
+
+Reading and setting cells:
+- `read_cell` gives what a load of that cell would, and fails exactly when there's no such cell.
+- `set_cell` succeeds exactly when the cell exists, and the number is its starting number or, outside a table, one that's predicted to be stored in its buffer. The cell then holds that number. No other cell changes, nor does the position, a register or the routine. If it's refused, none of them changes.
+- A number that was read from a cell can be set in that cell of any machine for the same routine.
+- Neither call panics, and a set always ends, unless memory runs out.
 
 Making a routine:
 - `Routine(…)` keeps the instructions and buffers as they're given, and fails exactly when a target or a buffer doesn't exist. So does `Routine.declaring`, which also fails exactly when a buffer has too many starting numbers or a table is stored to, and reports a flawed declaration before a flawed instruction.
@@ -135,9 +180,10 @@ Where the proofs stop:
 ## What's only tested
 - That the predictions are tight enough to accept ordinary routines. That includes the rules for guarding a division, which src/nonzero.tests holds against a separate model, the rule for loads, which greenhouse.tests holds against another, and that a count in a cell keeps its limit.
 - That the analysis with every load giving any number accepts all that the package did before it had tables. The tests from then still check it, and when tables were added, the two gave the same ranges for 60,000 random routines.
-- The speed. test/fleet.stet allows 5 seconds for each of three batches of 3,000 routines (safe, unsafe and full of tangled loops), and for one routine of 320,000 instructions. It allows 12 for 3,000 with tables. A routine that's designed to be slow may take longer than these. No test measures memory.
+- The speed. test/fleet.stet allows 5 seconds for each of three batches of 3,000 routines (safe, unsafe and full of tangled loops), and for one routine of 320,000 instructions. It allows 12 for 3,000 with tables. test/history.stet allows half a second for setting 10,080 cells, or refusing them all. A routine that's designed to be slow may take longer than these. No test measures memory.
 - That each operation and comparison means what this page says, and that `run` asks a sensor just once for each `sense`. src/model.tests holds the interpreter against a separate model for these.
 - That `run` passes on a fault or the failure of a `sense`, and that a controller gets its own error back unchanged.
+- That what's predicted to be stored in a buffer is just the merge of its stores, where no buffer feeds itself, and which `CellError` a read or a set fails with.
 - That each builder call adds the right instruction, and that `finish` only fails on a real mistake.
 - The wording of messages, including how a hazard is printed.
 
