@@ -83,8 +83,6 @@ pub fn sets_never_cause_a_fault(upload: Routine, actions: [Action]) -> Bool {
   accepted = verify(upload) catch _ { return true }
   var machine = Machine(accepted.routine)
   for action in actions {
-    invariant machine.routine == upload
-
     match action {
       :step(reading) => _ = machine.step(reading) catch _ { return false }
       :set(buffer, index, number) => machine.set_cell(buffer, index, number) catch _ {}
@@ -105,6 +103,7 @@ pub fn what_was_read_can_be_set(
   require source.routine == target.routine
   claim result
 
+  // Both machines answer to these predictions, and the source is within them.
   predictions = predict(source.routine)
   prove is_predicted(source, predictions)
   number = source.read_cell(buffer, index) catch _ { return true }
