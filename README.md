@@ -149,10 +149,10 @@ These hold for every routine and every sequence of readings. A run is any number
 The verdict:
 - An accepted routine never indexes outside a buffer or divides by zero, and `accepted.routine` is the routine that was given.
 - At each step of a run, every register is from the `low` to the `high` that were predicted there, fits the `bits`, and isn't 0 if it was predicted not to be, including when arithmetic wraps or it was loaded. Every cell is within its buffer's value. That's true of a rejected routine too.
-- A routine that's shown to be safe with every load giving any number is accepted.
+- Knowing what buffers hold never gets a routine turned away. If the first analysis, which takes every load to give any number, finds it safe, it's accepted.
 - `verify` and `predict` always end, and never panic, unless memory runs out.
-- A rejection names the first instruction in the routine that would fault for some registers within its predicted ranges, and gives those ranges.
-- Its `hazard` holds the range of that instruction's divisor, which has zero in it, or of its index, which reaches outside the buffer, along with that buffer and its size. If a run really faults there, the hazard has the number that caused it.
+- A rejection names the first instruction whose predicted ranges allow a fault, and gives those ranges.
+- Its `hazard` holds either that instruction's divisor, as a range with zero in it, or its index, as a range that reaches outside the buffer, with that buffer and its size. If a run really faults there, the range has the number that caused it.
 - Sharpening an interval and known bits by each other neither loses a number nor adds one, and leaves both ends on numbers that the bits allow.
 
 The interpreter:
@@ -164,17 +164,19 @@ The interpreter:
 
 Reading and setting cells:
 - `read_cell` gives what a load of that cell would, and fails exactly when there's no such cell.
-- `set_cell` succeeds exactly when the cell exists, and the number is its starting number or, outside a table, one that's predicted to be stored in its buffer. The cell then holds that number. No other cell changes, nor does the position, a register or the routine. If it's refused, none of them changes.
+- `set_cell` takes a cell's own starting number and, outside a table, any number that's predicted to be stored in its buffer. It refuses every other number, and a cell that doesn't exist.
+- A set that's taken puts the number in that cell. No other cell changes, nor does the position, a register or the routine. A refused set changes none of those, nor the cell.
 - A number that was read from a cell can be set in that cell of any machine for the same routine.
 - Neither call panics, and a set always ends, unless memory runs out.
 
 Making a routine:
-- `Routine(…)` keeps the instructions and buffers as they're given, and fails exactly when a target or a buffer doesn't exist. So does `Routine.declaring`, which also fails exactly when a buffer has too many starting numbers or a table is stored to, and reports a flawed declaration before a flawed instruction.
+- `Routine(…)` and `Routine.declaring` keep the instructions and buffers as they're given.
+- They fail exactly when a target or a buffer doesn't exist, a buffer has too many starting numbers, or a table is stored to. A flawed declaration is reported before a flawed instruction.
 - If `finish` succeeds, the routine has the builder's instructions and buffers, and each jump goes to the place that was recorded for its label. That `place` records the right one is only tested.
 
 Where the proofs stop:
 - They take the definitions of the operations and comparisons as given.
-- They'd still hold of a verifier that predicted "any number" everywhere, and so rejected nearly everything.
+- They don't say that a prediction is tight. They'd still hold of a verifier that predicted "any number" everywhere. So a rejected routine may be safe, and `set_cell` may take a number that no run would store, such as one from a damaged history.
 - `run` is proved with callbacks that may give any reading, or fail with an error of their own, but that return and don't panic.
 
 ## What's only tested
@@ -184,7 +186,7 @@ Where the proofs stop:
 - That each operation and comparison means what this page says, and that `run` asks a sensor just once for each `sense`. src/model.tests holds the interpreter against a separate model for these.
 - That `run` passes on a fault or the failure of a `sense`, and that a controller gets its own error back unchanged.
 - That what's predicted to be stored in a buffer is just the merge of its stores, where no buffer feeds itself, and which `CellError` a read or a set fails with.
-- That each builder call adds the right instruction, and that `finish` only fails on a real mistake.
+- That each builder call adds the right instruction, buffer or table, and that `finish` only fails on a real mistake.
 - The wording of messages, including how a hazard is printed.
 
 The tests also hold the predictions against real runs of over a thousand random routines.
