@@ -38,3 +38,49 @@ These look deliberate, but I saw each one, and each could hurt a user.
 - **Some safe routines are turned away, as the notes say.** I saw that with a state in a cell that follows a cycle of 30 links in a table of 60, with a running average in a routine that declares 64 unused buffers, and with a timetable of twelve waits that compares its clock with an unclamped time.
 
 The owner has already settled two more, which are as described: a label from another builder can send a jump to the wrong place with no error, and a command whose `drive` failed is sent again.
+
+## 2027-01-06, a second review, of f53e3c0
+Four more bugs, each of which turns away a small safe routine. The review above found its bugs in cells, and these are in registers. I found no unsafe routine that's accepted, and no panic. No code has changed since that review, so its two bugs are still open.
+
+### What I tried
+All of it was through a caller that isn't committed.
+- 6,480 counts, stepped and limited in 18 ways, in a register and in a cell. Each indexes a buffer that's just large enough, directly or after some arithmetic. Also about 70 routines by hand, with calendars, vents, flags and state tables.
+- The same routine written two ways: with operands swapped, with a register reused, and with an unreached instruction or an unused buffer added. Each of those can change a verdict, as below.
+- 20,000 random routines with their registers renumbered, and then two of their buffers swapped. No verdict changed. In Python I followed up to 2,000 states of each of the 7,130 that were accepted, with extreme readings, and none faulted.
+- Time, for shapes that a gardener might write: state machines of 60 states, up to 60 zones with timers in cells, and loops nested 15 deep. At about 300 instructions, the slowest took about 4 milliseconds each, which would be 12 seconds for 3,000.
+
+### Bugs
+Listings are written as in TICKET.md. Bugs 1 to 3 break rule 6 of NOTES.md, that ordinary safe routines are accepted, and they keep to all of README.md's list under "Safe routines that are turned away". The right ranges come from following every state of each routine in Python.
+
+**1. A count in a register loses its limit if that comes before its step.** Buffer 0 is the table 10, 10, 20, 10, 10, 30, 5. This goes through the days of the week, from 1 to 7:
+
+`r0 = 1; top: r1 = r0 - 1; r1 = load 0 r1; drive 0 r1; r0 = r0 % 7; r0 = r0 + 1; goto top`
+
+- Right: it's accepted, with an index of 0 to 6. It's accepted with the day kept in a cell, and even if an unused buffer of 8 cells is declared.
+- Seen: `instruction 2 may index outside buffer 0, of size 7: its index is 0 to 2147483646`. Months by `% 12` fail alike, and so does a `min` or a mask before the step.
+- So does a plain loop that's tested at its top, with a step of 10. Buffer 0 has 11 cells: `top: if r0 >= 100 goto end; drive 0 r0; r0 = r0 + 10; goto top; end: r1 = r0 / 10; store 0 r1 1`. Its one run stores to cell 10, and `r0 < 100` alone keeps r0 below 110. It gets `instruction 5 may index outside buffer 0, of size 11: its index is 10 to 214748364`.
+
+**2. A state table is turned away if the index is worked out in the state's own register.** Buffer 0 is the table 1, 0, 2, 1, 3, 2, 0, 3, which has the next state for each of four states and two inputs:
+
+`top: r1 = sense 0; r1 = r1 & 1; r0 = r0 * 2; r0 = r0 + r1; r0 = load 0 r0; drive 0 r0; goto top`
+
+- Right: it's accepted, with an index of 0 to 7. At `top`, r0 is 0 or a number from the table, and none of those is above 3. It's accepted with the index in r2, or with the state in a cell. NOTES.md only warns of following links for more than about 30 steps.
+- Seen: `instruction 4 may index outside buffer 0, of size 8: its index is 0 to 15`. Six states fail alike, and three are accepted.
+
+**3. A cap in a register is lost if it's the left operand, and the step is in another register.** Buffer 0 has 101 cells:
+
+`r5 = 100; top: store 0 r0 1; r2 = r0 + 1; r0 = r5 min r2; goto top`
+
+- Right: it's accepted, with an index of 0 to 100, as it is with `r2 min r5` or `100 min r2`. README.md says that a moving end goes to the number that the loop "caps it by".
+- Seen: `instruction 1 may index outside buffer 0, of size 101: its index is any number`. A mask, `r5 & r2`, and a countdown's floor, `r5 max r2`, fail alike, and are accepted with their operands swapped.
+
+**4. An instruction that's never reached gets a routine rejected.** Buffer 0 is the table 1, 2, 3, 4, 5, 0, 9, 9. A gardener has switched one line off by jumping over it:
+
+`top: r0 = load 0 r0; goto on; r0 = r0 + 1; on: goto top`
+
+- Right: it's accepted, with an index of 0 to 5, as it is without the jump and that line. NOTES.md says that "an instruction that the verifier can show is never reached is never a reason to reject a routine".
+- Seen: `instruction 0 may index outside buffer 0, of size 8: its index is 0 to 2147483647`.
+- The same skipped line gets bug 2's routine rejected even with its index in r2. There, `predict` says that no run gets to the line, and the routine is accepted with the jump alone.
+
+### For the owner to decide
+- **A loop over records of three cells is turned away, and README.md's list doesn't warn of it.** With 24 cells, `top: r1 = r0 + 2; r1 = load 0 r1; r0 = r0 + 3; if r0 < 24 goto top` gets `its index is 2 to 25`. Records of two or four cells are accepted. An interval and bits can't say "a multiple of 3", so I don't count it as a bug. It's accepted with `r0 < 22`, so the list could say to test against the last record's start.
