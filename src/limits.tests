@@ -1,0 +1,36 @@
+// Ordinary counts and states, whose limits are easy for widening to miss.
+
+import ./declaration { Declaration }
+import ./instruction { Register }
+import ./listing { assemble_with }
+import ./loads { is_rejected_at, verdict }
+import ./verifier { verify }
+
+// What's predicted for a register if the routine is accepted, or else the rejection.
+fn accepted_with(register: Register, at: Size, buffers: [Declaration], listing: Str) -> Text {
+  accepted = verify(assemble_with(buffers, listing)) catch rejection { return "{rejection}" }
+  "{accepted.predictions.before(at)?.get(register) else panic("it's reached")}"
+}
+
+fn days(limit: Str) -> Text {
+  "r0 = 1; top: r1 = r0 - 1; r1 = load 0 r1; drive 0 r1; r0 = r0 {limit}; r0 = r0 + 1; goto top"
+}
+
+test "a count keeps a limit that comes before its step" {
+  week: List<Declaration> = [:table([10, 10, 20, 10, 10, 30, 5])]
+  expect accepted_with(:r1, 2, week, days("% 7")) == "0 to 6"
+  expect accepted_with(:r1, 2, week, days("min 6")) == "0 to 6"
+  expect accepted_with(:r1, 2, [:buffer(12, [])], days("% 12")) == "0 to 11"
+  expect accepted_with(:r1, 2, [:buffer(8, [])], days("& 7")) == "0 to 7"
+  expect verdict([:buffer(2_000_000_000, [])], days("% 2000000000")) == "accepted"
+  expect is_rejected_at(2, week, days("% 8"))
+}
+
+test "a loop that's tested at its top stops within a step of its limit" {
+  tens = """
+    top: if r0 >= 100 goto end; drive 0 r0; r0 = r0 + 10; goto top
+    end: r1 = r0 / 10; store 0 r1 1
+    """
+  expect verdict([:buffer(11, [])], tens) == "accepted"
+  expect is_rejected_at(5, [:buffer(10, [])], tens)
+}
