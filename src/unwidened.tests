@@ -1,0 +1,137 @@
+// Holds the verifier against a slow model that never widens. Widening is only there to save time,
+// so an ordinary routine that the model finds to be safe has to be accepted.
+
+import random { Rng }
+import ./contents { Contents }
+import ./declaration { BufferSize, Declaration }
+import ./instruction { Register }
+import ./listing { assemble_with }
+import ./loads { verdict }
+import ./ranges { Ranges }
+import ./routine { Routine }
+import ./value { Value, merge_either }
+
+// Goes over the whole routine until nothing grows, which takes a pass for each step of a count.
+fn unwidened_ranges(routine: Routine) -> List<Ranges?> {
+  var ranges: List<Ranges?> = List.filled(routine.instructions.size + 1, none)
+  var contents = Contents { stored: List.filled(routine.buffers.size, none) }
+  ranges[0] = Ranges.at_start()
+  loop {
+    before = (copy ranges, copy contents.stored)
+    for at, instruction in routine.instructions {
+      var here = copy ranges[at] else continue
+      if instruction is :store(buffer, _, value) {
+        stored = merge_either(contents.stored[buffer], here.read(value))
+        contents.stored[buffer] = stored.map(just_aligned)
+      }
+
+      if here.on_jump(instruction) is some(taken) {
+        merge_into(edit ranges[routine.jump_target(at)], taken)
+      }
+
+      if contents.advance(edit here, instruction, routine.buffers) {
+        merge_into(edit ranges[at + 1], here)
+      }
+    }
+
+    if ranges == before.0 and contents.stored == before.1 { return ranges }
+  }
+}
+
+fn merge_into(edit place: Ranges?, arriving: Ranges) {
+  var known = place else arriving
+  if known.absorb(arriving) {
+    for edit value in known.values { value = just_aligned(value) }
+  }
+
+  place = known
+}
+
+// Of a count's bits, the verifier only sets out to keep its alignment.
+fn just_aligned(value: Value) -> Value {
+  Value.of(value.low, value.high, value.bits.trailing()) else panic("it has its own ends")
+}
+
+// A count that's stepped in r0. Buffer 0 is indexed by it, buffer 1 is its cell if it has one,
+// buffer 2 is a cell for another count, and buffer 3 is a table of `numbers`.
+data Count {
+  start: i32 = 1,
+  is_in_cell: Bool,
+  numbers: List<i32> = [],
+
+  // This comes first in each pass of the loop, and may leave a limit in r5.
+  preamble: Text = "drive 0 0",
+
+  // This may jump to `done`, which follows it.
+  step: Text,
+}
+
+fn one_of(edit rng: Rng, choices: [Text]) -> Text { choices[rng.below(choices.size)] }
+
+fn Count.buffers(self, size: BufferSize) -> List<Declaration> {
+  [:buffer(size, []), :buffer(1, [@start]), :buffer(1, [1]), :table(@numbers)]
+}
+
+// The index is often not the count itself, so that its buffer's end gives widening no hint.
+fn Count.listing(self, edit rng: Rng) -> Text {
+  var lines: List<Text> = ["r0 = {@start}", "top: {@preamble}"]
+  if @is_in_cell { lines.push("r0 = load 1 0") }
+  index = one_of(edit rng, ["r0", "r0 + 5", "r0 / 2", "r0 / 3", "9000 - r0"])
+  lines.push("r1 = {index}; store 0 r1 1")
+  if rng.chance(0.5) { lines.push("r3 = sense 0; if r3 < 20 goto done") }
+  lines.push("{@step}; done: {if @is_in_cell { "store 1 0 r0" } else { "drive 0 r0" }}; goto top")
+  with_other_registers(edit rng, lines.join("; "))
+}
+
+fn with_other_registers(edit rng: Rng, listing: Str) -> Text {
+  var names = Register.all.map(register => "{register.name}")
+  rng.shuffle(edit names)
+  spaced = listing.replace(";", " ;")
+  words = spaced.words().map(word => {
+    if Register.from_name(word) is some(register) { names[Int(register)] } else { "{word}" }
+  })
+
+  words.join(" ").replace(" ;", ";")
+}
+
+// Gives buffer 0 just the cells that the model says it needs.
+fn expect_accepted(edit rng: Rng, count: Count) {
+  listing = count.listing(edit rng)
+  routine = assemble_with(count.buffers(0), listing)
+  ranges = unwidened_ranges(routine)
+  for at, instruction in routine.instructions {
+    :store(0, operand, _) = instruction else continue
+    last = Int(ranges[at]?.read(operand).high else panic("it's reached"))
+
+    // The listing is only here so that a failure shows it.
+    expect "{verdict(count.buffers(last + 1), listing)}: {listing}" == "accepted: {listing}"
+  }
+}
+
+test "a count is accepted whether its limit comes before its step, after it, or between two" (
+  seed: u64,
+) {
+  var rng = random.new(seed)
+  (last, stride) = (rng.between(2, 150), rng.between(1, 12))
+  mask = (1 << rng.between(1, 7)) - 1
+  for limit in [
+    "r0 = r0 % {last}",
+    "r0 = r0 min {last}",
+    "r0 = r0 & {mask}",
+    "if r0 < {last} goto on; r0 = 0; on: drive 0 r0",
+  ] {
+    first = "r0 = r0 + {stride}"
+    second = one_of(edit rng, ["r0 = r0 + 1", "r0 = r0 + {stride}", "r0 = r0 * 3"])
+    step = one_of(edit rng, ["{limit}; {second}", "{first}; {limit}", "{first}; {limit}; {second}"])
+    expect_accepted(edit rng, Count { is_in_cell: rng.chance(0.3), step })
+  }
+
+  for (start, step) in [
+    (0, "if r0 >= {last} goto done; r0 = r0 + {stride}"),
+    (0, "r0 = 0; again: if r0 >= {last} goto done; r0 = r0 + {stride}; goto again"),
+    (last + 20, "if r0 <= 20 goto done; r0 = r0 - {stride}"),
+    (last + 20, "r0 = r0 max 20; r0 = r0 - {stride}"),
+  ] {
+    expect_accepted(edit rng, Count { start: i32(start), is_in_cell: rng.chance(0.3), step })
+  }
+}
