@@ -34,3 +34,18 @@ test "a loop that's tested at its top stops within a step of its limit" {
   expect verdict([:buffer(11, [])], tens) == "accepted"
   expect is_rejected_at(5, [:buffer(10, [])], tens)
 }
+
+test "a cap, a mask or a floor in a register is kept if it's written first" {
+  cap = "r5 = 100; top: store 0 r0 1; r2 = r0 + 1; r0 = r5 min r2; goto top"
+  expect accepted_with(:r0, 1, [:buffer(101, [])], cap) == "0 to 100"
+  expect is_rejected_at(1, [:buffer(100, [])], cap)
+
+  mask = "r5 = 63; top: store 0 r0 1; r2 = r0 + 1; r0 = r5 & r2; goto top"
+  expect verdict([:buffer(64, [])], mask) == "accepted"
+
+  floor = """
+    r5 = 10; r0 = 100
+    top: r1 = r0 - 10; store 0 r1 1; r2 = r0 - 1; r0 = r5 max r2; goto top
+    """
+  expect verdict([:buffer(91, [])], floor) == "accepted"
+}
