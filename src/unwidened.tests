@@ -59,7 +59,8 @@ data Count {
   is_in_cell: Bool,
   numbers: List<i32> = [],
 
-  // This comes first in each pass of the loop, and may leave a limit in r5.
+  // These come before the loop, and first in each pass of it. Either may leave a limit in r5.
+  setup: Text = "drive 0 0",
   preamble: Text = "drive 0 0",
 
   // This may jump to `done`, which follows it.
@@ -74,7 +75,7 @@ fn Count.buffers(self, size: BufferSize) -> List<Declaration> {
 
 // The index is often not the count itself, so that its buffer's end gives widening no hint.
 fn Count.listing(self, edit rng: Rng) -> Text {
-  var lines: List<Text> = ["r0 = {@start}", "top: {@preamble}"]
+  var lines: List<Text> = ["{@setup}; r0 = {@start}", "top: {@preamble}"]
   if @is_in_cell { lines.push("r0 = load 1 0") }
   index = one_of(edit rng, ["r0", "r0 + 5", "r0 / 2", "r0 / 3", "9000 - r0"])
   lines.push("r1 = {index}; store 0 r1 1")
@@ -133,5 +134,31 @@ test "a count is accepted whether its limit comes before its step, after it, or 
     (last + 20, "r0 = r0 max 20; r0 = r0 - {stride}"),
   ] {
     expect_accepted(edit rng, Count { start: i32(start), is_in_cell: rng.chance(0.3), step })
+  }
+}
+
+fn in_either_order(edit rng: Rng, first: Str, sign: Str, second: Str) -> Text {
+  if rng.chance(0.5) { "{first} {sign} {second}" } else { "{second} {sign} {first}" }
+}
+
+test "a count is accepted wherever its cap and its step are held, and whichever is written first" (
+  seed: u64,
+) {
+  var rng = random.new(seed)
+  (last, stride) = (rng.between(2, 150), rng.between(1, 3))
+  mask = (1 << rng.between(1, 7)) - 1
+  for (start, direction, sign, bound) in [
+    (0, "+", "min", last),
+    (0, "+", "&", mask),
+    (last + 10, "-", "max", 10),
+  ] {
+    (stepped, cap) = (one_of(edit rng, ["r0", "r2"]), one_of(edit rng, ["r5", "r5", "{bound}"]))
+    capped = in_either_order(edit rng, stepped, sign, cap)
+    expect_accepted(edit rng, Count {
+      start: i32(start),
+      is_in_cell: rng.chance(0.3),
+      setup: "r5 = {bound}",
+      step: "{stepped} = r0 {direction} {stride}; r0 = {capped}",
+    })
   }
 }
