@@ -49,3 +49,12 @@ test "a cap, a mask or a floor in a register is kept if it's written first" {
     """
   expect verdict([:buffer(91, [])], floor) == "accepted"
 }
+
+test "a table of states is accepted with its index worked out in the state's own register" {
+  listing = """
+    top: r1 = sense 0; r1 = r1 & 1; r0 = r0 * 2; r0 = r0 + r1; r0 = load 0 r0; drive 0 r0; goto top
+    """
+  expect accepted_with(:r0, 4, [:table([1, 0, 2, 1, 3, 2, 0, 3])], listing) == "0 to 7"
+  expect accepted_with(:r0, 4, [:table([1, 0, 2, 1, 3, 2, 4, 3, 5, 4, 0, 5])], listing) == "0 to 11"
+  expect is_rejected_at(4, [:table([1, 0, 2, 1, 3, 2, 0, 4])], listing)
+}
