@@ -162,3 +162,39 @@ test "a count is accepted wherever its cap and its step are held, and whichever 
     })
   }
 }
+
+// Only the first input leads on to a new state, so they're found one at a time. After the states,
+// the table has this many levels, which no state's index picks.
+fn any_states(edit rng: Rng, states: Int, levels: Int) -> Count {
+  inputs = rng.between(2, 4)
+  var numbers = List<i32>()
+  for state in 0..states {
+    numbers.push(i32((state + 1) % states))
+    for _ in 1..inputs { numbers.push(i32(rng.between(0, state))) }
+  }
+
+  for _ in 0..levels { numbers.push(i32(rng.between(0, 100))) }
+  (index, next) = (one_of(edit rng, ["r0", "r0", "r2"]), one_of(edit rng, ["r0", "r2"]))
+  input = one_of(edit rng, [
+    "r4 = r4 max 0; r4 = r4 min {inputs - 1}; {index} = {index} + r4",
+    "if r4 < 20 goto dry; {index} = {index} + 1; dry: drive 0 r4",
+  ])
+
+  step = "r4 = sense 0; {index} = r0 * {inputs}; {input}; {next} = load 3 {index}; r0 = {next}"
+  Count { start: 0, is_in_cell: rng.chance(0.3), numbers, step }
+}
+
+test "a table of states is accepted wherever its index is worked out" (seed: u64) {
+  var rng = random.new(seed)
+  for states in [rng.between(2, 12), rng.between(13, 100)] {
+    count = any_states(edit rng, states, levels: 0)
+    expect_accepted(edit rng, count)
+  }
+}
+
+test "a table of up to 20 states is accepted with other numbers after them" (seed: u64) {
+  var rng = random.new(seed)
+  states = rng.between(2, 20)
+  count = any_states(edit rng, states, levels: states)
+  expect_accepted(edit rng, count)
+}
