@@ -3,7 +3,8 @@
 import ./declaration { Declaration }
 import ./instruction { Register }
 import ./listing { assemble_with }
-import ./loads { is_rejected_at, verdict }
+import ./loads { first_buffer, is_rejected_at, verdict }
+import ./machine { Machine }
 import ./verifier { verify }
 
 // What's predicted for a register if the routine is accepted, or else the rejection.
@@ -57,4 +58,34 @@ test "a table of states is accepted with its index worked out in the state's own
   expect accepted_with(:r0, 4, [:table([1, 0, 2, 1, 3, 2, 0, 3])], listing) == "0 to 7"
   expect accepted_with(:r0, 4, [:table([1, 0, 2, 1, 3, 2, 4, 3, 5, 4, 0, 5])], listing) == "0 to 11"
   expect is_rejected_at(4, [:table([1, 0, 2, 1, 3, 2, 0, 4])], listing)
+}
+
+const lamp = """
+  top: r0 = load 0 0; store 1 r0 1; if r0 < 1200 goto step; drive 0 1; if r0 != 1439 goto step
+  r0 = -1; step: r0 = r0 + 1; store 0 0 r0; goto top
+  """
+
+const warm_minutes = """
+  top: r0 = load 0 0; store 1 r0 1; r1 = sense 0; if r1 < 25 goto done; r0 = r0 + 1
+  if r0 < 1200 goto done; drive 0 1; if r0 < 1440 goto done; r0 = 0; done: store 0 0 r0; goto top
+  """
+
+fn expect_clock(listing: Str) {
+  buffers: List<Declaration> = [:buffer(1, []), :buffer(1440, [])]
+  expect verdict(buffers, listing) == "accepted"
+  expect first_buffer(buffers, listing) == "0 to 1439"
+
+  var machine = Machine(assemble_with(buffers, listing))
+  expect machine.set_cell(0, 0, 1439) succeeds
+  expect machine.set_cell(0, 0, 5000) fails :unforeseen(_)
+}
+
+test "a clock in a cell keeps a limit that's only tested late in the day" {
+  listing = each(lamp, warm_minutes)
+  expect_clock(listing)
+  expect is_rejected_at(1, [:buffer(1, []), :buffer(1439, [])], listing)
+}
+
+test "such a clock keeps its limit even if it's never an index" {
+  expect_clock(each(lamp, warm_minutes).replace("store 1 r0 1; ", ""))
 }
