@@ -198,3 +198,24 @@ test "a table of up to 20 states is accepted with other numbers after them" (see
   count = any_states(edit rng, states, levels: states)
   expect_accepted(edit rng, count)
 }
+
+test "a clock is accepted however many other tests it has to pass to get to its limit's" (
+  seed: u64,
+) {
+  var rng = random.new(seed), until = "", from = ""
+  last = rng.between(10, 150)
+  for _ in 0..rng.between(1, 4) {
+    time = rng.between(1, last - 1)
+    until.add("if r0 < {time} goto on; drive 0 1; ")
+    from.add("if r0 > {time} goto on; drive 0 1; ")
+  }
+
+  (below, above) = (one_of(edit rng, ["<", "!="]), one_of(edit rng, [">", "!="]))
+  for step in [
+    "{until}if r0 {below} {last} goto on; r0 = -1; on: r0 = r0 + 1",
+    "r0 = r0 + 1; {until}if r0 {below} {last} goto on; r0 = 0; on: drive 0 r0",
+    "{from}if r0 {above} 0 goto on; r0 = {last}; on: r0 = r0 - 1",
+  ] {
+    expect_accepted(edit rng, Count { start: 5, is_in_cell: rng.chance(0.7), step })
+  }
+}
