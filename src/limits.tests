@@ -89,3 +89,31 @@ test "a clock in a cell keeps a limit that's only tested late in the day" {
 test "such a clock keeps its limit even if it's never an index" {
   expect_clock(each(lamp, warm_minutes).replace("store 1 r0 1; ", ""))
 }
+
+test "a level in a cell keeps a cap that's looked up by a day in another" {
+  listing = """
+    top: r4 = load 1 0; r5 = load 2 r4; r0 = load 0 0; store 3 r0 1; r0 = r0 + 1; r0 = r0 min r5
+    store 0 0 r0; r4 = r4 + 1; r4 = r4 % 7; store 1 0 r4; goto top
+    """
+  counts: List<Declaration> = [:buffer(1, []), :buffer(1, []), :table([1, 2, 3, 4, 5, 6, 7])]
+  buffers = counts + [:buffer(8, [])]
+  expect verdict(buffers, listing) == "accepted"
+  expect first_buffer(buffers, listing) == "0 to 7"
+  expect is_rejected_at(3, counts + [:buffer(7, [])], listing)
+
+  var machine = Machine(assemble_with(buffers, listing))
+  expect machine.set_cell(0, 0, -5000) fails :unforeseen(_)
+}
+
+test "a wait in a cell keeps a limit that doubles in another" {
+  listing = """
+    top: r0 = load 0 0; r5 = load 1 0; store 2 r0 1; r1 = sense 0; if r1 < 5 goto done
+    r0 = r0 + 1; if r0 <= r5 goto done; r0 = 0; r5 = r5 * 2; r5 = r5 min 100
+    done: store 0 0 r0; store 1 0 r5; goto top
+    """
+  counts: List<Declaration> = [:buffer(1, []), :buffer(1, [10])]
+  buffers = counts + [:buffer(101, [])]
+  expect verdict(buffers, listing) == "accepted"
+  expect first_buffer(buffers, listing) == "0 to 100"
+  expect is_rejected_at(2, counts + [:buffer(100, [])], listing)
+}
