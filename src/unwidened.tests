@@ -219,3 +219,31 @@ test "a clock is accepted however many other tests it has to pass to get to its 
     expect_accepted(edit rng, Count { start: 5, is_in_cell: rng.chance(0.7), step })
   }
 }
+
+test "a count is accepted if its limit comes from another count, wherever each is kept" (
+  seed: u64,
+) {
+  var rng = random.new(seed)
+  (days, last, stride) = (rng.between(2, 12), rng.between(2, 100), rng.between(1, 3))
+  numbers = List.filled_by(Size(days), _ => i32(rng.between(1, last))).sorted()
+  for limit in [
+    "r5 = load 3 r4; r4 = r4 + 1; r4 = r4 % {days}",
+    "r5 = r4; r4 = r4 * 2; r4 = r4 min {last}",
+    "r5 = r4; r4 = r4 % {last}; r4 = r4 + 1",
+  ] {
+    preamble = if rng.chance(0.7) {
+      "r4 = load 2 0; {limit}; store 2 0 r4"
+    } else {
+      "r4 = r4 max 1; {limit}"
+    }
+
+    step = one_of(edit rng, [
+      "r0 = r0 + {stride}; r0 = {in_either_order(edit rng, "r0", "min", "r5")}",
+      "r0 = r0 + {stride}; if r0 <= r5 goto done; r0 = 0",
+      "r0 = r0 % r5; r0 = r0 + {stride}",
+      "if r0 >= r5 goto done; r0 = r0 + {stride}",
+    ])
+
+    expect_accepted(edit rng, Count { is_in_cell: rng.chance(0.7), numbers, preamble, step })
+  }
+}
