@@ -8,6 +8,7 @@ import ./src/analysis
 import ./src/bits
 import ./src/builder
 import ./src/declaration
+import ./src/hazard
 import ./src/instruction
 import ./src/machine
 import ./src/ranges
@@ -67,7 +68,7 @@ pub type Unforeseen = machine.Unforeseen
 
 pub type Accepted = verifier.Accepted
 pub type Rejection = verifier.Rejection
-pub type Hazard = verifier.Hazard
+pub type Hazard = hazard.Hazard
 pub type Predictions = analysis.Predictions
 pub type Ranges = ranges.Ranges
 pub type Value = value.Value

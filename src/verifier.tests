@@ -1,6 +1,7 @@
 import ./listing { assemble }
 import ./machine { Command, Machine }
 import ./samples { between }
+import ./value { Value }
 
 // The routine has one buffer, of 24 cells.
 fn verdict(listing: Str) -> Text {

@@ -1,6 +1,6 @@
-// Lemmas for the claims on a rejection.
+// Lemmas for the claims on a hazard.
 
-part of verifier
+part of hazard
 
 // The ranges don't relate one register to another, so any number of one can go with the others'
 // lows.
