@@ -292,3 +292,23 @@ test "where no buffer feeds itself, a cell takes just the numbers that the model
     }
   }
 }
+
+// The proof that no routine in use is turned away rests on these staying as they were. The number
+// comes from the last version that had no reviews.
+test "the rough predictions of 2,000 random routines haven't changed" {
+  var rng = random.new(1), digest: u64 = 0
+  for _ in 0..2000 {
+    candidate = any_routine(edit rng)
+    predictions = analysis.predict_roughly(candidate)
+    for at in 0..=candidate.instructions.size {
+      here = predictions.before(at) else continue
+      for known in here.values {
+        for part in [Int(known.low), Int(known.high), Int(known.bits.zeros), Int(known.has(0))] {
+          digest = digest *% 1_000_003 +% u64.wrap(part)
+        }
+      }
+    }
+  }
+
+  expect digest == 10_071_084_211_478_930_163
+}

@@ -4,7 +4,7 @@
 import ./greenhouse {
   Buffer, Command, Fault, Hazard, Machine, Predictions, Register, Routine, Sensor, predict, verify,
 }
-import ./src/analysis { predict_blindly }
+import ./src/analysis { predict_blindly, predict_roughly }
 import ./src/ranges { includes }
 import ./src/verifier { is_safe }
 
@@ -122,6 +122,21 @@ pub fn blindly_safe_routine_is_accepted(routine: Routine) -> Bool {
   (blind, predictions) = (predict_blindly(routine), predict(routine))
   _ = verify(routine) catch rejection {
     prove includes(blind.before(rejection.at), predictions.before(rejection.at))
+    return false
+  }
+
+  true
+}
+
+// Nothing that's done after the rough analysis counts against a routine either.
+pub fn roughly_safe_routine_is_accepted(routine: Routine) -> Bool {
+  claim result or any at in 0..routine.instructions.size {
+    not is_safe(routine, at, predict_roughly(routine).before(at))
+  }
+
+  (rough, predictions) = (predict_roughly(routine), predict(routine))
+  _ = verify(routine) catch rejection {
+    prove includes(rough.before(rejection.at), predictions.before(rejection.at))
     return false
   }
 

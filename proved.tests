@@ -30,6 +30,7 @@ test "the promises hold for a routine that's accepted, and for one that faults"
   readings = List.filled_by(40, at => i32(at))
   expect accepted_routine_never_faults(routine, readings)
   expect blindly_safe_routine_is_accepted(routine) == (mask == 7)
+  expect roughly_safe_routine_is_accepted(routine) == (mask == 7)
   expect run_stays_within_predictions(routine, readings)
   expect rejection_accounts_for_fault(routine, readings)
   expect controller_never_faults(routine, [3, 0, 40, 40, 40])

@@ -60,17 +60,36 @@ pub fn predict(routine: Routine) -> Predictions {
   claim result.hold_for(routine) and result.are_within(predict_blindly(routine))
   claim terminates
 
+  predict_roughly(routine)
+}
+
+// A routine that these predictions show to be safe may be in use, so a change mustn't make them
+// looser. Even a better guess at where to widen can do that to some other routine.
+pub fn predict_roughly(routine: Routine) -> Predictions {
+  claim result.hold_for(routine) and result.are_within(predict_blindly(routine))
+  claim terminates
+  claim never panics
+
   // Knowing more about a load can get a loop widened further. Staying within the blind predictions
   // means that it can never get a routine turned away.
-  var best = predict_blindly(routine)
-  if not routine.instructions.any(each => each is :load(_, _, _)) { return best }
+  blind = predict_blindly(routine)
+  if not routine.instructions.any(each => each is :load(_, _, _)) { return blind }
+  refine(routine, blind)
+}
+
+// Starts again with nothing stored, and stays within predictions that are known to hold.
+fn refine(routine: Routine, take known: Predictions) -> Predictions {
+  proved require known.hold_for(routine)
+  claim result.hold_for(routine) and result.are_within(old known)
+
+  var best = known
 
   // Widening may leave the loads allowing for more than is stored. Each further try starts from
   // what the last one found, which makes one more link exact in any chain of buffers.
   var contents = Contents { stored: List.filled(routine.buffers.size, none) }
   for _ in 0..=routine.buffers.size {
     // Each try's answer holds by itself, so it's safe to stop after any of them.
-    invariant best.hold_for(routine) and best.are_within(predict_blindly(routine))
+    invariant best.hold_for(routine) and best.are_within(old known)
 
     best = sharpen(routine, best, edit contents)
     if not routine.instructions.any(each => loads_news(each, contents.stored, best.stored)) {
