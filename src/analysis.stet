@@ -4,12 +4,18 @@ part proofs/analysis
 
 import ./contents { Contents, buffer_value, covers_next, covers_store }
 import ./growth { Growth }
+import ./hazard { hazard_of }
+import ./hindsight { Hindsight }
 import ./instruction { Buffer, register_count }
 import ./ranges { Ranges, admits, covers_jump, includes }
 import ./routine { Routine }
 import ./semantics { Registers }
 import ./search { Search, is_allowed, leads_into, loads_news }
 import ./value { Value, allows, has_all, intersect_either, merge_either }
+
+// Each review can find one more limit in a chain of counts that limit each other. But it may also
+// take just 1 off a range, time after time.
+const max_reviews = 8
 
 // What the registers may hold at each place in a routine, and what each buffer may hold, in any
 // run.
@@ -58,9 +64,33 @@ pub spec fn Predictions.are_within(self, other: Predictions) -> Bool {
 // Works for any routine, whether or not it's safe.
 pub fn predict(routine: Routine) -> Predictions {
   claim result.hold_for(routine) and result.are_within(predict_blindly(routine))
+  claim result.are_within(predict_roughly(routine))
   claim terminates
 
-  predict_roughly(routine)
+  var best = predict_roughly(routine)
+  if not best.need_review(routine) { return best }
+
+  // A review starts again, and uses what's been predicted so far to widen more carefully.
+  for _ in 0..max_reviews {
+    invariant best.hold_for(routine) and best.are_within(predict_roughly(routine))
+
+    reviewed = refine(routine, best, is_review: true)
+    if reviewed == best { break }
+    best = reviewed
+  }
+
+  best
+}
+
+// A review can take as long as the rough analysis did, so it's kept for a routine that would be
+// turned away.
+fn Predictions.need_review(self, routine: Routine) -> Bool {
+  for at, instruction in routine.instructions {
+    here = @before(at) else continue
+    if hazard_of(instruction, here, routine.buffer_sizes) is not none { return true }
+  }
+
+  false
 }
 
 // A routine that these predictions show to be safe may be in use, so a change mustn't make them
@@ -74,11 +104,11 @@ pub fn predict_roughly(routine: Routine) -> Predictions {
   // means that it can never get a routine turned away.
   blind = predict_blindly(routine)
   if not routine.instructions.any(each => each is :load(_, _, _)) { return blind }
-  refine(routine, blind)
+  refine(routine, blind, is_review: false)
 }
 
 // Starts again with nothing stored, and stays within predictions that are known to hold.
-fn refine(routine: Routine, take known: Predictions) -> Predictions {
+fn refine(routine: Routine, take known: Predictions, is_review: Bool) -> Predictions {
   proved require known.hold_for(routine)
   claim result.hold_for(routine) and result.are_within(old known)
 
@@ -91,7 +121,7 @@ fn refine(routine: Routine, take known: Predictions) -> Predictions {
     // Each try's answer holds by itself, so it's safe to stop after any of them.
     invariant best.hold_for(routine) and best.are_within(old known)
 
-    best = sharpen(routine, best, edit contents)
+    best = sharpen(routine, best, edit contents, is_review)
     if not routine.instructions.any(each => loads_news(each, contents.stored, best.stored)) {
       break
     }
@@ -114,7 +144,7 @@ pub fn predict_blindly(routine: Routine) -> Predictions {
 
   unknown = Contents { stored: List.filled(routine.buffers.size, Value.anything()) }
   var search = Search(routine)
-  search.settle(routine, [], unknown)
+  search.settle(routine, [], unknown, none)
   stored = stored_by(routine, search, [])
   ranges = search.into_ranges([])
   Predictions.of(routine, ranges, stored)
@@ -122,15 +152,21 @@ pub fn predict_blindly(routine: Routine) -> Predictions {
 
 // Searches again, within predictions that are known to hold. The contents grow until they have all
 // that the search finds to be stored.
-fn sharpen(routine: Routine, known: Predictions, edit contents: Contents) -> Predictions {
+fn sharpen(
+  routine: Routine,
+  known: Predictions,
+  edit contents: Contents,
+  is_review: Bool,
+) -> Predictions {
   proved require known.hold_for(routine) and contents.stored.size == routine.buffers.size
   claim result.hold_for(routine) and result.are_within(known)
 
+  hindsight = if is_review { Hindsight(routine, known.ranges, known.stored) } else { none }
   var search = Search(routine), growth = Growth(routine)
   loop {
     decreases growth.rounds_left()
 
-    search.settle(routine, known.ranges, contents)
+    search.settle(routine, known.ranges, contents, hindsight)
     found = stored_by(routine, search, known.ranges)
     stored = List.filled_by(found.size, at => intersect_either(found[at], known.stored[at]))
     before = copy contents.stored

@@ -17,6 +17,12 @@ pub data Loop {
   knows_loads: Bool = false,
 } where ranges.size == instructions.size
 
+// What has a hand in a number that's growing.
+pub data Influences {
+  // The positions of the instructions that write it or test it, at any stage on its way.
+  places: List<Int> = [],
+}
+
 // Whether the loop does arithmetic that can reach this register. If not, it only carries round what
 // comes in from elsewhere, as a wait that's entered at its test does with an outer loop's counter.
 pub fn Loop.computes(self, register: Register) -> Bool {
@@ -37,6 +43,37 @@ pub fn Loop.looks_up(self, register: Register) -> Bool {
 pub fn Loop.landmarks(self, register: Register) -> List<Landmark> {
   sources = @sources_of(register)
   var found = List<Landmark>()
+  for at in @places_that_matter(sources) {
+    ranges = @ranges[at] else continue
+    match @instructions[at] {
+      :set(_, :number(number)) => add_neighbors(edit found, Value.exactly(number))
+      :compute(into, left, operation, right) => {
+        cap = if left is :number(_) or right == :register(into) { left } else { right }
+        add_caps(edit found, operation, ranges.read(cap))
+      }
+      :branch(left, _, right, _) => {
+        if sources.has(:register(left)) { add_neighbors(edit found, ranges.read(right)) }
+        if sources.has(right) { add_neighbors(edit found, ranges.get(left)) }
+      }
+      else => {}
+    }
+  }
+
+  found
+}
+
+pub fn Loop.influences(self, register: Register) -> Influences {
+  var found = Influences {}
+  for at in @places_that_matter(@sources_of(register)) { found.places.push(@top + at) }
+
+  found
+}
+
+// Returns where in the loop a source can be limited, whether or not that's reached yet.
+fn Loop.places_that_matter(self, sources: RegisterSet) -> List<Size> {
+  claim every at in result { at < @instructions.size }
+
+  var places = List<Size>()
 
   // The nearest instruction below that writes a source, or decides whether one is written.
   var next_that_matters = @instructions.size
@@ -45,29 +82,17 @@ pub fn Loop.landmarks(self, register: Register) -> List<Landmark> {
     // pass over the loop, so it pays to leave out the likes of `if hour == 6 { water }`.
     if instruction.target() is some(target) and at < target - @top <= next_that_matters { continue }
 
-    // This counts even if it isn't reached yet, since a reset is only reached once the limit is.
-    if can_limit(instruction, sources) { next_that_matters = at }
-
-    ranges = @ranges[at] else continue
-    match instruction {
-      :set(into, :number(number)) if sources.has(:register(into)) =>
-        add_neighbors(edit found, Value.exactly(number))
-      :compute(into, left, operation, right) if sources.has(:register(into)) => {
-        cap = if left is :number(_) or right == :register(into) { left } else { right }
-        add_caps(edit found, operation, ranges.read(cap))
-      }
-      :branch(left, _, right, _) => {
-        if sources.has(:register(left)) { add_neighbors(edit found, ranges.read(right)) }
-        if sources.has(right) { add_neighbors(edit found, ranges.get(left)) }
-
-        // Whatever it compares, a branch that's reached may lead to the register's next step.
-        next_that_matters = at
-      }
-      else => {}
+    if can_limit(instruction, sources) {
+      // This counts even if it isn't reached yet, since a reset is only reached once the limit is.
+      places.push(at)
+      next_that_matters = at
+    } else if instruction is :branch(_, _, _, _) and @ranges[at] is not none {
+      // Whatever it compares, a branch that's reached may lead to the register's next step.
+      next_that_matters = at
     }
   }
 
-  found
+  places
 }
 
 // The register, and those whose values can reach it within one pass of the loop.

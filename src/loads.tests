@@ -1,6 +1,6 @@
 // What's known of a loaded number, and the routines that it gets accepted.
 
-import ./analysis { predict }
+import ./analysis { predict, predict_roughly }
 import ./declaration { Declaration }
 import ./listing { assemble_with }
 import ./machine { Machine }
@@ -141,6 +141,8 @@ test "knowing more about a load doesn't get a timetable turned away" {
   expect verdict(buffers + [:table([5])], timetable("r2 = load 1 0; r4 = load 2 0; r4 = 9 / r4"))
     == "accepted"
 
-  // Without a load, there's nothing to make up for that landmark.
-  expect is_rejected_at(3, buffers, timetable("r2 = sense 0; r2 = r2 & 2047"))
+  // Without a load, it takes a review to make up for that landmark.
+  sensed = timetable("r2 = sense 0; r2 = r2 & 2047")
+  expect predict_roughly(assemble_with(buffers, sensed)).before(3)?.get(:r0).has(1440) == true
+  expect verdict(buffers, sensed) == "accepted"
 }

@@ -2,11 +2,13 @@
 //
 // A search may be given `limits`, which are ranges that are already known to hold at each place. It
 // then leaves out whatever they rule out. The blind search, which takes every load to give any
-// number, comes first and has none.
+// number, comes first and has none. A review also has `hindsight`, which tells it where to widen
+// to.
 
 part proofs/search
 
 import ./contents { Contents, covers_next }
+import ./hindsight { Hindsight }
 import ./instruction { Instruction, register_count }
 import ./landmarks { Loop }
 import ./ranges { Ranges, admits, covers_jump, includes }
@@ -95,7 +97,13 @@ fn cut_to_limit(edit ranges: Ranges, limits: [Ranges?], at: Size) -> Bool {
 }
 
 // Goes on until nothing is pending.
-pub fn Search.settle(edit self, routine: Routine, limits: [Ranges?], contents: Contents) {
+pub fn Search.settle(
+  edit self,
+  routine: Routine,
+  limits: [Ranges?],
+  contents: Contents,
+  hindsight: Hindsight?,
+) {
   proved require @is_valid(routine, limits, contents.stored)
   claim @is_valid(routine, limits, contents.stored) and @is_done_above(routine.instructions.size)
   claim terminates
@@ -110,7 +118,7 @@ pub fn Search.settle(edit self, routine: Routine, limits: [Ranges?], contents: C
     invariant @is_valid(routine, limits, contents.stored) and @is_done_above(at)
     decreases (@growth_left(), end - at)
 
-    at = if @is_pending[at] { @visit(routine, at, limits, contents) } else { at + 1 }
+    at = if @is_pending[at] { @visit(routine, at, limits, contents, hindsight) } else { at + 1 }
   }
 }
 
@@ -143,6 +151,7 @@ fn Search.visit(
   at: Size,
   limits: [Ranges?],
   contents: Contents,
+  hindsight: Hindsight?,
 ) -> Size {
   claim never panics
 
@@ -168,7 +177,8 @@ fn Search.visit(
     return at + 1
   }
 
-  if @flow_backward(routine, at, target, jumping, not limits.is_empty()) { target } else { at + 1 }
+  has_grown = @flow_backward(routine, at, target, jumping, not limits.is_empty(), hindsight)
+  if has_grown { target } else { at + 1 }
 }
 
 inline fn Search.flow_forward(edit self, to: Size, arriving: Ranges) {
@@ -196,6 +206,7 @@ fn Search.flow_backward(
   to: Size,
   arriving: Ranges,
   knows_loads: Bool,
+  hindsight: Hindsight?,
 ) -> Bool {
   proved require @has_size(routine.instructions.size + 1) and to <= from < routine.instructions.size
   proved require @has_rounds_in_order() and @is_target[to]
@@ -211,7 +222,8 @@ fn Search.flow_backward(
     }
 
     var widened = known
-    if not widening.widen(edit widened, edit @rounds[to], arriving, body, routine.buffer_sizes) {
+    sizes = routine.buffer_sizes
+    if not widening.widen(edit widened, edit @rounds[to], arriving, body, sizes, hindsight) {
       return false
     }
 

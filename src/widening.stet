@@ -1,10 +1,11 @@
 // Makes the ranges at the top of a loop grow in a few large steps, so that the analysis ends.
 
 import ./declaration { BufferSize }
+import ./hindsight { Hindsight }
 import ./instruction { Register, register_count }
 import ./landmarks { Landmark, Loop }
 import ./ranges { Ranges, includes }
-import ./value { Value }
+import ./value { Value, has_all }
 
 // Each time that a backward jump makes a register grow is one round. The first rounds are plain
 // merges, which settle a register that the loop only sets to a few values.
@@ -46,6 +47,7 @@ pub fn widen(
   arriving: Ranges,
   body: Loop,
   buffer_sizes: [BufferSize],
+  hindsight: Hindsight?,
 ) -> Bool {
   claim never panics
 
@@ -90,7 +92,7 @@ pub fn widen(
     wider = if rounds[at] == max_rounds {
       Value.anything()
     } else if should_stretch(register, round, body) {
-      stretch(before, merged, body.landmarks(register), buffer_sizes, round >= first_hurried_round)
+      stretch_register(register, before, merged, round, body, buffer_sizes, hindsight)
     } else {
       merged
     }
@@ -111,6 +113,26 @@ pub fn widen(
 fn should_stretch(register: Register, round: Round, body: Loop) -> Bool {
   (round >= first_widening_round and body.computes(register))
     or (round >= first_hurried_round and body.looks_up(register))
+}
+
+fn stretch_register(
+  register: Register,
+  before: Value,
+  merged: Value,
+  round: Round,
+  body: Loop,
+  buffer_sizes: [BufferSize],
+  hindsight: Hindsight?,
+) -> Value {
+  claim never panics
+  claim has_all(result, merged)
+
+  is_hurried = round >= first_hurried_round
+  earlier = hindsight
+    else return stretch(before, merged, body.landmarks(register), buffer_sizes, is_hurried)
+  limit = earlier.before(body.top)?.get(register)
+  landmarks = earlier.landmarks(body.influences(register), merged, limit)
+  stretch(before, merged, landmarks, buffer_sizes, is_hurried: false)
 }
 
 // Takes each end that has moved on to a landmark, or to a number that safety depends on. A low end

@@ -1,13 +1,15 @@
 import random
-import ./analysis { predict }
+import ./analysis { predict, predict_roughly }
 import ./listing { assemble }
 import ./samples { between, nonzero }
 
-// What's predicted for r0 at the routine's first store.
+// What's predicted for r0 at the routine's first store. A review mustn't be needed to find it.
 fn stored_r0(listing: Str, buffer_sizes: [BufferSize] = [1]) -> Value? {
   routine = assemble(buffer_sizes, listing)
   at = try routine.instructions.find_where(instruction => instruction is :store(_, _, _))
-  predict(routine).before(at)?.get(:r0)
+  rough = predict_roughly(routine).before(at)?.get(:r0)
+  expect predict(routine).before(at)?.get(:r0) == rough
+  rough
 }
 
 test "a count stops where its test says, at the top of the loop or the bottom" {
@@ -232,5 +234,9 @@ test "a count that steps over 0 is stretched without it" {
 
 test "two registers that chase each other run out of rounds" {
   chase = "r1 = 5\ntop:\nstore 0 r0 0\nr0 = r0 + 1\nr1 = r0 + 5\nif r0 < r1 goto top"
-  expect stored_r0(chase) == Value.anything()
+  routine = assemble([1], chase)
+  expect predict_roughly(routine).before(1)?.get(:r0) == Value.anything()
+
+  // It only goes round while it's below another number, so it never wraps.
+  expect predict(routine).before(1)?.get(:r0) == between(0, i32.max_value() - 1)
 }
