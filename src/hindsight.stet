@@ -57,6 +57,7 @@ pub fn Hindsight.landmarks(
   influences: Influences,
   merged: Value,
   limit: Value?,
+  is_hurried: Bool,
 ) -> List<Landmark> {
   claim never panics
 
@@ -73,5 +74,12 @@ pub fn Hindsight.landmarks(
   var stops: List<Landmark> = [most.low, -far_stop, far_stop, most.high]
   stops.extend(below.first_items(max_stops))
   stops.extend(above.last_items(max_stops))
+
+  // An end that's just what was looked up stays where it is, while there are rounds to spare. If it
+  // were stretched, it would pick cells that it never does.
+  if not is_hurried {
+    for loaded in influences.loaded { stops.extend([loaded.low, loaded.high]) }
+  }
+
   stops
 }

@@ -21,6 +21,9 @@ pub data Loop {
 pub data Influences {
   // The positions of the instructions that write it or test it, at any stage on its way.
   places: List<Int> = [],
+
+  // What the loads among them have given so far.
+  loaded: List<Value> = [],
 }
 
 // Whether the loop does arithmetic that can reach this register. If not, it only carries round what
@@ -64,7 +67,12 @@ pub fn Loop.landmarks(self, register: Register) -> List<Landmark> {
 
 pub fn Loop.influences(self, register: Register) -> Influences {
   var found = Influences {}
-  for at in @places_that_matter(@sources_of(register)) { found.places.push(@top + at) }
+  for at in @places_that_matter(@sources_of(register)) {
+    found.places.push(@top + at)
+    if @instructions[at] is :load(into, _, _) and @ranges.get(at + 1) is some(some(after)) {
+      found.loaded.push(after.get(into))
+    }
+  }
 
   found
 }

@@ -131,7 +131,7 @@ fn stretch_register(
   earlier = hindsight
     else return stretch(before, merged, body.landmarks(register), buffer_sizes, is_hurried)
   limit = earlier.before(body.top)?.get(register)
-  landmarks = earlier.landmarks(body.influences(register), merged, limit)
+  landmarks = earlier.landmarks(body.influences(register), merged, limit, is_hurried)
   stretch(before, merged, landmarks, buffer_sizes, is_hurried: false)
 }
 
