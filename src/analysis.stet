@@ -177,6 +177,7 @@ fn sharpen(
       routine,
       search.ranges,
       known.ranges,
+      hindsight,
     ) {
       spec settled = search
       ranges = search.into_ranges(known.ranges)

@@ -1,6 +1,7 @@
 // Makes what's taken to be stored in a buffer grow in a few large steps, so that the analysis ends
 // even if what's stored depends on what was loaded.
 
+import ./hindsight { Hindsight }
 import ./landmarks { Landmark }
 import ./origins { Origins, Trails }
 import ./ranges { Ranges }
@@ -70,6 +71,7 @@ pub fn Growth.widen(
   routine: Routine,
   ranges: [Ranges?],
   limits: [Ranges?],
+  hindsight: Hindsight?,
 ) -> Bool {
   proved require @fits(routine, stored) and found.size == stored.size and most.size == stored.size
   proved require ranges.size == routine.instructions.size + 1 and limits.size == ranges.size
@@ -102,7 +104,13 @@ pub fn Growth.widen(
       merged
     } else {
       origins = @trails.origins(routine, ranges, limits, buffer)
-      guess = @trends[buffer].guess(before, merged, origins, round >= first_hurried_round)
+      is_hurried = round >= first_hurried_round
+      guess = if hindsight is some(earlier) {
+        guess_in_review(before, merged, most[buffer], origins, earlier, is_hurried)
+      } else {
+        @trends[buffer].guess(before, merged, origins, is_hurried)
+      }
+
       merged.merge(intersect_either(guess, most[buffer]) else merged)
     }
 
@@ -111,6 +119,20 @@ pub fn Growth.widen(
   }
 
   has_grown
+}
+
+// A review's landmarks don't move, so there's no need to wait and see.
+fn guess_in_review(
+  before: Value,
+  merged: Value,
+  most: Value?,
+  origins: Origins,
+  hindsight: Hindsight,
+  is_hurried: Bool,
+) -> Value? {
+  if not origins.is_circular and not is_hurried { return none }
+  landmarks = hindsight.landmarks(origins.influences, merged, most, is_hurried)
+  stretch(before, merged, landmarks, [], is_hurried: false)
 }
 
 // Guesses how far the buffer will grow, or returns none if it's too soon to say.

@@ -3,7 +3,7 @@
 // rejected.
 
 import ./instruction { Buffer, Operand, Register }
-import ./landmarks { Landmark, add_caps, add_neighbors }
+import ./landmarks { Influences, Landmark, add_caps, add_neighbors }
 import ./ranges { Ranges }
 import ./routine { Routine }
 
@@ -13,6 +13,9 @@ pub data Origins {
 
   // The numbers that cap or test what's stored, anywhere on its way.
   landmarks: List<Landmark> = [],
+
+  // Unlike the landmarks, these include the tests that haven't been reached yet.
+  influences: Influences = Influences {},
 }
 
 // What it takes to follow a routine backward.
@@ -73,6 +76,7 @@ pub fn Trails.origins(
 
     if next >= makers.size { break }
     at = makers.key_at(next)
+    origins.influences.places.push(at)
     here = ranges[at] else continue
     var inputs = List<Operand>()
     match routine.instructions[at] {
@@ -84,7 +88,8 @@ pub fn Trails.origins(
           add_caps(edit origins.landmarks, operation, here.read(left))
         }
       }
-      :load(_, loaded, _) => {
+      :load(into, loaded, _) => {
+        if ranges[at + 1] is some(after) { origins.influences.loaded.push(after.get(into)) }
         origins.is_circular |= loaded == buffer
         if buffers.add(loaded) { makers.extend(@stores[loaded]) }
       }
@@ -94,7 +99,7 @@ pub fn Trails.origins(
     for input in inputs {
       :register(register) = input else continue
       (route, writers) = @route_to(routine, at, register)
-      add_tests(edit origins.landmarks, routine, ranges, register, route)
+      add_tests(edit origins, routine, ranges, register, route)
       for writer in writers {
         makers.add(writer)
 
@@ -140,7 +145,7 @@ fn Trails.route_to(
 // A test can only limit the register if one of its sides leaves the route. That leaves out the
 // likes of `if hour == 6 { water }`, which would each cost a search.
 fn add_tests(
-  edit found: List<Landmark>,
+  edit origins: Origins,
   routine: Routine,
   ranges: [Ranges?],
   register: Register,
@@ -151,9 +156,10 @@ fn add_tests(
 
   for at in route {
     :branch(left, _, right, target) = routine.instructions[at] else continue
-    here = ranges[at] else continue
     if route.has(at + 1) and route.has(target) { continue }
-    if left == register { add_neighbors(edit found, here.read(right)) }
-    if right == :register(register) { add_neighbors(edit found, here.get(left)) }
+    if left == register or right == :register(register) { origins.influences.places.push(at) }
+    here = ranges[at] else continue
+    if left == register { add_neighbors(edit origins.landmarks, here.read(right)) }
+    if right == :register(register) { add_neighbors(edit origins.landmarks, here.get(left)) }
   }
 }
