@@ -7,6 +7,7 @@ import ./growth { Growth }
 import ./hazard { hazard_of }
 import ./hindsight { Hindsight }
 import ./instruction { Buffer, register_count }
+import ./origins { Trails }
 import ./ranges { Ranges, admits, covers_jump, includes }
 import ./routine { Routine }
 import ./semantics { Registers }
@@ -83,14 +84,26 @@ pub fn predict(routine: Routine) -> Predictions {
 }
 
 // A review can take as long as the rough analysis did, so it's kept for a routine that would be
-// turned away.
+// turned away, or whose count in a cell could be set to nearly anything.
 fn Predictions.need_review(self, routine: Routine) -> Bool {
+  proved require @hold_for(routine)
+  claim never panics
+
   for at, instruction in routine.instructions {
     here = @before(at) else continue
     if hazard_of(instruction, here, routine.buffer_sizes) is not none { return true }
   }
 
-  false
+  if not @stored.any(has_run_away) { return false }
+  trails = Trails(routine)
+  any buffer in 0..@stored.size {
+    has_run_away(@stored[buffer]) and trails.origins(routine, @ranges, @ranges, buffer).is_circular
+  }
+}
+
+// A count that has lost its limit ends within a few steps of an end of the i32s.
+fn has_run_away(stored: Value?) -> Bool {
+  stored is some(value) and (value.low < -(1 << 30) or value.high > 1 << 30)
 }
 
 // A routine that these predictions show to be safe may be in use, so a change mustn't make them
