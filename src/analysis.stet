@@ -7,7 +7,7 @@ import ./growth { Growth }
 import ./hazard { hazard_of }
 import ./hindsight { Hindsight }
 import ./instruction { Buffer, register_count }
-import ./origins { Trails }
+import ./origins { Origins, Trails }
 import ./ranges { Ranges, admits, covers_jump, includes }
 import ./routine { Routine }
 import ./semantics { Registers }
@@ -97,8 +97,15 @@ fn Predictions.need_review(self, routine: Routine) -> Bool {
   if not @stored.any(has_run_away) { return false }
   trails = Trails(routine)
   any buffer in 0..@stored.size {
-    has_run_away(@stored[buffer]) and trails.origins(routine, @ranges, @ranges, buffer).is_circular
+    has_run_away(@stored[buffer])
+      and is_count(trails.origins(routine, @ranges, @ranges, buffer), routine)
   }
+}
+
+// A history or a total of readings feeds itself too, but it has no limit to find.
+fn is_count(origins: Origins, routine: Routine) -> Bool {
+  origins.is_circular
+    and not origins.influences.places.any(at => routine.instructions.get(at) is some(:sense(_, _)))
 }
 
 // A count that has lost its limit ends within a few steps of an end of the i32s.
