@@ -11,6 +11,11 @@ const fleet_size = 3000
 const time_limit = 5s
 const time_limit_with_tables = 12s
 
+// A routine is reviewed before it's turned away, which nearly doubles its time. The lamps need
+// several reviews.
+const time_limit_with_review = 10s
+const time_limit_with_lamps = 20s
+
 const usual_jobs = 60
 const minute = Register.r0
 const slot = Register.r1
@@ -177,6 +182,36 @@ fn tangled_routine(edit rng: Rng) -> Routine {
   builder.finish()
 }
 
+// Each zone has a lamp's clock in a cell, which is only tested for its limit late in its cycle, and
+// the days wrap before their step. So it takes reviews to accept this.
+fn routine_with_lamps(edit rng: Rng) -> Routine {
+  var builder = Builder()
+  (history, week) = (builder.buffer(minutes_per_day), builder.buffer(7))
+  (day, index) = (Register.r2, Register.r3)
+  builder.set(day, :number(1))
+  top = builder.label_here()
+  for zone in 0..40 {
+    (clock, step) = (builder.buffer(1), builder.label())
+    last = rng.between(100, minutes_per_day - 1)
+    builder.load(minute, clock, :number(0))
+    builder.store(history, :register(minute), :register(day))
+    builder.branch(minute, :less, :number(i32(rng.between(50, last))), step)
+    builder.drive(zone, :number(1))
+    builder.branch(minute, :not_equal, :number(i32(last)), step)
+    builder.set(minute, :number(-1))
+    builder.place(step)
+    builder.update(minute, :add, :number(1))
+    builder.store(clock, :number(0), :register(minute))
+  }
+
+  builder.compute(index, :register(day), :subtract, :number(1))
+  builder.store(week, :register(index), :number(1))
+  builder.update(day, :remainder, :number(7))
+  builder.update(day, :add, :number(1))
+  builder.jump(top)
+  builder.finish()
+}
+
 // Returns whether that many of the routines are accepted, and in time.
 fn passes(title: Str, routines: [Routine], expected: Size, limit: Duration = time_limit) -> Bool {
   start = Clock.monotonic()
@@ -204,11 +239,13 @@ fn main() -> u8 {
   tangled = List.filled_by(fleet_size, _ => tangled_routine(edit rng))
   long = gardeners_routine(edit rng, 1000 * usual_jobs, false)
   tables = List.filled_by(fleet_size, at => routine_with_table(edit rng, at % 2 == 0))
+  lamps = List.filled_by(fleet_size, _ => routine_with_lamps(edit rng))
 
   var is_right = passes("careful routines", careful, fleet_size)
-  is_right &= passes("careless routines", careless, 0)
+  is_right &= passes("careless routines", careless, 0, time_limit_with_review)
   is_right &= passes("tangled routines", tangled, fleet_size)
   is_right &= passes("routines with tables", tables, fleet_size, time_limit_with_tables)
+  is_right &= passes("routines with lamps", lamps, fleet_size, time_limit_with_lamps)
   is_right &= passes("a long routine", [long], 1)
   if is_right { 0 } else { 1 }
 }
