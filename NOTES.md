@@ -1,7 +1,7 @@
 # Notes
 
 ## Open questions about the spec
-- The ticket on cells doesn't say which sets are refused. Rules 1 to 3, 8 and 9 have to hold after one, so a cell only takes its own starting number, or a number that the routine may store in its buffer. That refuses some harmless sets, such as a new threshold in a buffer that's never stored to. If gardeners want those, a routine would have to declare what may be set, for the verifier to allow for. Do they?
+None.
 
 ## Rules that must always hold
 1. An accepted routine never indexes outside a buffer, whatever the sensors report.
@@ -13,7 +13,7 @@
 7. `run` never goes past a command until `drive` has taken it without failing.
 8. Every number that a cell holds in a real run is within what's predicted for its buffer.
 9. A table's cells never change, and each new machine begins with the starting numbers.
-10. No routine that was accepted when every load was "any number" is turned away. That comes before tight predictions.
+10. No routine that an earlier version accepted is turned away. That comes before tight predictions.
 11. A set changes that one cell and nothing else, and a refused one changes nothing. Every rule above holds whatever the controller sets.
 12. A number that was read from a cell can always be set in that cell of any machine for the same routine.
 
@@ -25,7 +25,7 @@
 - A store that may be reached counts toward its buffer even if its index is always outside it.
 - Nothing is reached by way of a load whose index can pick no cell, unless something may be stored in that buffer.
 - A register that follows a table's links for more than about 30 steps, or a state in a cell that does for more than about 20, may be widened past the links that it really takes.
-- Declaring dozens of buffers of different sizes, even unused ones, can get a safe loop turned away, since widening spends a round on each size.
+- Declaring dozens of buffers of different sizes, even unused ones, can get a safe loop with no limit of its own turned away, such as a running average, since widening spends a round on each size.
 - Sensor and actuator numbers, and the levels that are driven, aren't checked. They're the controller's business.
 - Instructions, buffers and labels are numbered from 0 in messages.
 - A read or a set reports a buffer that doesn't exist first, then an index that's outside it, and only then a number that's refused.

@@ -108,7 +108,7 @@ A load's prediction merges two things, as where paths meet:
 
 So **unlike numbers belong in separate buffers.** If a ring's position is kept in the same buffer as its readings, it's taken to be any reading. A table may mix them, as long as the indexes tell them apart, as even and odd ones do. A divisor that's stored before it's loaded still needs a starting number that isn't 0.
 
-If what's stored in a buffer depends on what was loaded from it, it may be predicted more loosely. But a count that's kept in a cell keeps its limit, if that's a remainder, a mask, a cap or a test before it's stored.
+If what's stored in a buffer depends on what was loaded from it, it may be predicted more loosely. But a count that's kept in a cell keeps its limit, if that's a remainder, a mask, a cap or a test before it's stored. The test may be one that's only reached late in the count, and the limit may come from another count. If a reading goes into such a count's step or cap, and the routine is safe whatever the count is, it may still be predicted to be any number.
 
 ## Guarding a division
 A division or a remainder is accepted if its divisor is known not to be zero. That's known of a register:
@@ -125,21 +125,27 @@ Each register has one interval, one set of known bits and whether it may be zero
 - Test the register that you go on to use, and not a copy of it.
 - Test or clamp a number before every store to its buffer, or else after you load it.
 - End a count with `:less` or `:greater`. With `:not_equal`, a step of 3 or a limit that isn't fixed looks as if it could be missed.
+- If a count steps by more than 1, allow for it landing on any number up to its limit. A loop that adds 10 while it's below 100 is taken to get to 98, and to end at 100 to 108. Only steps such as 2, 4 and 8 are followed exactly.
 - Compute an index from the loop's counter, and don't step a second register beside it.
 - Put a counter's test or cap next to its step, with no jump between them.
 - In a timetable of ten or more entries, don't compare the clock with a number that may be past its limit. Clamp such a number to the clock's range first.
+- If one count limits another, which limits a third and so on, keep the chain to four counts. Longer ones are often accepted, but each link may take one or two of the eight reviews that are described below.
+- Give more than about 20 states a table of their own, with nothing but states in it. With fewer, other numbers may follow them.
+- If a count is stepped both before its limit and after it, keep it within about 16 million of 0.
 
 ## How it widens
 Ranges are only widened where a jump goes backward. The first two times that a register grows there, it's just merged, and so is one that the loop doesn't compute. After that its moving end goes to the next number that the loop compares it with, caps it by or resets it to. A low end also stops at 1 and 0, and a high end that has no such number left tries each buffer's end. The 48th time, the register may be anything. But widening never adds 0 to a register that hasn't had it, and gaining just 0 doesn't count as one of those times. src/widening.stet has the details.
 
 A routine is first analyzed with every load giving any number, as it was before there were tables. If it has loads, it's analyzed again, within those ranges, so knowing more about a load never loosens a prediction. That starts with nothing stored, and goes on until the stores add nothing new. A buffer whose own numbers come back to it is widened to the next number that they're tested against or capped by, and any buffer is once it has grown 24 times. What's then found to be stored is the start of another try, which narrows it again. src/growth.stet has the details.
 
+All of that is the rough analysis. If it would turn the routine away, or has let a count in a cell run past 2^30, the routine is reviewed. A review starts again, and stays within the last predictions. It widens registers and buffers to where those say that each step's result can end, or next to what each test can compare. So it doesn't matter whether a limit comes before the step, which register or operand holds it, or whether its test has been reached yet. Reviews go on until one changes nothing, or there have been eight. src/hindsight.stet has the details.
+
 ## Limiting an upload
 Limiting what an upload may cost is the controller's job. The package sets no limit on time or memory.
 
-test/fleet.stet checks 3,000 routines of about 330 instructions, with nested loops and loads, in about 1.5 seconds on one core. With a table of 1,440 entries that each loads in about 75 places, it takes about 2.5. A long timetable of waits can make that four times as slow. A routine with loads takes about three times as long as it would with none.
+test/fleet.stet checks 3,000 routines of about 330 instructions, with nested loops and loads, in about 1.5 seconds on one core. With a table of 1,440 entries that each loads in about 75 places, it takes about 2.5. A long timetable of waits can make that four times as slow. A routine with loads takes about three times as long as it would with none. Each review takes about as long again as the rough analysis. Most rejected routines get one, and one that's only accepted on review gets two or three, so 3,000 of those, with 40 clocks in cells, take about 4 seconds.
 
-The time can grow with the square of an upload's size, and again with the number of its buffers, so limit how many instructions, buffers and starting numbers it may have. Routines that were designed to be slow took 0.1 seconds with 300 instructions, and 30 seconds with 8,000 instructions and 2,500 buffers. Each load reads the starting numbers that it may pick, and 40 loads from a table of 2^26 took 2 seconds. Cells with no starting number cost nothing. The predictions take about 320 bytes for each instruction, and up to three times that while they're being worked out.
+The time can grow with the square of an upload's size, and again with the number of its buffers, so limit how many instructions, buffers and starting numbers it may have. The rough analysis of routines that were designed to be slow took 0.1 seconds with 300 instructions, and 30 seconds with 8,000 instructions and 2,500 buffers, and up to eight reviews may follow it. Each load reads the starting numbers that it may pick, and 40 loads from a table of 2^26 took 2 seconds. Cells with no starting number cost nothing. The predictions take about 320 bytes for each instruction, and up to four times that while they're being worked out.
 
 Limit the buffers' sizes too. A `Machine` takes about 36 bytes for each cell that's been written, and an accepted routine may fill every buffer that it declares. A cell that's set counts as written, unless it's set to its starting number.
 
@@ -150,6 +156,7 @@ The verdict:
 - An accepted routine never indexes outside a buffer or divides by zero, and `accepted.routine` is the routine that was given.
 - At each step of a run, every register is from the `low` to the `high` that were predicted there, fits the `bits`, and isn't 0 if it was predicted not to be, including when arithmetic wraps or it was loaded. Every cell is within its buffer's value. That's true of a rejected routine too.
 - Knowing what buffers hold never gets a routine turned away. If the first analysis, which takes every load to give any number, finds it safe, it's accepted.
+- Nor does a review. If the rough analysis finds a routine safe, it's accepted.
 - `verify` and `predict` always end, and never panic, unless memory runs out.
 - A rejection names the first instruction whose predicted ranges allow a fault, and gives those ranges.
 - Its `hazard` holds either that instruction's divisor, as a range with zero in it, or its index, as a range that reaches outside the buffer, with that buffer and its size. If a run really faults there, the range has the number that caused it.
@@ -180,9 +187,10 @@ Where the proofs stop:
 - `run` is proved with callbacks that may give any reading, or fail with an error of their own, but that return and don't panic.
 
 ## What's only tested
-- That the predictions are tight enough to accept ordinary routines. That includes the rules for guarding a division, which src/nonzero.tests holds against a separate model, the rule for loads, which greenhouse.tests holds against another, and that a count in a cell keeps its limit.
+- That the predictions are tight enough to accept ordinary routines. That includes the rules for guarding a division, which src/nonzero.tests holds against a separate model, the rule for loads, which greenhouse.tests holds against another, and that a count in a cell keeps its limit. src/unwidened.tests holds random counts, clocks and tables of states against a model that never widens.
+- That the rough analysis accepts all that the package did before it had reviews. A test checks that it gives that version's ranges for 2,000 random routines.
 - That the analysis with every load giving any number accepts all that the package did before it had tables. The tests from then still check it, and when tables were added, the two gave the same ranges for 60,000 random routines.
-- The speed. test/fleet.stet allows 5 seconds for each of three batches of 3,000 routines (safe, unsafe and full of tangled loops), and for one routine of 320,000 instructions. It allows 12 for 3,000 with tables. test/history.stet allows half a second for setting 10,080 cells, or refusing them all. A routine that's designed to be slow may take longer than these. No test measures memory.
+- The speed. test/fleet.stet allows 5 seconds for each of two batches of 3,000 routines (safe, and full of tangled loops), and for one routine of 320,000 instructions. It allows 10 for 3,000 unsafe ones, 12 for 3,000 with tables, and 20 for 3,000 that are only accepted on review. test/history.stet allows half a second for setting 10,080 cells, or refusing them all. A routine that's designed to be slow may take longer than these. No test measures memory.
 - That each operation and comparison means what this page says, and that `run` asks a sensor just once for each `sense`. src/model.tests holds the interpreter against a separate model for these.
 - That `run` passes on a fault or the failure of a `sense`, and that a controller gets its own error back unchanged.
 - That what's predicted to be stored in a buffer is just the merge of its stores, where no buffer feeds itself, and which `CellError` a read or a set fails with.
