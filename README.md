@@ -130,6 +130,7 @@ Each register has one interval, one set of known bits and whether it may be zero
 - Put a counter's test or cap next to its step, with no jump between them.
 - In a timetable of ten or more entries, don't compare the clock with a number that may be past its limit. Clamp such a number to the clock's range first.
 - If one count limits another, which limits a third and so on, keep the chain to four counts. Longer ones are often accepted, but each link may take one or two of the eight reviews that are described below.
+- Build an index with `:add`, and not `:bit_or` or `:bit_xor`, unless its table's size is a power of two. Those go by bits alone, so `state << 1 | input` is taken to be 0 to 15 with six states.
 - Give more than about 20 states a table of their own, with nothing but states in it. With fewer, other numbers may follow them.
 - If a count is stepped both before its limit and after it, keep it within about 16 million of 0.
 

@@ -60,6 +60,21 @@ test "a table of states is accepted with its index worked out in the state's own
   expect is_rejected_at(4, [:table([1, 0, 2, 1, 3, 2, 0, 4])], listing)
 }
 
+fn shifted_states(sign: Str) -> Text {
+  "top: r1 = sense 0; r1 = r1 & 1; r0 = r0 << 1; r0 = r0 {sign} r1; r0 = load 0 r0; goto top"
+}
+
+test "a state that's shifted needs its input added, unless its table's size is a power of two" {
+  four: List<Declaration> = [:table([1, 0, 2, 1, 3, 2, 0, 3])]
+  six: List<Declaration> = [:table([1, 0, 2, 1, 3, 2, 4, 3, 5, 4, 0, 5])]
+  expect accepted_with(:r0, 4, six, shifted_states("+")) == "0 to 11"
+
+  by_bits = shifted_states(each("|", "^"))
+  expect accepted_with(:r0, 4, four, by_bits) == "0 to 7"
+  expect verdict(six, by_bits)
+    == "instruction 4 may index outside buffer 0, of size 12: its index is 0 to 15"
+}
+
 const lamp = """
   top: r0 = load 0 0; store 1 r0 1; if r0 < 1200 goto step; drive 0 1; if r0 != 1439 goto step
   r0 = -1; step: r0 = r0 + 1; store 0 0 r0; goto top
