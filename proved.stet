@@ -32,6 +32,7 @@ pub fn run_stays_within_predictions(routine: Routine, readings: [i32]) -> Bool {
   predictions = predict(routine)
   var machine = Machine(routine)
   for reading in readings {
+    // The predictions hold at the start, and no step can leave them.
     invariant machine.routine == routine and is_predicted(machine, predictions)
 
     _ = machine.step(reading) catch _ { break }

@@ -73,6 +73,7 @@ pub fn predict(routine: Routine) -> Predictions {
 
   // A review starts again, and uses what's been predicted so far to widen more carefully.
   for _ in 0..max_reviews {
+    // Each review stays within the last, so none can get a routine turned away.
     invariant best.hold_for(routine) and best.are_within(predict_roughly(routine))
 
     reviewed = refine(routine, best, is_review: true)

@@ -87,8 +87,6 @@ fn multiply(left: Value, right: Value) -> Value? {
     every y: i32 {
       if left.has(x) and right.has(y) { is_among(x * y, a, b, c, d) }
     }
-  } by {
-    product_is_among_corners(left, right, x, y)
   }
 
   wrapped(min(min(a, b), min(c, d)), max(max(a, b), max(c, d)), left.bits.multiply(right.bits))
@@ -211,9 +209,6 @@ fn shift(value: Value, direction: Direction, by: Value) -> Value? {
   mask = Value.exactly(31)
   prove mask.has(31)
   distances = try bit_and(by, mask)
-  prove every y: i32 {
-    if by.has(y) { distances.has(y & 31) }
-  }
 
   var shifted: Value? = none
   for distance in 0..32 {

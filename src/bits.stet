@@ -161,8 +161,8 @@ internal fn Bits.subtract(self, other: Bits) -> Bits {
     }
   } by {
     prove @inverted().has(~x)
-    prove sum.has(~x +% y)
-    inverts_a_sum(sum, x, y)
+    prove sum.has(~x +% y)    // By the claim of `add`.
+    inverts_a_sum(sum, x, y)  // This is the identity above.
   }
 
   sum.inverted()

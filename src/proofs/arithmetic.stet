@@ -6,17 +6,6 @@ spec fn is_among(n: Int, a: Int, b: Int, c: Int, d: Int) -> Bool {
   min(min(a, b), min(c, d)) <= n <= max(max(a, b), max(c, d))
 }
 
-proof fn product_is_among_corners(left: Value, right: Value, x: i32, y: i32) {
-  require left.low <= x <= left.high, right.low <= y <= right.high
-  claim is_among(
-    x * y,
-    left.low * right.low,
-    left.low * right.high,
-    left.high * right.low,
-    left.high * right.high,
-  )
-}
-
 proof fn quotient_is_among_corners(left: Value, low: Int, high: Int, x: Int, y: Int) {
   require left.low <= x <= left.high, low <= y <= high, low > 0 or high < 0
   claim is_among(x / y, left.low / low, left.low / high, left.high / low, left.high / high)

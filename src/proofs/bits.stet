@@ -26,6 +26,8 @@ proof fn zeros_add_up(p: u32, q: u32, i: Int, j: Int, count: Int) {
 
   from_p = min(i, count)
   from_q = count - from_p
+
+  // Each factor has its share of the zeros.
   prove ends_in_zeros(p, from_p) by bits
   prove ends_in_zeros(q, from_q) by bits
 
@@ -57,8 +59,8 @@ proof fn product_ends_alike(first: Bits, second: Bits, x: i32, y: i32, count: In
 
   // Like u, each other factor of uy and av ends in at least the zeros that are known for it.
   prove ends_in_zeros(u32.wrap(y), (~second.zeros).trailing_zeros())
-  prove ends_in_zeros(a, a.trailing_zeros())
-  prove ends_in_zeros(v, (~second.known()).trailing_zeros())
+  prove ends_in_zeros(a, a.trailing_zeros())                  // All of a is known.
+  prove ends_in_zeros(v, (~second.known()).trailing_zeros())  // v is the unknown part of y.
   zeros_add_up(
     u,
     u32.wrap(y),
