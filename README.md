@@ -116,7 +116,7 @@ A division or a remainder is accepted if its divisor is known not to be zero. Th
 - wherever its interval or its bits rule zero out.
 - after a load, if none of the numbers that it merges can be 0.
 
-It stays known until the register is written, through other branches and loops, and a copy that's then made by `set` has it too. Where paths meet, it's kept if every path has it. Don't count on it after arithmetic: test the result again.
+It stays known until the register is written, through other branches and loops, and a copy that's then made by `set` has it too. Where paths meet, it's kept if every path has it. Don't count on it after arithmetic, or because a register is equal to such a one, or shares bits with a mask. Test it again.
 
 Such a register's value doesn't have 0. If its `low`, `high` and `bits` alone would allow 0, then `skips_zero` is true, and it prints as in `-5 to 5, but not 0`.
 
@@ -131,7 +131,8 @@ Each register has one interval, one set of known bits and whether it may be zero
 - In a timetable of ten or more entries, don't compare the clock with a number that may be past its limit. Clamp such a number to the clock's range first.
 - If one count limits another, which limits a third and so on, keep the chain to four counts. Longer ones are often accepted, but each link may take one or two of the eight reviews that are described below.
 - Build an index with `:add`, and not `:bit_or` or `:bit_xor`, unless its table's size is a power of two. Those go by bits alone, so `state << 1 | input` is taken to be 0 to 15 with six states.
-- Give more than about 20 states a table of their own, with nothing but states in it. With fewer, other numbers may follow them.
+- Give a long chain of states or links a table of its own, with no other numbers in it. A chain is long from about 20 steps if the state is kept in a cell, and from about 30 if it's in a register.
+- Cap a level that only settles by itself, such as a running average. Without a cap it may be turned away, and the sizes of other buffers, even unused ones, can decide that.
 - If a count is stepped both before its limit and after it, keep it within about 16 million of 0.
 
 ## How it widens
