@@ -35,14 +35,14 @@ test "branches clamp a reading" {
 }
 
 test "a stop reaches the end, and what it skips is never reached" {
-  predictions = predict(assemble([], "r0 = 1\nstop\nr0 = 2"))
+  predictions = predict(assemble([], "r0 = 1; stop; r0 = 2"))
   expect predictions.before(2) is none
   expect predictions.before(3)?.get(:r0) == Value.exactly(1)
   expect predictions.before(4) is none and predictions.before(-1) is none
 }
 
 test "the analysis of an endless count ends, and allows for its wrapping" {
-  predictions = predict(assemble([], "top:\nr0 = r0 + 1\ngoto top"))
+  predictions = predict(assemble([], "top: r0 = r0 + 1; goto top"))
   expect predictions.before(0)?.get(:r0) == Value.anything()
   expect predictions.before(2) is none
 }
@@ -70,8 +70,8 @@ test "a loop may be entered at its bottom" {
 }
 
 test "a branch may jump to itself, or to the next instruction" {
-  expect final_r0("r0 = sense\nhere:\nif r0 < 0 goto here") == between(0, i32.max_value())
-  expect final_r0("r0 = sense\nif r0 < 0 goto next\nnext:\nr1 = 1") == Value.anything()
+  expect final_r0("r0 = sense; here: if r0 < 0 goto here") == between(0, i32.max_value())
+  expect final_r0("r0 = sense; if r0 < 0 goto next; next: r1 = 1") == Value.anything()
 }
 
 test "a buffer's value merges its starting numbers with the stores to it that may be reached" {

@@ -57,8 +57,8 @@ fn limited_steps(last: Int) -> List<(Text, Int, Int)> {
 fn timetable(entries: Size) -> Text {
   var jobs = ""
   for entry in 0..entries {
-    jobs.add("if r0 != {entry * 35} goto next{entry}; r1 = sense 0; if r1 > 0 goto top\n")
-    jobs.add("r1 = r0 % {entry + 2}; drive 0 r1; next{entry}:\n")
+    jobs.add("if r0 != {entry * 35} goto next{entry}; r1 = sense 0; if r1 > 0 goto top; ")
+    jobs.add("r1 = r0 % {entry + 2}; drive 0 r1; next{entry}: ")
   }
 
   jobs
@@ -85,7 +85,7 @@ test "a count in a cell keeps its limit, however it's stepped and whatever else 
   for (step, low, high) in limited_steps(last) {
     (load, wait) = (fetches[rng.below(2)], if rng.chance(0.5) { idle } else { "" })
     jobs = timetable([0, 0, 3, 20][rng.below(4)])
-    expect_limits(last, "{load}\n{jobs}{wait}{step}", low, high)
+    expect_limits(last, "{load}; {jobs}{wait}{step}", low, high)
   }
 }
 
@@ -119,11 +119,11 @@ test "a count keeps its limit if it's shifted or scaled on its way back to its c
 }
 
 test "counts in separate buffers keep their own limits" {
-  var listing = "top:\n"
+  var listing = "top: "
   for buffer in 0..40 {
-    listing.add("r0 = load {buffer} 0; r1 = sense 0; if r1 < 20 goto done{buffer}; r0 = r0 + 1\n")
-    listing.add("if r0 != {10 + 7 * buffer} goto done{buffer}; r0 = 0\n")
-    listing.add("done{buffer}: store {buffer} 0 r0\n")
+    listing.add("r0 = load {buffer} 0; r1 = sense 0; if r1 < 20 goto done{buffer}; r0 = r0 + 1; ")
+    listing.add("if r0 != {10 + 7 * buffer} goto done{buffer}; r0 = 0; ")
+    listing.add("done{buffer}: store {buffer} 0 r0; ")
   }
 
   predictions = predict(assemble_with(List.filled(40, :buffer(1, [])), "{listing}goto top"))

@@ -1,5 +1,5 @@
-// Lets a test write a routine as a listing, with one instruction or label on each line. A line
-// may also have several, as in `top: r0 = sense 0; goto top`.
+// Lets a test write a routine as a listing, such as `top: r0 = sense 0; goto top`. A long one can
+// be a multi-line string, where the end of a line does for a `;`.
 
 import ./builder { Builder, Label }
 import ./declaration { BufferSize, Declaration }

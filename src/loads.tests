@@ -122,11 +122,11 @@ test "the largest buffer may have starting numbers" {
 
 // Knowing that r2 is at most 2047 gives the clock a landmark that's past its limit.
 fn timetable(dial: Str) -> Text {
-  var listing = "r2 = sense 0; r2 = r2 & 2047; store 1 0 r2; top: r1 = load 0 r0; {dial}\n"
+  var listing = "r2 = sense 0; r2 = r2 & 2047; store 1 0 r2; top: r1 = load 0 r0; {dial}; "
   for entry in 0..12 {
     time = if entry == 0 { "r2" } else { "{entry * 60}" }
-    listing.add("if r0 >= {time} goto next{entry}\n")
-    listing.add("wait{entry}: r3 = sense 0; if r3 < 40 goto wait{entry}; next{entry}:\n")
+    listing.add("if r0 >= {time} goto next{entry}; ")
+    listing.add("wait{entry}: r3 = sense 0; if r3 < 40 goto wait{entry}; next{entry}: ")
   }
 
   "{listing}r0 = r0 + 1; r0 = r0 % 1440; goto top"

@@ -61,7 +61,7 @@ fn flaky_drive(edit sent: List<(Actuator, i32)>, command: Command) {
 }
 
 test "a valve is told again to close if that failed, and isn't told again to open" {
-  var machine = Machine(assemble([], "drive 0 1\ndrive 0 0\ndrive 1 5"))
+  var machine = Machine(assemble([], "drive 0 1; drive 0 0; drive 1 5"))
   var sent = List<(Actuator, i32)>()
   expect machine.run(10, _ => 0, command => flaky_drive(edit sent, command)) fails Outage {}
   expect machine.at == 1
@@ -70,7 +70,7 @@ test "a valve is told again to close if that failed, and isn't told again to ope
 }
 
 test "a command that keeps failing is sent by each run, with no new reading" {
-  var machine = Machine(assemble([], "r0 = sense\ndrive 2 r0"))
+  var machine = Machine(assemble([], "r0 = sense; drive 2 r0"))
   var readings = 0, sent = List<Command>()
   for _ in 0..3 {
     expect machine.run(
@@ -91,7 +91,7 @@ test "a command that keeps failing is sent by each run, with no new reading" {
 }
 
 test "a fault ends a run, and the next run meets it again" {
-  var machine = Machine(assemble([], "r0 = 5\nr0 = r0 / r1\nr0 = 6"))
+  var machine = Machine(assemble([], "r0 = 5; r0 = r0 / r1; r0 = 6"))
   for _ in 0..2 {
     expect machine.run(9, _ => 0, _ => {}) fails :division_by_zero
     expect machine.at == 1 and machine.registers[0] == 5
@@ -143,21 +143,21 @@ fn final_r0(listing: Str) -> i32 {
 
 test "a cell holds the last number that was stored in it" {
   last = each(9, 0, -2_147_483_648)
-  expect final_r0("store 0 3 7\nstore 0 3 {last}\nr0 = load 0 3") == last
+  expect final_r0("store 0 3 7; store 0 3 {last}; r0 = load 0 3") == last
 }
 
 test "a load leaves the number in its cell" {
-  expect final_r0("store 0 3 7\nr1 = load 0 3\nr0 = load 0 3") == 7
+  expect final_r0("store 0 3 7; r1 = load 0 3; r0 = load 0 3") == 7
 }
 
 test "cells are separate, whichever bit their indexes differ in" {
   first = each(0, 2_147_483_647)
   for bit in 0..31 {
     second = first ^ (1 << bit)
-    stores = "store 0 {first} 7\nstore 0 {second} 8\nstore 1 {first} 9"
-    expect final_r0("{stores}\nr0 = load 0 {first}") == 7
-    expect final_r0("{stores}\nr0 = load 0 {second}") == 8
-    expect final_r0("{stores}\nr0 = load 1 {second}") == 0
+    stores = "store 0 {first} 7; store 0 {second} 8; store 1 {first} 9"
+    expect final_r0("{stores}; r0 = load 0 {first}") == 7
+    expect final_r0("{stores}; r0 = load 0 {second}") == 8
+    expect final_r0("{stores}; r0 = load 1 {second}") == 0
   }
 }
 
@@ -187,7 +187,7 @@ test "an index just outside a buffer is a fault" {
 
 test "a fault names the buffer and the index, and changes nothing" {
   access = each("r0 = load 1 r0", "store 1 r0 5")
-  var machine = Machine(assemble([9, 4], "r0 = 6\n{access}"))
+  var machine = Machine(assemble([9, 4], "r0 = 6; {access}"))
   _ = machine.step(0)
   before = copy machine
   expect machine.step(0) fails :outside_buffer(1, 6)

@@ -136,11 +136,11 @@ type Settings = Size where it <= 60
 test "a divisor stays cleared however many settings jump back to it, unless one of them is 0" (
   settings: Settings,
 ) {
-  var listing = "r0 = 1\ntop:\nr1 = 100 / r0\n"
+  var listing = "r0 = 1; top: r1 = 100 / r0; "
   for at in 1..=settings {
-    listing.add("r0 = {if at % 2 == 0 { at } else { -at }}\nr2 = sense\nif r2 > 0 goto top\n")
+    listing.add("r0 = {if at % 2 == 0 { at } else { -at }}; r2 = sense; if r2 > 0 goto top; ")
   }
 
   expect verify(assemble([], listing)) succeeds
-  expect verify(assemble([], "{listing}r0 = 0\ngoto top")) fails verifier.Rejection { at: 1, .. }
+  expect verify(assemble([], "{listing}r0 = 0; goto top")) fails verifier.Rejection { at: 1, .. }
 }

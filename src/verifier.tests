@@ -17,25 +17,25 @@ const bad_divisor = "may divide by zero: its divisor is"
 
 test verdict {
   ""                            => "accepted"
-  "store 0 0 1\nr0 = load 0 23" => "accepted"
+  "store 0 0 1; r0 = load 0 23" => "accepted"
   "store 0 24 1"                => "instruction 0 {bad_index} 24"
   "r0 = load 0 -1"              => "instruction 0 {bad_index} -1"
   "r0 = 1 / r1"                 => "instruction 0 {bad_divisor} 0"
   "r0 = 1 % 0"                  => "instruction 0 {bad_divisor} 0"
-  "stop\nr0 = 1 / 0"            => "accepted"
+  "stop; r0 = 1 / 0"            => "accepted"
 }
 
 test "a reading has to be bounded on both sides before it's an index" {
-  expect verdict("r0 = sense\nr0 = r0 min 23\nr0 = r0 max 0\nstore 0 r0 1") == "accepted"
-  expect verdict("r0 = sense\nr0 = r0 & 15\nstore 0 r0 1") == "accepted"
-  expect verdict("r0 = sense\nr0 = r0 % 24\nstore 0 r0 1") == "instruction 2 {bad_index} -23 to 23"
+  expect verdict("r0 = sense; r0 = r0 min 23; r0 = r0 max 0; store 0 r0 1") == "accepted"
+  expect verdict("r0 = sense; r0 = r0 & 15; store 0 r0 1") == "accepted"
+  expect verdict("r0 = sense; r0 = r0 % 24; store 0 r0 1") == "instruction 2 {bad_index} -23 to 23"
   expect verdict("{filled}; r0 = load 0 0; store 0 r0 1") == "instruction 3 {bad_index} any number"
 }
 
 test "a divisor is cleared by its interval or by its bits" {
-  expect verdict("r0 = sense\nif r0 <= 0 goto end\nr1 = 100 / r0\nend:") == "accepted"
-  expect verdict("r0 = sense\nr0 = r0 | 1\nr1 = 100 / r0") == "accepted"
-  expect verdict("r0 = sense\nr0 = r0 & 7\nr1 = 100 / r0") == "instruction 2 {bad_divisor} 0 to 7"
+  expect verdict("r0 = sense; if r0 <= 0 goto end; r1 = 100 / r0; end:") == "accepted"
+  expect verdict("r0 = sense; r0 = r0 | 1; r1 = 100 / r0") == "accepted"
+  expect verdict("r0 = sense; r0 = r0 & 7; r1 = 100 / r0") == "instruction 2 {bad_divisor} 0 to 7"
 }
 
 // Runs the routine with the same reading each time, and returns the levels that it drives.
@@ -48,7 +48,7 @@ fn driven(listing: Str, reading: i32) -> List<i32> {
 test "a divisor is cleared by a test for zero" {
   (sign, level) = each(("/", i32(-14)), ("%", i32(2)))
   is_zero = each("r0 == 0", "r0 == r5", "r5 == r0")
-  listing = "r0 = sense\nif {is_zero} goto end\nr1 = 100 {sign} r0\ndrive 0 r1\nend:"
+  listing = "r0 = sense; if {is_zero} goto end; r1 = 100 {sign} r0; drive 0 r1; end:"
   expect verdict(listing) == "accepted"
   expect driven(listing, -7) == [level] and driven(listing, 0).is_empty()
 }
@@ -72,55 +72,58 @@ test "the mean of the valid readings is accepted" {
 }
 
 test "where paths meet, a divisor is cleared if every path clears it" {
-  divide = "ok:\nr1 = 100 / r0"
-  expect verdict("r0 = sense\nif r0 > 0 goto ok\nif r0 < 0 goto ok\nstop\n{divide}") == "accepted"
-  expect verdict("r0 = sense\nif r0 != 0 goto ok\nr0 = 1\n{divide}") == "accepted"
-  expect verdict("r0 = sense\nif r0 != 0 goto ok\nr2 = 1\n{divide}")
+  divide = "ok: r1 = 100 / r0"
+  expect verdict("r0 = sense; if r0 > 0 goto ok; if r0 < 0 goto ok; stop; {divide}") == "accepted"
+  expect verdict("r0 = sense; if r0 != 0 goto ok; r0 = 1; {divide}") == "accepted"
+  expect verdict("r0 = sense; if r0 != 0 goto ok; r2 = 1; {divide}")
     == "instruction 3 {bad_divisor} any number"
 }
 
 test "a copy of a tested divisor stays cleared in a loop, unless the loop writes it" {
-  start = "r0 = sense\nif r0 == 0 goto end\nr1 = r0\ntop:\nr2 = 600 / r1"
-  rest = "r3 = r3 + 1\nif r3 < 24 goto top\nend:"
-  ranges = verify(assemble([], "{start}\n{rest}")).predictions.before(3) else panic("it's reached")
+  start = "r0 = sense; if r0 == 0 goto end; r1 = r0; top: r2 = 600 / r1"
+  rest = "r3 = r3 + 1; if r3 < 24 goto top; end:"
+  ranges = verify(assemble([], "{start}; {rest}")).predictions.before(3) else panic("it's reached")
   expect "{ranges.get(:r1)}" == "any number, but not 0" and not ranges.get(:r1).has(0)
 
-  countdown = "{start}\nr1 = r1 - 1\n{rest}"
+  countdown = "{start}; r1 = r1 - 1; {rest}"
   expect verdict(countdown) == "instruction 3 {bad_divisor} any number"
   expect driven(countdown, 1) fails :division_by_zero
 }
 
 test "a write ends what a test for zero showed" {
   (write, reading) = each(("r0 * r0", i32(65_536)), ("r0 / 2", i32(1)))
-  listing = "r0 = sense\nif r0 == 0 goto end\nr0 = {write}\nr1 = 100 / r0\nend:"
+  listing = "r0 = sense; if r0 == 0 goto end; r0 = {write}; r1 = 100 / r0; end:"
   expect verdict(listing).starts_with("instruction 3 {bad_divisor}")
   expect driven(listing, reading) fails :division_by_zero
 }
 
 test "a new reading needs a new test for zero" {
-  expect verdict("r0 = sense\nif r0 == 0 goto end\nr0 = sense\nr1 = 100 / r0\nend:")
+  expect verdict("r0 = sense; if r0 == 0 goto end; r0 = sense; r1 = 100 / r0; end:")
     == "instruction 3 {bad_divisor} any number"
 }
 
 test "alignment keeps a record's last field inside the buffer" {
-  listing = "r0 = sense\nr0 = r0 << 2\nif r0 < 0 goto end\nif r0 >= 24 goto end\nr0 = r0 + 3\nstore 0 r0 1\nend:"
+  listing = """
+    r0 = sense; r0 = r0 << 2; if r0 < 0 goto end; if r0 >= 24 goto end
+    r0 = r0 + 3; store 0 r0 1; end:
+    """
   expect verdict(listing) == "accepted"
 }
 
 test "a test that wrapping would get past doesn't count" {
   // The negative of the least number is itself.
   absolute =
-    "r0 = sense\nif r0 >= 0 goto plus\nr0 = 0 - r0\nplus:\nif r0 > 23 goto end\nstore 0 r0 1\nend:"
+    "r0 = sense; if r0 >= 0 goto plus; r0 = 0 - r0; plus: if r0 > 23 goto end; store 0 r0 1; end:"
   expect verdict(absolute) == "instruction 4 {bad_index} -2147483648 to 23"
 
   // A positive number's square can be zero.
-  square = "r0 = sense\nr0 = r0 max 1\nr0 = r0 * r0\nr1 = 1 / r0"
+  square = "r0 = sense; r0 = r0 max 1; r0 = r0 * r0; r1 = 1 / r0"
   expect verdict(square) == "instruction 3 {bad_divisor} any number"
 }
 
 test "a rejection has the first doubtful instruction, and all the ranges there" {
   routine =
-    assemble([24, 8], "r0 = sense\nr0 = r0 & 15\nr5 = 3\nstore 0 r0 1\nstore 1 r0 1\nr1 = 1 / 0")
+    assemble([24, 8], "r0 = sense; r0 = r0 & 15; r5 = 3; store 0 r0 1; store 1 r0 1; r1 = 1 / 0")
   _ = verify(routine) catch rejection {
     expect rejection.at == 4 and rejection.instruction == routine.instructions[4]
     expect rejection.hazard == :index(between(0, 15), 1, 8)
@@ -132,7 +135,7 @@ test "a rejection has the first doubtful instruction, and all the ranges there" 
 }
 
 test "a message is about the operand that's in doubt, and names its buffer" {
-  start = "r1 = sense\nr1 = r1 & 12\nr2 = 5"
+  start = "r1 = sense; r1 = r1 & 12; r2 = 5"
   twelve = "0 to 12 with bits 0000000000000000000000000000??00"
   outside = "may index outside buffer 1, of size 8: its index is"
   (last, message) = each(
@@ -142,7 +145,7 @@ test "a message is about the operand that's in doubt, and names its buffer" {
     ("store 1 r1 r2", outside),
   )
 
-  _ = verify(assemble([24, 8], "{start}\n{last}")) catch rejection {
+  _ = verify(assemble([24, 8], "{start}; {last}")) catch rejection {
     expect "{rejection}" == "instruction 3 {message} {twelve}"
     return
   }
@@ -152,11 +155,11 @@ test "a message is about the operand that's in doubt, and names its buffer" {
 
 test "no index fits an empty buffer, and any that isn't negative fits the largest" {
   expect verify(assemble([0], "store 0 0 1")) fails Rejection { at: 0, .. }
-  expect verify(assemble([1 << 31], "r0 = sense\nr0 = r0 max 0\nstore 0 r0 1")) succeeds
+  expect verify(assemble([1 << 31], "r0 = sense; r0 = r0 max 0; store 0 r0 1")) succeeds
 }
 
 test "an accepted routine comes with its predictions" {
-  routine = assemble([], "r0 = 6\nr0 = r0 * 7")
+  routine = assemble([], "r0 = 6; r0 = r0 * 7")
   accepted = verify(routine)
   expect accepted.routine == routine
   expect accepted.predictions.before(2)?.get(:r0) == Value.exactly(42)
@@ -169,10 +172,10 @@ test "a walk of any length is accepted if its buffer is just large enough, and n
 ) {
   reach = 4 * length - 3
   for (size, listing) in [
-    (length, "top:\nstore 0 r0 1\nr0 = r0 + 1\nif r0 < {length} goto top"),
-    (length, "r0 = {length}\ntop:\nr0 = r0 - 1\nstore 0 r0 1\nif r0 != 0 goto top"),
-    (length, "top:\nstore 0 r0 1\nr0 = r0 + 1\nr0 = r0 % {length}\ngoto top"),
-    (reach, "top:\nstore 0 r0 1\nr0 = r0 + 4\nif r0 != {4 * length} goto top"),
+    (length, "top: store 0 r0 1; r0 = r0 + 1; if r0 < {length} goto top"),
+    (length, "r0 = {length}; top: r0 = r0 - 1; store 0 r0 1; if r0 != 0 goto top"),
+    (length, "top: store 0 r0 1; r0 = r0 + 1; r0 = r0 % {length}; goto top"),
+    (reach, "top: store 0 r0 1; r0 = r0 + 4; if r0 != {4 * length} goto top"),
   ] {
     expect verify(assemble([size], listing)) succeeds
     expect verify(assemble([size - 1], listing)) fails Rejection { .. }
@@ -228,19 +231,19 @@ test "a clock's hour is a safe index if the clock jumps over its reset until mid
 }
 
 test "a ring's position is a safe index if it doesn't start at 0" {
-  step = each("r0 = r0 + 1\nr0 = r0 % 24", "if r0 != 0 goto step\nr0 = 24\nstep:\nr0 = r0 - 1")
-  expect verdict("r0 = 6\ntop:\nstore 0 r0 0\n{step}\ngoto top") == "accepted"
+  step = each("r0 = r0 + 1; r0 = r0 % 24", "if r0 != 0 goto step; r0 = 24; step: r0 = r0 - 1")
+  expect verdict("r0 = 6; top: store 0 r0 0; {step}; goto top") == "accepted"
 }
 
 test "a long timetable may have an entry whose time is read from a dial" {
-  var listing = "top:\nr1 = r0 / 60\nstore 0 r1 0\nr2 = sense\n"
+  var listing = "top: r1 = r0 / 60; store 0 r1 0; r2 = sense; "
   for entry in 0..20 {
     time = if entry == 0 { "r2" } else { "{entry * 60}" }
-    listing.add("if r0 >= {time} goto next{entry}\n")
-    listing.add("wait{entry}:\nr3 = sense\nif r3 < 40 goto wait{entry}\nnext{entry}:\n")
+    listing.add("if r0 >= {time} goto next{entry}; ")
+    listing.add("wait{entry}: r3 = sense; if r3 < 40 goto wait{entry}; next{entry}: ")
   }
 
-  expect verdict("{listing}r0 = r0 + 1\nr0 = r0 % 1440\ngoto top") == "accepted"
+  expect verdict("{listing}r0 = r0 + 1; r0 = r0 % 1440; goto top") == "accepted"
 }
 
 test "a binary search is accepted" {
@@ -304,25 +307,31 @@ test "reversing a buffer from both ends is accepted" {
 
 // README.md names these, so that gardeners know how to get round them.
 test "some safe routines are turned away" {
-  expect verdict("r0 = sense\nr1 = r0\nif r1 <= 0 goto end\nr1 = 1 / r0\nend:")
+  expect verdict("r0 = sense; r1 = r0; if r1 <= 0 goto end; r1 = 1 / r0; end:")
     == "instruction 3 {bad_divisor} any number"
-  expect verdict("store 0 0 1\nr0 = load 0 0\nr1 = 1 / r0") == "instruction 2 {bad_divisor} 0 to 1"
+  expect verdict("store 0 0 1; r0 = load 0 0; r1 = 1 / r0") == "instruction 2 {bad_divisor} 0 to 1"
 }
 
 // README.md names these too, each with a way round it.
 test "some safe loops are turned away, and are accepted when they're written as README.md says" {
   (refused, advised) = each(
     (
-      "top:\nstore 0 r0 0\nr0 = r0 + 3\nif r0 != 24 goto top",
-      "top:\nstore 0 r0 0\nr0 = r0 + 3\nif r0 < 24 goto top",
+      "top: store 0 r0 0; r0 = r0 + 3; if r0 != 24 goto top",
+      "top: store 0 r0 0; r0 = r0 + 3; if r0 < 24 goto top",
     ),
     (
-      "top:\nstore 0 r1 0\nr1 = r1 + 3\nr0 = r0 + 1\nif r0 < 8 goto top",
-      "top:\nr1 = r0 * 3\nstore 0 r1 0\nr0 = r0 + 1\nif r0 < 8 goto top",
+      "top: store 0 r1 0; r1 = r1 + 3; r0 = r0 + 1; if r0 < 8 goto top",
+      "top: r1 = r0 * 3; store 0 r1 0; r0 = r0 + 1; if r0 < 8 goto top",
     ),
     (
-      "top:\nr1 = r0 / 60\nstore 0 r1 0\nr0 = r0 + 1\ngoto cap\nback:\ngoto top\ncap:\nr0 = r0 % 1440\ngoto back",
-      "top:\nr1 = r0 / 60\nstore 0 r1 0\ngoto cap\nback:\ngoto top\ncap:\nr0 = r0 + 1\nr0 = r0 % 1440\ngoto back",
+      """
+        top: r1 = r0 / 60; store 0 r1 0; r0 = r0 + 1; goto cap; back: goto top
+        cap: r0 = r0 % 1440; goto back
+        """,
+      """
+        top: r1 = r0 / 60; store 0 r1 0; goto cap; back: goto top
+        cap: r0 = r0 + 1; r0 = r0 % 1440; goto back
+        """,
     ),
   )
 
