@@ -1,7 +1,7 @@
 // Makes routines at random, and holds the verifier's answers against real runs of them.
 
 import random { Rng }
-import ./src/samples { between, merged }
+import ./src/samples { any_register, between, merged }
 
 const buffer_sizes: List<BufferSize> = [8, 24]
 
@@ -13,9 +13,6 @@ fn any_number(edit rng: Rng) -> i32 {
     else => i32(rng.between(-3, 25))
   }
 }
-
-// With only four registers in use, instructions often depend on each other.
-fn any_register(edit rng: Rng) -> Register { Register.all[5 * rng.below(4)] }
 
 fn any_operand(edit rng: Rng) -> Operand {
   if rng.chance(0.4) { :register(any_register(edit rng)) } else { :number(any_number(edit rng)) }

@@ -1,10 +1,8 @@
-import ./samples { Cluster, between, spanning }
+import ./samples { Cluster, between, only, spanning }
 
 const least = i32.min_value()
 const most = i32.max_value()
 const anything = Value.anything()
-
-fn only(number: i32) -> Value { Value.exactly(number) }
 
 test compute {
   between(1, 5), :add, between(10, 20)          => between(11, 25)

@@ -1,9 +1,7 @@
 import random
-import ./samples { between, nonzero }
+import ./samples { between, ends, nonzero }
 
 const flows = Declaration.table([0, 30, 5, 20, 7, 45])
-
-fn ends(value: Value?) -> (i32, i32)? { value.map(known => (known.low, known.high)) }
 
 test "an index picks cells by its interval, its bits and whether it may be 0" {
   expect ends(starting_value(flows, between(2, 3))) == (5, 20)

@@ -1,8 +1,8 @@
 import random
 import ./analysis { predict }
+import ./answers { first_buffer, is_rejected_at, verdict }
 import ./declaration { Declaration }
 import ./listing { assemble_with }
-import ./loads { driven, first_buffer, is_rejected_at, verdict }
 
 fn ring(limit: Str) -> Text {
   "top: r0 = load 0 0; r1 = sense 0; store 1 r0 r1; r0 = r0 + 1; {limit}store 0 0 r0; goto top"

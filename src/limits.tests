@@ -1,17 +1,9 @@
 // Ordinary counts and states, whose limits are easy for widening to miss.
 
+import ./answers { accepted_range, first_buffer, is_rejected_at, verdict }
 import ./declaration { Declaration }
-import ./instruction { Register }
 import ./listing { assemble_with }
-import ./loads { first_buffer, is_rejected_at, verdict }
 import ./machine { Machine }
-import ./verifier { verify }
-
-// What's predicted for a register if the routine is accepted, or else the rejection.
-fn accepted_with(register: Register, at: Size, buffers: [Declaration], listing: Str) -> Text {
-  accepted = verify(assemble_with(buffers, listing)) catch rejection { return "{rejection}" }
-  "{accepted.predictions.before(at)?.get(register) else panic("it's reached")}"
-}
 
 fn days(limit: Str) -> Text {
   "r0 = 1; top: r1 = r0 - 1; r1 = load 0 r1; drive 0 r1; r0 = r0 {limit}; r0 = r0 + 1; goto top"
@@ -19,10 +11,10 @@ fn days(limit: Str) -> Text {
 
 test "a count keeps a limit that comes before its step" {
   week: List<Declaration> = [:table([10, 10, 20, 10, 10, 30, 5])]
-  expect accepted_with(:r1, 2, week, days("% 7")) == "0 to 6"
-  expect accepted_with(:r1, 2, week, days("min 6")) == "0 to 6"
-  expect accepted_with(:r1, 2, [:buffer(12, [])], days("% 12")) == "0 to 11"
-  expect accepted_with(:r1, 2, [:buffer(8, [])], days("& 7")) == "0 to 7"
+  expect accepted_range(:r1, 2, week, days("% 7")) == "0 to 6"
+  expect accepted_range(:r1, 2, week, days("min 6")) == "0 to 6"
+  expect accepted_range(:r1, 2, [:buffer(12, [])], days("% 12")) == "0 to 11"
+  expect accepted_range(:r1, 2, [:buffer(8, [])], days("& 7")) == "0 to 7"
   expect verdict([:buffer(2_000_000_000, [])], days("% 2000000000")) == "accepted"
   expect is_rejected_at(2, week, days("% 8"))
 }
@@ -38,7 +30,7 @@ test "a loop that's tested at its top stops within a step of its limit" {
 
 test "a cap, a mask or a floor in a register is kept if it's written first" {
   cap = "r5 = 100; top: store 0 r0 1; r2 = r0 + 1; r0 = r5 min r2; goto top"
-  expect accepted_with(:r0, 1, [:buffer(101, [])], cap) == "0 to 100"
+  expect accepted_range(:r0, 1, [:buffer(101, [])], cap) == "0 to 100"
   expect is_rejected_at(1, [:buffer(100, [])], cap)
 
   mask = "r5 = 63; top: store 0 r0 1; r2 = r0 + 1; r0 = r5 & r2; goto top"
@@ -55,8 +47,9 @@ test "a table of states is accepted with its index worked out in the state's own
   listing = """
     top: r1 = sense 0; r1 = r1 & 1; r0 = r0 * 2; r0 = r0 + r1; r0 = load 0 r0; drive 0 r0; goto top
     """
-  expect accepted_with(:r0, 4, [:table([1, 0, 2, 1, 3, 2, 0, 3])], listing) == "0 to 7"
-  expect accepted_with(:r0, 4, [:table([1, 0, 2, 1, 3, 2, 4, 3, 5, 4, 0, 5])], listing) == "0 to 11"
+  expect accepted_range(:r0, 4, [:table([1, 0, 2, 1, 3, 2, 0, 3])], listing) == "0 to 7"
+  expect accepted_range(:r0, 4, [:table([1, 0, 2, 1, 3, 2, 4, 3, 5, 4, 0, 5])], listing)
+    == "0 to 11"
   expect is_rejected_at(4, [:table([1, 0, 2, 1, 3, 2, 0, 4])], listing)
 }
 
@@ -67,10 +60,10 @@ fn shifted_states(sign: Str) -> Text {
 test "a state that's shifted needs its input added, unless its table's size is a power of two" {
   four: List<Declaration> = [:table([1, 0, 2, 1, 3, 2, 0, 3])]
   six: List<Declaration> = [:table([1, 0, 2, 1, 3, 2, 4, 3, 5, 4, 0, 5])]
-  expect accepted_with(:r0, 4, six, shifted_states("+")) == "0 to 11"
+  expect accepted_range(:r0, 4, six, shifted_states("+")) == "0 to 11"
 
   by_bits = shifted_states(each("|", "^"))
-  expect accepted_with(:r0, 4, four, by_bits) == "0 to 7"
+  expect accepted_range(:r0, 4, four, by_bits) == "0 to 7"
   expect verdict(six, by_bits)
     == "instruction 4 may index outside buffer 0, of size 12: its index is 0 to 15"
 }

@@ -1,32 +1,11 @@
 // What's known of a loaded number, and the routines that it gets accepted.
 
-import ./analysis { predict, predict_roughly }
+import ./analysis { predict_roughly }
+import ./answers { driven, first_buffer, is_rejected_at, verdict }
 import ./declaration { Declaration }
 import ./listing { assemble_with }
-import ./machine { Machine }
-import ./value { Value }
-import ./verifier { Rejection, verify }
-
-pub fn verdict(buffers: [Declaration], listing: Str) -> Text {
-  _ = verify(assemble_with(buffers, listing)) catch rejection { return "{rejection}" }
-  "accepted"
-}
-
-pub fn is_rejected_at(at: Size, buffers: [Declaration], listing: Str) -> Bool {
-  verdict(buffers, listing).starts_with("instruction {at} ")
-}
-
-pub fn first_buffer(buffers: [Declaration], listing: Str) -> Text {
-  "{predict(assemble_with(buffers, listing)).buffer(0) else panic("it has cells")}"
-}
-
-pub fn driven(buffers: [Declaration], listing: Str, steps: Size) -> List<i32> {
-  var machine = Machine(assemble_with(buffers, listing)), levels = List<i32>()
-  machine.run(steps, _ => 0, command => levels.push(command.level))
-  levels
-}
-
-fn ends(value: Value?) -> (i32, i32)? { value.map(known => (known.low, known.high)) }
+import ./samples { ends }
+import ./verifier { verify }
 
 const divisors = "top: r1 = load 0 r0; r2 = 600 / r1; drive 0 r2; r0 = r0 + 1; if r0 < 3 goto top"
 

@@ -1,3 +1,4 @@
+import ./answers { run_on }
 import ./builder { Builder }
 import ./listing { assemble, assemble_with }
 
@@ -121,9 +122,8 @@ test "each new machine begins with the starting numbers, whatever another did" {
     r0 = load 0 2147483647; drive 0 r0
     """)
   for _ in 0..2 {
-    var machine = Machine(routine), levels = List<i32>()
-    machine.run(100, _ => 0, command => levels.push(command.level))
-    expect levels == [9, 3, 0]
+    var machine = Machine(routine)
+    expect run_on(edit machine, 100) == [9, 3, 0]
   }
 }
 

@@ -6,6 +6,7 @@ import ./declaration { Declaration }
 import ./instruction { Condition, Instruction, Operand, Operation, Register }
 import ./machine { Fault, Machine }
 import ./routine { Routine }
+import ./samples { any_register }
 
 // What a controller sees of a run, including the calls that failed.
 data Trace { sensors: List<Int> = [], commands: List<(Int, Int)> = [], faults: List<Mishap> = [] }
@@ -160,8 +161,6 @@ const buffers: List<Declaration> = [
 
 // There are few enough that a cell is often used again, and they're alike in their low bits.
 const numbers: List<i32> = [0, 1, 2, 3, 256, 65_536, 1 << 30, i32.max_value()]
-
-fn any_register(edit rng: Rng) -> Register { Register.all[5 * rng.below(4)] }
 
 fn any_index(edit rng: Rng) -> Operand {
   if rng.chance(0.1) { return :register(any_register(edit rng)) }

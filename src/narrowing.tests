@@ -1,6 +1,4 @@
-import ./samples { Cluster, between, nonzero, spanning }
-
-fn only(number: i32) -> Value { Value.exactly(number) }
+import ./samples { Cluster, between, nonzero, only, spanning }
 
 test narrow {
   between(0, 9), :equal, between(4, 20, "?0")       => between(4, 8, "?0")

@@ -7,6 +7,7 @@ import ./instruction { Condition, Instruction, Operand, Operation, Register }
 import ./listing { assemble }
 import ./ranges { Ranges }
 import ./routine { Routine }
+import ./samples { any_register }
 import ./value { Value }
 import ./verifier { verify }
 
@@ -71,8 +72,6 @@ fn destination(instruction: Instruction, has_jumped: Bool, at: Int, end: Int) ->
     else => at + 1
   }
 }
-
-fn any_register(edit rng: Rng) -> Register { Register.all[5 * rng.below(4)] }
 
 // r1 is never written, so it's always 0.
 fn any_operand(edit rng: Rng) -> Operand {

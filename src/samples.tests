@@ -1,6 +1,8 @@
-// Ways to make bits and values, for the other tests.
+// Ways to make bits, values and registers, for the other tests.
 
+import random { Rng }
 import ./bits { Bits }
+import ./instruction { Register }
 import ./value { Value }
 
 // Reads a pattern such as "1?0". Its first character also stands for all the bits above it.
@@ -16,6 +18,8 @@ pub fn pattern(text: Str) -> Bits {
   bits
 }
 
+pub fn only(number: i32) -> Value { Value.exactly(number) }
+
 pub fn between(low: i32, high: i32, bits: Str = "?") -> Value {
   Value.of(low, high, pattern(bits)) else panic("the sample is empty")
 }
@@ -23,6 +27,8 @@ pub fn between(low: i32, high: i32, bits: Str = "?") -> Value {
 pub fn nonzero(low: i32, high: i32, bits: Str = "?") -> Value {
   between(low, high, bits).without_zero() else panic("the sample is empty")
 }
+
+pub fn ends(value: Value?) -> (i32, i32)? { value.map(known => (known.low, known.high)) }
 
 // The least value that has these three numbers.
 pub fn spanning(numbers: [i32; 3]) -> Value {
@@ -52,3 +58,6 @@ pub table Center | number: i32 {
 pub fn Cluster.numbers(self) -> [i32; 3] {
   [@center.number +% @offsets[0], @center.number +% @offsets[1], @center.number +% @offsets[2]]
 }
+
+// With only four registers in use, instructions often depend on each other.
+pub fn any_register(edit rng: Rng) -> Register { Register.all[5 * rng.below(4)] }

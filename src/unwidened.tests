@@ -2,11 +2,11 @@
 // so an ordinary routine that the model finds to be safe has to be accepted.
 
 import random { Rng }
+import ./answers { verdict }
 import ./contents { Contents }
 import ./declaration { BufferSize, Declaration }
 import ./instruction { Register }
 import ./listing { assemble_with }
-import ./loads { verdict }
 import ./ranges { Ranges }
 import ./routine { Routine }
 import ./value { Value, merge_either }

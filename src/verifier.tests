@@ -1,13 +1,10 @@
+import ./answers { driven, verdict }
+import ./declaration { Declaration }
 import ./listing { assemble }
-import ./machine { Command, Machine }
 import ./samples { between }
 import ./value { Value }
 
-// The routine has one buffer, of 24 cells.
-fn verdict(listing: Str) -> Text {
-  _ = verify(assemble([24], listing)) catch rejection { return "{rejection}" }
-  "accepted"
-}
+const hours: List<Declaration> = [:buffer(24, [])]
 
 // After this, a load may give any number.
 const filled = "r15 = sense; store 0 0 r15"
@@ -16,45 +13,42 @@ const bad_index = "may index outside buffer 0, of size 24: its index is"
 const bad_divisor = "may divide by zero: its divisor is"
 
 test verdict {
-  ""                            => "accepted"
-  "store 0 0 1; r0 = load 0 23" => "accepted"
-  "store 0 24 1"                => "instruction 0 {bad_index} 24"
-  "r0 = load 0 -1"              => "instruction 0 {bad_index} -1"
-  "r0 = 1 / r1"                 => "instruction 0 {bad_divisor} 0"
-  "r0 = 1 % 0"                  => "instruction 0 {bad_divisor} 0"
-  "stop; r0 = 1 / 0"            => "accepted"
+  hours, ""                            => "accepted"
+  hours, "store 0 0 1; r0 = load 0 23" => "accepted"
+  hours, "store 0 24 1"                => "instruction 0 {bad_index} 24"
+  hours, "r0 = load 0 -1"              => "instruction 0 {bad_index} -1"
+  hours, "r0 = 1 / r1"                 => "instruction 0 {bad_divisor} 0"
+  hours, "r0 = 1 % 0"                  => "instruction 0 {bad_divisor} 0"
+  hours, "stop; r0 = 1 / 0"            => "accepted"
 }
 
 test "a reading has to be bounded on both sides before it's an index" {
-  expect verdict("r0 = sense; r0 = r0 min 23; r0 = r0 max 0; store 0 r0 1") == "accepted"
-  expect verdict("r0 = sense; r0 = r0 & 15; store 0 r0 1") == "accepted"
-  expect verdict("r0 = sense; r0 = r0 % 24; store 0 r0 1") == "instruction 2 {bad_index} -23 to 23"
-  expect verdict("{filled}; r0 = load 0 0; store 0 r0 1") == "instruction 3 {bad_index} any number"
+  expect verdict(hours, "r0 = sense; r0 = r0 min 23; r0 = r0 max 0; store 0 r0 1") == "accepted"
+  expect verdict(hours, "r0 = sense; r0 = r0 & 15; store 0 r0 1") == "accepted"
+  expect verdict(hours, "r0 = sense; r0 = r0 % 24; store 0 r0 1")
+    == "instruction 2 {bad_index} -23 to 23"
+  expect verdict(hours, "{filled}; r0 = load 0 0; store 0 r0 1")
+    == "instruction 3 {bad_index} any number"
 }
 
 test "a divisor is cleared by its interval or by its bits" {
-  expect verdict("r0 = sense; if r0 <= 0 goto end; r1 = 100 / r0; end:") == "accepted"
-  expect verdict("r0 = sense; r0 = r0 | 1; r1 = 100 / r0") == "accepted"
-  expect verdict("r0 = sense; r0 = r0 & 7; r1 = 100 / r0") == "instruction 2 {bad_divisor} 0 to 7"
-}
-
-// Runs the routine with the same reading each time, and returns the levels that it drives.
-fn driven(listing: Str, reading: i32) -> List<i32> {
-  var machine = Machine(assemble([24], listing)), levels = List<i32>()
-  machine.run(1000, _ => reading, command => levels.push(command.level))
-  levels
+  expect verdict(hours, "r0 = sense; if r0 <= 0 goto end; r1 = 100 / r0; end:") == "accepted"
+  expect verdict(hours, "r0 = sense; r0 = r0 | 1; r1 = 100 / r0") == "accepted"
+  expect verdict(hours, "r0 = sense; r0 = r0 & 7; r1 = 100 / r0")
+    == "instruction 2 {bad_divisor} 0 to 7"
 }
 
 test "a divisor is cleared by a test for zero" {
   (sign, level) = each(("/", i32(-14)), ("%", i32(2)))
   is_zero = each("r0 == 0", "r0 == r5", "r5 == r0")
   listing = "r0 = sense; if {is_zero} goto end; r1 = 100 {sign} r0; drive 0 r1; end:"
-  expect verdict(listing) == "accepted"
-  expect driven(listing, -7) == [level] and driven(listing, 0).is_empty()
+  expect verdict(hours, listing) == "accepted"
+  expect driven(hours, listing, 1000, reading: -7) == [level]
+    and driven(hours, listing, 1000, reading: 0).is_empty()
 }
 
 test "the mean of the valid readings is accepted" {
-  expect verdict("""
+  expect verdict(hours, """
     {filled}
     top:
     r2 = load 0 r0
@@ -73,9 +67,10 @@ test "the mean of the valid readings is accepted" {
 
 test "where paths meet, a divisor is cleared if every path clears it" {
   divide = "ok: r1 = 100 / r0"
-  expect verdict("r0 = sense; if r0 > 0 goto ok; if r0 < 0 goto ok; stop; {divide}") == "accepted"
-  expect verdict("r0 = sense; if r0 != 0 goto ok; r0 = 1; {divide}") == "accepted"
-  expect verdict("r0 = sense; if r0 != 0 goto ok; r2 = 1; {divide}")
+  expect verdict(hours, "r0 = sense; if r0 > 0 goto ok; if r0 < 0 goto ok; stop; {divide}")
+    == "accepted"
+  expect verdict(hours, "r0 = sense; if r0 != 0 goto ok; r0 = 1; {divide}") == "accepted"
+  expect verdict(hours, "r0 = sense; if r0 != 0 goto ok; r2 = 1; {divide}")
     == "instruction 3 {bad_divisor} any number"
 }
 
@@ -86,19 +81,19 @@ test "a copy of a tested divisor stays cleared in a loop, unless the loop writes
   expect "{ranges.get(:r1)}" == "any number, but not 0" and not ranges.get(:r1).has(0)
 
   countdown = "{start}; r1 = r1 - 1; {rest}"
-  expect verdict(countdown) == "instruction 3 {bad_divisor} any number"
-  expect driven(countdown, 1) fails :division_by_zero
+  expect verdict(hours, countdown) == "instruction 3 {bad_divisor} any number"
+  expect driven(hours, countdown, 1000, reading: 1) fails :division_by_zero
 }
 
 test "a write ends what a test for zero showed" {
   (write, reading) = each(("r0 * r0", i32(65_536)), ("r0 / 2", i32(1)))
   listing = "r0 = sense; if r0 == 0 goto end; r0 = {write}; r1 = 100 / r0; end:"
-  expect verdict(listing).starts_with("instruction 3 {bad_divisor}")
-  expect driven(listing, reading) fails :division_by_zero
+  expect verdict(hours, listing).starts_with("instruction 3 {bad_divisor}")
+  expect driven(hours, listing, 1000, reading) fails :division_by_zero
 }
 
 test "a new reading needs a new test for zero" {
-  expect verdict("r0 = sense; if r0 == 0 goto end; r0 = sense; r1 = 100 / r0; end:")
+  expect verdict(hours, "r0 = sense; if r0 == 0 goto end; r0 = sense; r1 = 100 / r0; end:")
     == "instruction 3 {bad_divisor} any number"
 }
 
@@ -107,18 +102,18 @@ test "alignment keeps a record's last field inside the buffer" {
     r0 = sense; r0 = r0 << 2; if r0 < 0 goto end; if r0 >= 24 goto end
     r0 = r0 + 3; store 0 r0 1; end:
     """
-  expect verdict(listing) == "accepted"
+  expect verdict(hours, listing) == "accepted"
 }
 
 test "a test that wrapping would get past doesn't count" {
   // The negative of the least number is itself.
   absolute =
     "r0 = sense; if r0 >= 0 goto plus; r0 = 0 - r0; plus: if r0 > 23 goto end; store 0 r0 1; end:"
-  expect verdict(absolute) == "instruction 4 {bad_index} -2147483648 to 23"
+  expect verdict(hours, absolute) == "instruction 4 {bad_index} -2147483648 to 23"
 
   // A positive number's square can be zero.
   square = "r0 = sense; r0 = r0 max 1; r0 = r0 * r0; r1 = 1 / r0"
-  expect verdict(square) == "instruction 3 {bad_divisor} any number"
+  expect verdict(hours, square) == "instruction 3 {bad_divisor} any number"
 }
 
 test "a rejection has the first doubtful instruction, and all the ranges there" {
@@ -145,12 +140,7 @@ test "a message is about the operand that's in doubt, and names its buffer" {
     ("store 1 r1 r2", outside),
   )
 
-  _ = verify(assemble([24, 8], "{start}; {last}")) catch rejection {
-    expect "{rejection}" == "instruction 3 {message} {twelve}"
-    return
-  }
-
-  panic("it was accepted")
+  expect verdict(hours + [:buffer(8, [])], "{start}; {last}") == "instruction 3 {message} {twelve}"
 }
 
 test "no index fits an empty buffer, and any that isn't negative fits the largest" {
@@ -199,7 +189,7 @@ test "the warmest day's number can be used to find its readings" {
 }
 
 test "a clock's hour is a safe index after a wait whose test is at the bottom" {
-  expect verdict("""
+  expect verdict(hours, """
     top:
     goto test
     wait:
@@ -217,7 +207,7 @@ test "a clock's hour is a safe index after a wait whose test is at the bottom" {
 }
 
 test "a clock's hour is a safe index if the clock jumps over its reset until midnight" {
-  expect verdict("""
+  expect verdict(hours, """
     top:
     r1 = r0 / 60
     store 0 r1 0
@@ -232,7 +222,7 @@ test "a clock's hour is a safe index if the clock jumps over its reset until mid
 
 test "a ring's position is a safe index if it doesn't start at 0" {
   step = each("r0 = r0 + 1; r0 = r0 % 24", "if r0 != 0 goto step; r0 = 24; step: r0 = r0 - 1")
-  expect verdict("r0 = 6; top: store 0 r0 0; {step}; goto top") == "accepted"
+  expect verdict(hours, "r0 = 6; top: store 0 r0 0; {step}; goto top") == "accepted"
 }
 
 test "a long timetable may have an entry whose time is read from a dial" {
@@ -243,11 +233,11 @@ test "a long timetable may have an entry whose time is read from a dial" {
     listing.add("wait{entry}: r3 = sense; if r3 < 40 goto wait{entry}; next{entry}: ")
   }
 
-  expect verdict("{listing}r0 = r0 + 1; r0 = r0 % 1440; goto top") == "accepted"
+  expect verdict(hours, "{listing}r0 = r0 + 1; r0 = r0 % 1440; goto top") == "accepted"
 }
 
 test "a binary search is accepted" {
-  expect verdict("""
+  expect verdict(hours, """
     {filled}
     r1 = 24
     r5 = sense
@@ -268,7 +258,7 @@ test "a binary search is accepted" {
 }
 
 test "an insertion sort is accepted" {
-  expect verdict("""
+  expect verdict(hours, """
     {filled}
     r0 = 1
     outer:
@@ -290,7 +280,7 @@ test "an insertion sort is accepted" {
 }
 
 test "reversing a buffer from both ends is accepted" {
-  expect verdict("""
+  expect verdict(hours, """
     {filled}
     r1 = 23
     top:
@@ -307,9 +297,10 @@ test "reversing a buffer from both ends is accepted" {
 
 // README.md names these, so that gardeners know how to get round them.
 test "some safe routines are turned away" {
-  expect verdict("r0 = sense; r1 = r0; if r1 <= 0 goto end; r1 = 1 / r0; end:")
+  expect verdict(hours, "r0 = sense; r1 = r0; if r1 <= 0 goto end; r1 = 1 / r0; end:")
     == "instruction 3 {bad_divisor} any number"
-  expect verdict("store 0 0 1; r0 = load 0 0; r1 = 1 / r0") == "instruction 2 {bad_divisor} 0 to 1"
+  expect verdict(hours, "store 0 0 1; r0 = load 0 0; r1 = 1 / r0")
+    == "instruction 2 {bad_divisor} 0 to 1"
 }
 
 // README.md names these too, each with a way round it.
@@ -335,6 +326,6 @@ test "some safe loops are turned away, and are accepted when they're written as 
     ),
   )
 
-  expect verdict(refused).contains(bad_index)
-  expect verdict(advised) == "accepted"
+  expect verdict(hours, refused).contains(bad_index)
+  expect verdict(hours, advised) == "accepted"
 }
