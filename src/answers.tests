@@ -1,10 +1,11 @@
 // Asks the verifier and the interpreter about a listing, for the other tests.
 
-import ./analysis { predict }
-import ./declaration { Declaration }
+import ./analysis { predict, predict_roughly }
+import ./declaration { BufferSize, Declaration }
 import ./instruction { Register }
-import ./listing { assemble_with }
+import ./listing { assemble, assemble_with }
 import ./machine { Machine }
+import ./value { Value }
 import ./verifier { verify }
 
 // Returns "accepted", or the rejection's message.
@@ -48,4 +49,13 @@ pub fn run_on(edit machine: Machine, steps: Size, readings: [i32] = []) -> List<
 pub fn driven(buffers: [Declaration], listing: Str, steps: Size, reading: i32 = 0) -> List<i32> {
   var machine = Machine(assemble_with(buffers, listing))
   run_on(edit machine, steps, List.filled(steps, reading))
+}
+
+// What's predicted for r0 at the routine's first store. A review mustn't be needed to find it.
+pub fn stored_r0(listing: Str, buffer_sizes: [BufferSize] = [1]) -> Value? {
+  routine = assemble(buffer_sizes, listing)
+  at = try routine.instructions.find_where(instruction => instruction is :store(_, _, _))
+  rough = predict_roughly(routine).before(at)?.get(:r0)
+  expect predict(routine).before(at)?.get(:r0) == rough
+  rough
 }

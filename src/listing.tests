@@ -10,6 +10,9 @@ import ./routine { Routine }
 const operations = ["+", "-", "*", "/", "%", "min", "max", "&", "|", "^", "<<", ">>"]
 const conditions = ["==", "!=", "<", "<=", ">", ">=", "&", "!&"]
 
+// One buffer, with a cell for each hour of a day.
+pub const hours: List<Declaration> = [:buffer(24, [])]
+
 pub fn assemble(buffer_sizes: [BufferSize], listing: Str) -> Routine {
   assemble_with(buffer_sizes.map(size => Declaration.buffer(size, [])), listing)
 }

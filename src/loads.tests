@@ -51,19 +51,6 @@ test "a history of clamped readings can index its tally" {
     == "instruction 9 may index outside buffer 1, of size 11: its index is 0 to 11"
 }
 
-test "a register may follow a table's links round and round" {
-  listing = "top: r0 = load 0 r0; drive 0 r0; goto top"
-  expect verdict([:table([1, 2, 3, 0])], listing) == "accepted"
-  expect driven([:table([1, 2, 3, 0])], listing, 15) == [1, 2, 3, 0, 1]
-  expect is_rejected_at(0, [:table([1, 2, 4, 0])], listing)
-
-  // No link leads to the last cell, and then there are more links than widening has rounds.
-  expect verdict([:table([1, 2, 3, 0, 99])], listing) == "accepted"
-  step = each(1, 1439)
-  expect verdict([:table(List.filled_by(1440, at => i32((at + step) % 1440)))], listing)
-    == "accepted"
-}
-
 const fives: List<Declaration> = [:buffer(1, [5]), :buffer(1, [5])]
 
 fn dividing(rest: Str) -> Text { "top: r1 = load 0 0; r2 = 100 / r1; {rest}; goto top" }

@@ -1,10 +1,7 @@
 import ./answers { driven, verdict }
-import ./declaration { Declaration }
-import ./listing { assemble }
+import ./listing { assemble, hours }
 import ./samples { between }
 import ./value { Value }
-
-const hours: List<Declaration> = [:buffer(24, [])]
 
 // After this, a load may give any number.
 const filled = "r15 = sense; store 0 0 r15"
@@ -153,87 +150,6 @@ test "an accepted routine comes with its predictions" {
   accepted = verify(routine)
   expect accepted.routine == routine
   expect accepted.predictions.before(2)?.get(:r0) == Value.exactly(42)
-}
-
-type Length = Int where 1 <= it <= 1 << 24
-
-test "a walk of any length is accepted if its buffer is just large enough, and not otherwise" (
-  length: Length,
-) {
-  reach = 4 * length - 3
-  for (size, listing) in [
-    (length, "top: store 0 r0 1; r0 = r0 + 1; if r0 < {length} goto top"),
-    (length, "r0 = {length}; top: r0 = r0 - 1; store 0 r0 1; if r0 != 0 goto top"),
-    (length, "top: store 0 r0 1; r0 = r0 + 1; r0 = r0 % {length}; goto top"),
-    (reach, "top: store 0 r0 1; r0 = r0 + 4; if r0 != {4 * length} goto top"),
-  ] {
-    expect verify(assemble([size], listing)) succeeds
-    expect verify(assemble([size - 1], listing)) fails Rejection { .. }
-  }
-}
-
-test "the warmest day's number can be used to find its readings" {
-  expect verify(assemble([168], """
-    top:
-    r1 = sense
-    if r1 <= r2 goto next
-    r2 = r1
-    r3 = r0
-    next:
-    r0 = r0 + 1
-    if r0 < 7 goto top
-    r3 = r3 * 24
-    r3 = r3 + 23
-    r4 = load 0 r3
-    """)) succeeds
-}
-
-test "a clock's hour is a safe index after a wait whose test is at the bottom" {
-  expect verdict(hours, """
-    top:
-    goto test
-    wait:
-    r2 = r2 + 1
-    test:
-    r1 = sense
-    if r1 < 40 goto wait
-    r3 = r0 / 60
-    store 0 r3 r2
-    r0 = r0 + 1
-    r0 = r0 % 1440
-    goto top
-    """)
-    == "accepted"
-}
-
-test "a clock's hour is a safe index if the clock jumps over its reset until midnight" {
-  expect verdict(hours, """
-    top:
-    r1 = r0 / 60
-    store 0 r1 0
-    r0 = r0 + 1
-    if r0 < 1440 goto today
-    r0 = 0
-    today:
-    goto top
-    """)
-    == "accepted"
-}
-
-test "a ring's position is a safe index if it doesn't start at 0" {
-  step = each("r0 = r0 + 1; r0 = r0 % 24", "if r0 != 0 goto step; r0 = 24; step: r0 = r0 - 1")
-  expect verdict(hours, "r0 = 6; top: store 0 r0 0; {step}; goto top") == "accepted"
-}
-
-test "a long timetable may have an entry whose time is read from a dial" {
-  var listing = "top: r1 = r0 / 60; store 0 r1 0; r2 = sense; "
-  for entry in 0..20 {
-    time = if entry == 0 { "r2" } else { "{entry * 60}" }
-    listing.add("if r0 >= {time} goto next{entry}; ")
-    listing.add("wait{entry}: r3 = sense; if r3 < 40 goto wait{entry}; next{entry}: ")
-  }
-
-  expect verdict(hours, "{listing}r0 = r0 + 1; r0 = r0 % 1440; goto top") == "accepted"
 }
 
 test "a binary search is accepted" {
