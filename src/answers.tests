@@ -8,6 +8,10 @@ import ./machine { Machine }
 import ./value { Value }
 import ./verifier { verify }
 
+// The middles of the two messages. The first is for the buffer in `hours`.
+pub const bad_index = "may index outside buffer 0, of size 24: its index is"
+pub const bad_divisor = "may divide by zero: its divisor is"
+
 // Returns "accepted", or the rejection's message.
 pub fn verdict(buffers: [Declaration], listing: Str) -> Text {
   _ = verify(assemble_with(buffers, listing)) catch rejection { return "{rejection}" }

@@ -13,6 +13,9 @@ const conditions = ["==", "!=", "<", "<=", ">", ">=", "&", "!&"]
 // One buffer, with a cell for each hour of a day.
 pub const hours: List<Declaration> = [:buffer(24, [])]
 
+// After this, a load from buffer 0 may give any number.
+pub const filled = "r15 = sense; store 0 0 r15"
+
 pub fn assemble(buffer_sizes: [BufferSize], listing: Str) -> Routine {
   assemble_with(buffer_sizes.map(size => Declaration.buffer(size, [])), listing)
 }

@@ -4,12 +4,10 @@
 import random { Rng }
 import ./analysis { Predictions, predict }
 import ./instruction { Condition, Instruction, Operand, Operation, Register }
-import ./listing { assemble }
 import ./ranges { Ranges }
 import ./routine { Routine }
 import ./samples { any_register }
 import ./value { Value }
-import ./verifier { verify }
 
 // Whether each register is known not to be zero.
 type Known = [Bool; 16]
@@ -127,19 +125,4 @@ test "a register that the model knows isn't zero is predicted not to be" (seed: 
 test "the random routines include plenty where an interval and bits aren't enough" {
   var rng = random.new(1)
   expect List.filled_by(500, _ => check_random_routine(edit rng)).count(count => count > 0) >= 100
-}
-
-// This is more than widening has rounds for.
-type Settings = Size where it <= 60
-
-test "a divisor stays cleared however many settings jump back to it, unless one of them is 0" (
-  settings: Settings,
-) {
-  var listing = "r0 = 1; top: r1 = 100 / r0; "
-  for at in 1..=settings {
-    listing.add("r0 = {if at % 2 == 0 { at } else { -at }}; r2 = sense; if r2 > 0 goto top; ")
-  }
-
-  expect verify(assemble([], listing)) succeeds
-  expect verify(assemble([], "{listing}r0 = 0; goto top")) fails verifier.Rejection { at: 1, .. }
 }
