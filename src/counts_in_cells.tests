@@ -154,6 +154,19 @@ test "such a clock keeps its limit even if it's never an index" {
   expect_clock(each(lamp, warm_minutes).replace("store 1 r0 1; ", ""))
 }
 
+test "a count that's stepped by a reading keeps its limit" {
+  cell: List<Declaration> = [:buffer(1, [])]
+  listing = """
+    top: r0 = load 0 0; r1 = sense 0; r1 = r1 & 3; r0 = r0 + r1; if r0 < 1200 goto done; drive 0 1
+    if r0 < 1440 goto done; r0 = 0; done: store 0 0 r0; goto top
+    """
+  expect verdict(cell, listing) == "accepted" and first_buffer(cell, listing) == "0 to 1439"
+
+  var machine = Machine(assemble_with(cell, listing))
+  expect machine.set_cell(0, 0, 1439) succeeds
+  expect machine.set_cell(0, 0, 1440) fails :unforeseen(_)
+}
+
 test "a count keeps a limit that comes from a table, or from another count" {
   limit = each(
     "r5 = sense 0; r5 = r5 & 1; r5 = load 1 r5",

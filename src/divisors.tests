@@ -1,6 +1,7 @@
 // How a routine shows that a divisor isn't zero.
 
-import ./answers { bad_divisor, driven, verdict }
+import ./answers { accepted_range, bad_divisor, driven, verdict }
+import ./declaration { Declaration }
 import ./listing { assemble, filled, hours }
 import ./verifier { Rejection, verify }
 
@@ -83,4 +84,19 @@ test "a divisor stays cleared however many settings jump back to it, unless one 
 
   expect verify(assemble([], listing)) succeeds
   expect verify(assemble([], "{listing}r0 = 0; goto top")) fails Rejection { at: 1, .. }
+}
+
+fn weekday_divisor(days: Int) -> Text {
+  "r0 = 1; top: r1 = 8 - r0; r2 = 700 / r1; drive 0 r2; r0 = r0 % {days}; r0 = r0 + 1; goto top"
+}
+
+test "a divisor may come from the day of the week" {
+  expect accepted_range(:r1, 2, [], weekday_divisor(7)) == "1 to 7"
+  expect driven([], weekday_divisor(7), 48) == [100, 116, 140, 175, 233, 350, 700, 100]
+  expect verdict([], weekday_divisor(8)) == "instruction 2 {bad_divisor} 0 to 7"
+}
+
+test "an odd divisor is accepted beside dozens of unused buffers" {
+  buffers = List.filled_by(64, at => Declaration.buffer(3 * (at + 1), []))
+  expect verdict(buffers, "r0 = 1; top: r1 = 100 / r0; r0 = r0 + 2; goto top") == "accepted"
 }

@@ -1,6 +1,6 @@
 // What's known of a loaded number, and the routines that it gets accepted.
 
-import ./analysis { predict_roughly }
+import ./analysis { predict, predict_roughly }
 import ./answers { driven, first_buffer, is_rejected_at, verdict }
 import ./declaration { Declaration }
 import ./listing { assemble_with }
@@ -76,6 +76,19 @@ test "a store doesn't count if it's never reached, or is to another buffer" {
   store = each("goto top; store 0 0 r3", "if r1 == 5 goto top; store 0 0 r3", "store 1 0 r3")
   listing = dividing("r3 = sense 0; {store}")
   expect verdict(fives, listing) == "accepted" and first_buffer(fives, listing) == "5"
+}
+
+test "a store counts even if its index is always outside its buffer" {
+  buffers: List<Declaration> = [:buffer(2, [5, 5])]
+  expect verdict(buffers, "store 0 7 6")
+    == "instruction 0 may index outside buffer 0, of size 2: its index is 7"
+  expect first_buffer(buffers, "store 0 7 6") == "5 to 6"
+}
+
+test "no run gets past a load whose index is always outside a table" {
+  listing = "r0 = load 0 1; r1 = 5"
+  expect is_rejected_at(0, [:table([4])], listing)
+  expect predict(assemble_with([:table([4])], listing)).before(1) is none
 }
 
 test "the largest buffer may have starting numbers" {

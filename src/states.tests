@@ -1,7 +1,9 @@
 // A state that's looked up in a table stays among the states that the table leads to.
 
+import ./analysis { predict }
 import ./answers { accepted_range, driven, first_buffer, is_rejected_at, verdict }
 import ./declaration { Declaration }
+import ./listing { assemble_with }
 
 test "a register may follow a table's links round and round" {
   listing = "top: r0 = load 0 r0; drive 0 r0; goto top"
@@ -46,4 +48,11 @@ test "a state that's shifted needs its input added, unless its table's size is a
   expect accepted_range(:r0, 4, four, by_bits) == "0 to 7"
   expect verdict(six, by_bits)
     == "instruction 4 may index outside buffer 0, of size 12: its index is 0 to 15"
+}
+
+test "a line that's switched off doesn't lead a state astray" {
+  links: List<Declaration> = [:table([1, 2, 3, 4, 5, 0, 9, 9])]
+  listing = "top: r0 = load 0 r0; goto on; r0 = r0 + 1; on: goto top"
+  expect accepted_range(:r0, 0, links, listing) == "0 to 5"
+  expect predict(assemble_with(links, listing)).before(2) is none
 }

@@ -1,6 +1,6 @@
 // The safe routines that README.md warns of.
 
-import ./answers { bad_divisor, bad_index, verdict }
+import ./answers { accepted_range, bad_divisor, bad_index, verdict }
 import ./listing { hours }
 
 // README.md names these, so that gardeners know how to get round them.
@@ -36,4 +36,10 @@ test "some safe loops are turned away, and are accepted when they're written as 
 
   expect verdict(hours, refused).contains(bad_index)
   expect verdict(hours, advised) == "accepted"
+}
+
+test "a loop over records of three cells has to test against the last record's start" {
+  records = "top: r1 = r0 + 2; r1 = load 0 r1; r0 = r0 + 3"
+  expect verdict(hours, "{records}; if r0 < 24 goto top") == "instruction 1 {bad_index} 2 to 25"
+  expect accepted_range(:r1, 1, hours, "{records}; if r0 < 22 goto top") == "2 to 23"
 }
