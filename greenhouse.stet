@@ -11,6 +11,7 @@ import ./src/declaration
 import ./src/hazard
 import ./src/instruction
 import ./src/machine
+import ./src/predictions
 import ./src/ranges
 import ./src/routine
 import ./src/value
@@ -69,7 +70,7 @@ pub type Unforeseen = machine.Unforeseen
 pub type Accepted = verifier.Accepted
 pub type Rejection = verifier.Rejection
 pub type Hazard = hazard.Hazard
-pub type Predictions = analysis.Predictions
+pub type Predictions = predictions.Predictions
 pub type Ranges = ranges.Ranges
 pub type Value = value.Value
 pub type Bits = bits.Bits

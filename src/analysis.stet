@@ -2,65 +2,20 @@
 
 part proofs/analysis
 
-import ./contents { Contents, buffer_value, covers_next, covers_store }
+import ./contents { Contents, covers_store }
 import ./growth { Growth }
-import ./hazard { hazard_of }
 import ./hindsight { Hindsight }
-import ./instruction { Buffer, register_count }
-import ./origins { Origins, Trails }
-import ./ranges { Ranges, admits, covers_jump, includes }
+import ./predictions { Predictions, are_closed, leads_into }
+import ./ranges { Ranges, admits, includes }
+import ./review { needs_review }
 import ./routine { Routine }
+import ./search { Search, loads_news }
 import ./semantics { Registers }
-import ./search { Search, is_allowed, leads_into, loads_news }
-import ./value { Value, allows, has_all, intersect_either, merge_either }
+import ./value { Value, has_all, intersect_either, merge_either }
 
 // Each review can find one more limit in a chain of counts that limit each other. But it may also
 // take just 1 off a range, time after time.
 const max_reviews = 8
-
-// What the registers may hold at each place in a routine, and what each buffer may hold, in any
-// run.
-pub type Predictions {
-  ranges: List<Ranges?>,
-
-  // For each buffer, what may be stored in it, and then the same with its starting numbers.
-  stored: List<Value?>,
-  buffers: List<Value?>,
-}
-
-// Returns the ranges just before the instruction at this position, or none if no run gets there.
-// The position just past the last instruction has those at the end of a run.
-pub fn Predictions.before(self, at: Int) -> Ranges? { try @ranges.get(at) }
-
-// Returns what any cell of this buffer may hold, or none if it has no cells.
-pub fn Predictions.buffer(self, buffer: Buffer) -> Value? { try @buffers.get(buffer) }
-
-pub spec fn Predictions.stored_in(self, buffer: Buffer) -> Value? { try @stored.get(buffer) }
-
-pub spec fn Predictions.store_just(self, stored: [Value?]) -> Bool { @stored == stored }
-
-// Whether these predictions hold at the start of a run, and no step can leave them.
-pub spec fn Predictions.hold_for(self, routine: Routine) -> Bool {
-  are_closed(routine, @ranges, @stored)
-    and @buffers.size == routine.buffers.size
-    and every buffer in 0..@buffers.size {
-      @buffers[buffer] == buffer_value(routine.buffers[buffer], @stored[buffer])
-    }
-}
-
-spec fn are_closed(routine: Routine, ranges: [Ranges?], stored: [Value?]) -> Bool {
-  end = routine.instructions.size
-  ranges.size == end + 1
-    and stored.size == routine.buffers.size
-    and admits(ranges[0], [0; register_count])
-    and (every at in 0..end { leads_into(routine, at, ranges[at], ranges, stored) })
-    and (every at in 0..end { covers_store(routine.instructions[at], ranges[at], stored) })
-}
-
-// Whether these predictions allow for no registers that the others don't.
-pub spec fn Predictions.are_within(self, other: Predictions) -> Bool {
-  every at in 0..@ranges.size { includes(other.before(at), @ranges[at]) }
-}
 
 // Works for any routine, whether or not it's safe.
 pub fn predict(routine: Routine) -> Predictions {
@@ -69,7 +24,7 @@ pub fn predict(routine: Routine) -> Predictions {
   claim terminates
 
   var best = predict_roughly(routine)
-  if not best.need_review(routine) { return best }
+  if not needs_review(routine, best) { return best }
 
   // A review starts again, and uses what's been predicted so far to widen more carefully.
   for _ in 0..max_reviews {
@@ -82,36 +37,6 @@ pub fn predict(routine: Routine) -> Predictions {
   }
 
   best
-}
-
-// A review can take as long as the rough analysis did, so it's kept for a routine that would be
-// turned away, or whose count in a cell could be set to nearly anything.
-fn Predictions.need_review(self, routine: Routine) -> Bool {
-  proved require @hold_for(routine)
-  claim never panics
-
-  for at, instruction in routine.instructions {
-    here = @before(at) else continue
-    if hazard_of(instruction, here, routine.buffer_sizes) is not none { return true }
-  }
-
-  if not @stored.any(has_run_away) { return false }
-  trails = Trails(routine)
-  any buffer in 0..@stored.size {
-    has_run_away(@stored[buffer])
-      and is_count(trails.origins(routine, @ranges, @ranges, buffer), routine)
-  }
-}
-
-// A history or a total of readings feeds itself too, but it has no limit to find.
-fn is_count(origins: Origins, routine: Routine) -> Bool {
-  origins.is_circular
-    and not origins.influences.places.any(at => routine.instructions.get(at) is some(:sense(_, _)))
-}
-
-// A count that has lost its limit ends within a few steps of an end of the i32s.
-fn has_run_away(stored: Value?) -> Bool {
-  stored is some(value) and (value.low < -(1 << 30) or value.high > 1 << 30)
 }
 
 // A routine that these predictions show to be safe may be in use, so a change mustn't make them
@@ -208,18 +133,6 @@ fn sharpen(
 
     search.reopen(routine, before, contents.stored)
   }
-}
-
-fn Predictions.of(
-  routine: Routine,
-  take ranges: List<Ranges?>,
-  take stored: List<Value?>,
-) -> Predictions {
-  proved require are_closed(routine, ranges, stored)
-  claim result.hold_for(routine) and result.ranges == old ranges
-
-  buffers = List.filled_by(stored.size, at => buffer_value(routine.buffers[at], stored[at]))
-  Predictions { ranges, stored, buffers }
 }
 
 // For each buffer, merges the numbers of all the stores to it that may be reached.

@@ -1,8 +1,9 @@
 // The plain interpreter. It runs any routine, verified or not, and tests each index and divisor as
 // it goes, so that the verifier's predictions can be checked against it.
 
-import ./analysis { Predictions, predict, predict_stores }
+import ./analysis { predict, predict_stores }
 import ./instruction { Actuator, Buffer, Instruction, Operand, Sensor, register_count }
+import ./predictions { Predictions }
 import ./ranges { admits }
 import ./routine { Routine }
 import ./semantics { Registers, can_advance, faults, jumps, number_of }

@@ -2,8 +2,9 @@
 // keeps one Bool for each register, and only asks the predictions for their intervals and bits.
 
 import random { Rng }
-import ./analysis { Predictions, predict }
+import ./analysis { predict }
 import ./instruction { Condition, Instruction, Operand, Operation, Register }
+import ./predictions { Predictions }
 import ./ranges { Ranges }
 import ./routine { Routine }
 import ./samples { any_register }

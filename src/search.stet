@@ -7,29 +7,16 @@
 
 part proofs/search
 
-import ./contents { Contents, covers_next }
+import ./contents { Contents }
 import ./hindsight { Hindsight }
 import ./instruction { Instruction, register_count }
 import ./landmarks { Loop }
-import ./ranges { Ranges, admits, covers_jump, includes }
+import ./predictions { leads_into }
+import ./ranges { Ranges, admits, includes }
 import ./routine { Routine }
 import ./semantics { Registers }
 import ./value { Value }
 import ./widening { Round, are_spent_registers_open, rounds_left, zeros_left }
-
-// Whether the ranges at the places that this instruction leads to allow for all that it may do.
-pub spec fn leads_into(
-  routine: Routine,
-  at: Size,
-  here: Ranges?,
-  ranges: [Ranges?],
-  stored: [Value?],
-) -> Bool {
-  require at < routine.instructions.size, ranges.size == routine.instructions.size + 1
-
-  covers_next(routine.instructions[at], here, ranges[at + 1], routine.buffers, stored)
-    and covers_jump(routine.instructions[at], here, ranges[routine.jump_target(at)])
-}
 
 // Each list has an item for each instruction, and one for the end.
 pub type Search {

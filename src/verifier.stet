@@ -1,8 +1,9 @@
 // Accepts a routine if its predicted ranges rule out every fault.
 
-import ./analysis { Predictions, predict }
+import ./analysis { predict }
 import ./hazard { Hazard, hazard_of }
 import ./instruction { Instruction }
+import ./predictions { Predictions }
 import ./ranges { Ranges, admits }
 import ./routine { Routine }
 import ./semantics { Registers, faults }
