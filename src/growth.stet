@@ -2,10 +2,12 @@
 // even if what's stored depends on what was loaded.
 
 import ./hindsight { Hindsight }
+import ./instruction { Buffer }
 import ./landmarks { Landmark }
 import ./origins { Origins, Trails }
 import ./ranges { Ranges }
 import ./routine { Routine }
+import ./stage { Stage }
 import ./value { Value, has_all, intersect_either }
 import ./widening { stretch }
 
@@ -23,7 +25,16 @@ const moves_per_stretch = 3
 type Round = u8 where it <= max_rounds
 type Moves = u8 where it < moves_per_stretch
 
-pub type Growth { rounds: List<Round>, trends: List<Trend>, trails: Trails }
+// How the buffers have grown during one try.
+pub type Growth {
+  pub readonly routine: read Routine,
+  stage: read Stage,
+  trails: Trails,
+
+  // These have an item for each buffer.
+  rounds: List<Round>,
+  trends: List<Trend>,
+}
 
 // How one buffer has been growing.
 type Trend {
@@ -34,23 +45,28 @@ type Trend {
   landmarks: Set<Landmark> = Set(),
 }
 
-// A buffer that has no rounds left may hold anything, so it can't grow again.
-pub spec fn Growth.fits(self, routine: Routine, stored: [Value?]) -> Bool {
-  @trails.fit(routine)
-    and @rounds.size == routine.buffers.size
+spec fn Growth.is_laid_out(self) -> Bool {
+  @trails.fit(@routine)
+    and (if @stage.known() is some(known) { known.hold_for(@routine) } else { true })
+    and @rounds.size == @routine.buffers.size
     and @trends.size == @rounds.size
-    and stored.size == @rounds.size
-    and every buffer in 0..stored.size {
-      @rounds[buffer] < max_rounds or stored[buffer] == Value.anything()
-    }
 }
 
-pub fn Growth.new(routine: Routine) -> Growth {
+// A buffer that has no rounds left may hold anything, so it can't grow again.
+pub spec fn Growth.fits(self, stored: [Value?]) -> Bool {
+  @is_laid_out() and stored.size == @rounds.size and every buffer in 0..stored.size {
+    @rounds[buffer] < max_rounds or stored[buffer] == Value.anything()
+  }
+}
+
+pub fn Growth.new(routine: Routine, stage: Stage) -> Growth {
   count = routine.buffers.size
   Growth {
+    routine,
+    stage,
+    trails: Trails(routine),
     rounds: List.filled(count, 0),
     trends: List.filled(count, Trend {}),
-    trails: Trails(routine),
   }
 }
 
@@ -61,22 +77,12 @@ pub spec fn Growth.rounds_left(self) -> Int {
 }
 
 // Adds the numbers that were found to be stored in each buffer, and returns whether any were new.
-// `most` has all that could ever be stored, and `limits` all that the search's `ranges` could
-// become.
-pub fn Growth.widen(
-  edit self,
-  edit stored: [Value?],
-  found: [Value?],
-  most: [Value?],
-  routine: Routine,
-  ranges: [Ranges?],
-  limits: [Ranges?],
-  hindsight: Hindsight?,
-) -> Bool {
-  proved require @fits(routine, stored) and found.size == stored.size and most.size == stored.size
-  proved require ranges.size == routine.instructions.size + 1 and limits.size == ranges.size
+// `ranges` are what the search has found so far.
+pub fn Growth.widen(edit self, edit stored: [Value?], found: [Value?], ranges: [Ranges?]) -> Bool {
+  proved require @fits(stored) and found.size == stored.size
+  proved require ranges.size == @routine.instructions.size + 1
   claim never panics
-  claim @fits(routine, stored)
+  claim @fits(stored)
   claim if result {
     @rounds_left() < (old self).rounds_left()
   } else {
@@ -86,7 +92,7 @@ pub fn Growth.widen(
 
   var has_grown = false
   for buffer in 0..stored.size {
-    invariant @fits(routine, stored)
+    invariant @fits(stored)
     invariant @rounds_left() + Int(has_grown) <= (old self).rounds_left()
     invariant has_grown
       or (stored == old stored and every done in 0..buffer { has_all(stored[done], found[done]) })
@@ -103,15 +109,8 @@ pub fn Growth.widen(
     } else if merged == before {
       merged
     } else {
-      origins = @trails.origins(routine, ranges, limits, buffer)
-      is_hurried = round >= first_hurried_round
-      guess = if hindsight is some(earlier) {
-        guess_in_review(before, merged, most[buffer], origins, earlier, is_hurried)
-      } else {
-        @trends[buffer].guess(before, merged, origins, is_hurried)
-      }
-
-      merged.merge(intersect_either(guess, most[buffer]) else merged)
+      guess = @guess(buffer, before, merged, ranges)
+      merged.merge(intersect_either(guess, @stage.most_stored(buffer)) else merged)
     }
 
     // As with a register, widening never adds 0. It has to arrive.
@@ -119,6 +118,28 @@ pub fn Growth.widen(
   }
 
   has_grown
+}
+
+// Guesses how far a buffer will grow, or returns none if it's too soon to say.
+fn Growth.guess(
+  edit self,
+  buffer: Buffer,
+  before: Value,
+  merged: Value,
+  ranges: [Ranges?],
+) -> Value? {
+  proved require @is_laid_out() and buffer < @rounds.size
+  proved require ranges.size == @routine.instructions.size + 1
+  claim @is_laid_out()
+
+  known = try @stage.known()
+  origins = @trails.origins(@routine, ranges, known.ranges, buffer)
+  is_hurried = @rounds[buffer] >= first_hurried_round
+  if @stage is :review(_, hindsight) {
+    guess_in_review(before, merged, known.stored[buffer], origins, hindsight, is_hurried)
+  } else {
+    @trends[buffer].guess(before, merged, origins, is_hurried)
+  }
 }
 
 // A review's landmarks don't move, so there's no need to wait and see.

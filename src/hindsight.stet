@@ -7,7 +7,7 @@
 
 import ./contents { Contents }
 import ./landmarks { Influences, Landmark, add_neighbors }
-import ./ranges { Ranges }
+import ./predictions { Predictions }
 import ./routine { Routine }
 import ./value { Value }
 
@@ -19,20 +19,18 @@ const max_stops = 16
 const far_stop = 1 << 24
 
 pub type Hindsight {
-  ranges: [Ranges?],
-
   // For each instruction, the ends of what it may write, or the neighbors of what it may compare.
   marks: List<List<Landmark>>,
 }
 
-pub fn Hindsight.new(routine: Routine, ranges: [Ranges?], stored: [Value?]) -> Hindsight {
-  proved require ranges.size > routine.instructions.size and stored.size == routine.buffers.size
+pub fn Hindsight.new(routine: Routine, known: Predictions) -> Hindsight {
+  proved require known.hold_for(routine)
   claim never panics
 
-  contents = Contents { stored }
+  contents = Contents { stored: known.stored }
   var marks = List.filled(routine.instructions.size, List<Landmark>())
   for at, instruction in routine.instructions {
-    var here = copy ranges[at] else continue
+    var here = copy known.ranges[at] else continue
     if instruction is :branch(left, _, right, _) {
       add_neighbors(edit marks[at], here.get(left))
       add_neighbors(edit marks[at], here.read(right))
@@ -44,10 +42,8 @@ pub fn Hindsight.new(routine: Routine, ranges: [Ranges?], stored: [Value?]) -> H
     }
   }
 
-  Hindsight { ranges, marks }
+  Hindsight { marks }
 }
-
-pub fn Hindsight.before(self, at: Size) -> Ranges? { try @ranges.get(at) }
 
 // Returns the stops for a number that has grown to `merged`, and can't grow past `limit`. If there
 // are too many, the farthest are kept. Should those all be too far, the next review has a nearer

@@ -9,13 +9,9 @@ import ./value { Value }
 pub type Landmark = Int where -(1 << 31) - 1 <= it <= (1 << 31) + 1
 
 // The instructions from a backward jump's target, which is `top`, down to the jump, and the ranges
-// before each. `knows_loads` is false while every load is taken to give any number.
-pub data Loop {
-  top: Size,
-  instructions: [Instruction],
-  ranges: [Ranges?],
-  knows_loads: Bool = false,
-} where ranges.size == instructions.size
+// before each.
+pub data Loop { top: Size, instructions: [Instruction], ranges: [Ranges?] }
+  where ranges.size == instructions.size
 
 // What has a hand in a number that's growing.
 pub data Influences {
@@ -36,7 +32,6 @@ pub fn Loop.computes(self, register: Register) -> Bool {
 // Whether the register may grow as a load picks more and more cells, as when it follows a table's
 // links.
 pub fn Loop.looks_up(self, register: Register) -> Bool {
-  if not @knows_loads { return false }
   sources = @sources_of(register)
   @instructions.any(each => each is :load(into, _, _) and sources.has(:register(into)))
 }

@@ -1,20 +1,16 @@
-// Follows a routine's control flow until the ranges before each instruction stop growing.
-//
-// A search may be given `limits`, which are ranges that are already known to hold at each place. It
-// then leaves out whatever they rule out. The blind search, which takes every load to give any
-// number, comes first and has none. A review also has `hindsight`, which tells it where to widen
-// to.
+// Follows a routine's control flow until the ranges before each instruction stop growing. It leaves
+// out whatever its stage already knows can't happen.
 
 part proofs/search
 
 import ./contents { Contents }
-import ./hindsight { Hindsight }
 import ./instruction { Instruction, register_count }
 import ./landmarks { Loop }
 import ./predictions { leads_into }
 import ./ranges { Ranges, admits, includes }
 import ./routine { Routine }
 import ./semantics { Registers }
+import ./stage { Stage }
 import ./value { Value }
 import ./widening { Round, are_spent_registers_open, rounds_left, zeros_left }
 
@@ -50,49 +46,35 @@ pub fn Search.new(routine: Routine) -> Search {
 }
 
 // The ranges at this place, as far as the search has got.
-pub fn Search.before(self, at: Size, limits: [Ranges?]) -> Ranges? {
+pub fn Search.before(self, at: Size, stage: Stage) -> Ranges? {
   require at < @ranges.size
 
-  limited(@ranges[at], limits, at)
+  possible_part(@ranges[at], at, stage)
 }
 
-pub fn Search.into_ranges(take self, limits: [Ranges?]) -> List<Ranges?> {
+pub fn Search.into_ranges(take self, stage: Stage) -> List<Ranges?> {
   claim result.size == (old @ranges).size
-  claim every at in 0..result.size { result[at] == (old self).before(at, limits) }
+  claim every at in 0..result.size { result[at] == (old self).before(at, stage) }
 
   var ranges = take @ranges
-  for at in 0..min(ranges.size, limits.size) { ranges[at] = limited(ranges[at], limits, at) }
+  if stage is :blind { return ranges }
+  for at in 0..ranges.size { ranges[at] = possible_part(ranges[at], at, stage) }
   ranges
 }
 
-fn limited(ranges: Ranges?, limits: [Ranges?], at: Size) -> Ranges? {
+fn possible_part(ranges: Ranges?, at: Size, stage: Stage) -> Ranges? {
   claim every registers: Registers {
-    admits(result, registers) == (admits(ranges, registers) and is_allowed(limits, at, registers))
+    admits(result, registers) == (admits(ranges, registers) and stage.allows(at, registers))
   }
 
   var kept = try ranges
-  if cut_to_limit(edit kept, limits, at) { kept } else { none }
-}
-
-pub spec fn is_allowed(limits: [Ranges?], at: Size, registers: Registers) -> Bool {
-  at >= limits.size or admits(limits[at], registers)
-}
-
-// Returns false if the limit at this place rules out all of these ranges.
-fn cut_to_limit(edit ranges: Ranges, limits: [Ranges?], at: Size) -> Bool {
-  at >= limits.size or (limits[at] is some(limit) and ranges.keep_within(limit))
+  if stage.keep_possible(edit kept, at) { kept } else { none }
 }
 
 // Goes on until nothing is pending.
-pub fn Search.settle(
-  edit self,
-  routine: Routine,
-  limits: [Ranges?],
-  contents: Contents,
-  hindsight: Hindsight?,
-) {
-  proved require @is_valid(routine, limits, contents.stored)
-  claim @is_valid(routine, limits, contents.stored) and @is_done_above(routine.instructions.size)
+pub fn Search.settle(edit self, routine: Routine, stage: Stage, contents: Contents) {
+  proved require @is_valid(routine, stage, contents.stored)
+  claim @is_valid(routine, stage, contents.stored) and @is_done_above(routine.instructions.size)
   claim terminates
 
   end = routine.instructions.size
@@ -102,10 +84,10 @@ pub fn Search.settle(
   // looked at, and an inner loop settles before the loop around it goes on.
   while at < end {
     // When this gets to the end, nothing is pending, so every instruction has been passed on.
-    invariant @is_valid(routine, limits, contents.stored) and @is_done_above(at)
+    invariant @is_valid(routine, stage, contents.stored) and @is_done_above(at)
     decreases (@growth_left(), end - at)
 
-    at = if @is_pending[at] { @visit(routine, at, limits, contents, hindsight) } else { at + 1 }
+    at = if @is_pending[at] { @visit(routine, at, stage, contents) } else { at + 1 }
   }
 }
 
@@ -132,19 +114,12 @@ pub fn loads_news(instruction: Instruction, before: [Value?], stored: [Value?]) 
 }
 
 // Passes this instruction's ranges on, and returns the first position that may now be pending.
-fn Search.visit(
-  edit self,
-  routine: Routine,
-  at: Size,
-  limits: [Ranges?],
-  contents: Contents,
-  hindsight: Hindsight?,
-) -> Size {
+fn Search.visit(edit self, routine: Routine, at: Size, stage: Stage, contents: Contents) -> Size {
   claim never panics
 
-  proved require @is_valid(routine, limits, contents.stored) and at < routine.instructions.size
+  proved require @is_valid(routine, stage, contents.stored) and at < routine.instructions.size
   proved require @is_done_above(at) and @is_pending[at]
-  claim @is_valid(routine, limits, contents.stored) and @is_done_above(result)
+  claim @is_valid(routine, stage, contents.stored) and @is_done_above(result)
   claim @growth_left() < (old self).growth_left()
     or (@growth_left() == (old self).growth_left() and result == at + 1)
 
@@ -152,8 +127,8 @@ fn Search.visit(
   @is_pending[at] = false
   var ranges = copy @ranges[at] else return at + 1
 
-  // It's widening that takes ranges past their limits, and that's only done at a jump's target.
-  if @is_target[at] and not cut_to_limit(edit ranges, limits, at) { return at + 1 }
+  // It's widening that takes ranges past what's known, and that's only done at a jump's target.
+  if @is_target[at] and not stage.keep_possible(edit ranges, at) { return at + 1 }
   taken = ranges.on_jump(instruction)
   if contents.advance(edit ranges, instruction, routine.buffers) { @flow_forward(at + 1, ranges) }
 
@@ -164,8 +139,7 @@ fn Search.visit(
     return at + 1
   }
 
-  has_grown = @flow_backward(routine, at, target, jumping, not limits.is_empty(), hindsight)
-  if has_grown { target } else { at + 1 }
+  if @flow_backward(routine, at, target, jumping, stage) { target } else { at + 1 }
 }
 
 inline fn Search.flow_forward(edit self, to: Size, arriving: Ranges) {
@@ -192,8 +166,7 @@ fn Search.flow_backward(
   from: Size,
   to: Size,
   arriving: Ranges,
-  knows_loads: Bool,
-  hindsight: Hindsight?,
+  stage: Stage,
 ) -> Bool {
   proved require @has_size(routine.instructions.size + 1) and to <= from < routine.instructions.size
   proved require @has_rounds_in_order() and @is_target[to]
@@ -205,12 +178,11 @@ fn Search.flow_backward(
       top: to,
       instructions: routine.instructions[to..from + 1],
       ranges: @ranges[to..from + 1],
-      knows_loads,
     }
 
     var widened = known
     sizes = routine.buffer_sizes
-    if not widening.widen(edit widened, edit @rounds[to], arriving, body, sizes, hindsight) {
+    if not widening.widen(edit widened, edit @rounds[to], arriving, body, sizes, stage) {
       return false
     }
 

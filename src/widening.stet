@@ -1,10 +1,10 @@
 // Makes the ranges at the top of a loop grow in a few large steps, so that the analysis ends.
 
 import ./declaration { BufferSize }
-import ./hindsight { Hindsight }
 import ./instruction { Register, register_count }
 import ./landmarks { Landmark, Loop }
 import ./ranges { Ranges, includes }
+import ./stage { Stage }
 import ./value { Value, has_all }
 
 // Each time that a backward jump makes a register grow is one round. The first rounds are plain
@@ -47,7 +47,7 @@ pub fn widen(
   arriving: Ranges,
   body: Loop,
   buffer_sizes: [BufferSize],
-  hindsight: Hindsight?,
+  stage: Stage,
 ) -> Bool {
   claim never panics
 
@@ -91,8 +91,8 @@ pub fn widen(
     (register, merged) = (Register.all[at], before.merge(arriving.values[at]))
     wider = if rounds[at] == max_rounds {
       Value.anything()
-    } else if should_stretch(register, round, body) {
-      stretch_register(register, before, merged, round, body, buffer_sizes, hindsight)
+    } else if should_stretch(register, round, body, stage) {
+      stretch_register(register, before, merged, round, body, buffer_sizes, stage)
     } else {
       merged
     }
@@ -110,9 +110,10 @@ pub fn widen(
 
 // Stretching is left to the loop that computes the register, since that one has its landmarks. One
 // that's only looked up usually settles by itself, so it's left until the rounds are running out.
-fn should_stretch(register: Register, round: Round, body: Loop) -> Bool {
+// In the blind analysis a load gives any number at once, so there's nothing to stretch.
+fn should_stretch(register: Register, round: Round, body: Loop, stage: Stage) -> Bool {
   (round >= first_widening_round and body.computes(register))
-    or (round >= first_hurried_round and body.looks_up(register))
+    or (round >= first_hurried_round and stage is not :blind and body.looks_up(register))
 }
 
 fn stretch_register(
@@ -122,16 +123,16 @@ fn stretch_register(
   round: Round,
   body: Loop,
   buffer_sizes: [BufferSize],
-  hindsight: Hindsight?,
+  stage: Stage,
 ) -> Value {
   claim never panics
   claim has_all(result, merged)
 
   is_hurried = round >= first_hurried_round
-  earlier = hindsight
-    else return stretch(before, merged, body.landmarks(register), buffer_sizes, is_hurried)
-  limit = earlier.before(body.top)?.get(register)
-  landmarks = earlier.landmarks(body.influences(register), merged, limit, is_hurried)
+  :review(known, hindsight) =
+    stage else return stretch(before, merged, body.landmarks(register), buffer_sizes, is_hurried)
+  limit = known.before(body.top)?.get(register)
+  landmarks = hindsight.landmarks(body.influences(register), merged, limit, is_hurried)
   stretch(before, merged, landmarks, buffer_sizes, is_hurried: false)
 }
 

@@ -6,30 +6,32 @@ part of analysis
 spec fn has_found(
   routine: Routine,
   search: Search,
-  limits: [Ranges?],
+  stage: Stage,
   assumed: [Value?],
   ranges: [Ranges?],
 ) -> Bool {
-  search.is_valid(routine, limits, assumed)
+  search.is_valid(routine, stage, assumed)
     and search.is_done_above(routine.instructions.size)
     and ranges.size == routine.instructions.size + 1
-    and every at in 0..ranges.size { ranges[at] == search.before(at, limits) }
+    and every at in 0..ranges.size { ranges[at] == search.before(at, stage) }
 }
 
 // A step from ranges that are within both the search's and the known ones stays within both.
 proof fn holds_within(
   routine: Routine,
   search: Search,
+  stage: Stage,
   known: Predictions,
   assumed: [Value?],
   found: [Value?],
   ranges: [Ranges?],
   stored: [Value?],
 ) {
-  require known.hold_for(routine), has_found(routine, search, known.ranges, assumed, ranges)
+  require stage.known() == known, known.hold_for(routine)
+  require has_found(routine, search, stage, assumed, ranges)
   require stored.size == routine.buffers.size, found.size == stored.size
   require every at in 0..routine.instructions.size {
-    covers_store(routine.instructions[at], search.before(at, known.ranges), found)
+    covers_store(routine.instructions[at], search.before(at, stage), found)
   }
 
   require every buffer in 0..stored.size {

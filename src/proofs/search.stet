@@ -23,11 +23,11 @@ pub spec fn Search.is_fresh(self, routine: Routine) -> Bool {
 }
 
 // Each instruction's ranges have been passed on, unless they're still pending.
-pub spec fn Search.is_valid(self, routine: Routine, limits: [Ranges?], stored: [Value?]) -> Bool {
+pub spec fn Search.is_valid(self, routine: Routine, stage: Stage, stored: [Value?]) -> Bool {
   @is_laid_out(routine)
     and stored.size == routine.buffers.size
     and every at in 0..routine.instructions.size {
-      @is_pending[at] or leads_into(routine, at, @before(at, limits), @ranges, stored)
+      @is_pending[at] or leads_into(routine, at, @before(at, stage), @ranges, stored)
     }
 }
 
