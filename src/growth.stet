@@ -1,29 +1,23 @@
 // Makes what's taken to be stored in a buffer grow in a few large steps, so that the analysis ends
 // even if what's stored depends on what was loaded.
 
-import ./hindsight { Hindsight }
 import ./instruction { Buffer }
-import ./landmarks { Landmark }
-import ./origins { Origins, Trails }
+import ./landmarks { Trend }
+import ./origins { Trails }
 import ./ranges { Ranges }
 import ./routine { Routine }
 import ./stage { Stage }
 import ./value { Value, has_all, intersect_either }
-import ./widening { stretch }
 
 // Each time that a buffer grows is one round. Until this one, only a buffer whose own numbers come
-// back to it is stretched, to the nearest landmark. From here on any buffer is, to the farthest.
+// back to it is stretched. From here on any buffer is, and the guess hurries: a rough one skips to
+// the farthest landmarks, and a review's no longer stops at what was looked up.
 const first_hurried_round = 24
 
 // In the last two rounds a buffer may hold anything, at first apart from 0 if that wasn't stored.
 const max_rounds = 48
 
-// An end is stretched when it has moved this often without passing a landmark. Any sooner, and it
-// may only be settling, as a count does a step past its limit if it's tested before its step.
-const moves_per_stretch = 3
-
 type Round = u8 where it <= max_rounds
-type Moves = u8 where it < moves_per_stretch
 
 // How the buffers have grown during one try.
 pub type Growth {
@@ -34,15 +28,6 @@ pub type Growth {
   // These have an item for each buffer.
   rounds: List<Round>,
   trends: List<Trend>,
-}
-
-// How one buffer has been growing.
-type Trend {
-  low_moves: Moves = 0,
-  high_moves: Moves = 0,
-
-  // Those of its last round.
-  landmarks: Set<Landmark> = Set(),
 }
 
 spec fn Growth.is_laid_out(self) -> Bool {
@@ -66,7 +51,7 @@ pub fn Growth.new(routine: Routine, stage: Stage) -> Growth {
     stage,
     trails: Trails(routine),
     rounds: List.filled(count, 0),
-    trends: List.filled(count, Trend {}),
+    trends: List.filled(count, Trend()),
   }
 }
 
@@ -135,75 +120,10 @@ fn Growth.guess(
   known = try @stage.known()
   origins = @trails.origins(@routine, ranges, known.ranges, buffer)
   is_hurried = @rounds[buffer] >= first_hurried_round
-  if @stage is :review(_, hindsight) {
-    guess_in_review(before, merged, known.stored[buffer], origins, hindsight, is_hurried)
-  } else {
-    @trends[buffer].guess(before, merged, origins, is_hurried)
-  }
-}
+  :review(_, hindsight) =
+    @stage else return @trends[buffer].guess(before, merged, origins, is_hurried)
 
-// A review's landmarks don't move, so there's no need to wait and see.
-fn guess_in_review(
-  before: Value,
-  merged: Value,
-  most: Value?,
-  origins: Origins,
-  hindsight: Hindsight,
-  is_hurried: Bool,
-) -> Value? {
+  // A review's landmarks don't move, so there's no trend to wait for.
   if not origins.is_circular and not is_hurried { return none }
-  landmarks = hindsight.landmarks(origins.influences, merged, most, is_hurried)
-  stretch(before, merged, landmarks, [], is_hurried: false)
-}
-
-// Guesses how far the buffer will grow, or returns none if it's too soon to say.
-fn Trend.guess(
-  edit self,
-  before: Value,
-  merged: Value,
-  origins: Origins,
-  is_hurried: Bool,
-) -> Value? {
-  // A landmark that has moved since the last round probably comes from the count itself.
-  steady = origins.landmarks.filter(landmark => @landmarks.has(landmark))
-  moving = origins.landmarks.filter(landmark => not @landmarks.has(landmark))
-  @landmarks = Set.of(origins.landmarks)
-  if not origins.is_circular and not is_hurried { return none }
-
-  is_low_due = is_due(edit @low_moves, before.low, merged.low, steady, moving, is_hurried)
-  is_high_due = is_due(edit @high_moves, before.high, merged.high, steady, moving, is_hurried)
-  if not is_low_due and not is_high_due { return none }
-
-  stretched = stretch(before, merged, steady, [], is_hurried)
-  stretched.within(
-    if is_low_due { stretched.low } else { merged.low },
-    if is_high_due { stretched.high } else { merged.high },
-  )
-}
-
-// Notes an end's move, and returns whether it's time to stretch it.
-fn is_due(
-  edit moves: Moves,
-  from: i32,
-  to: i32,
-  steady: [Landmark],
-  moving: [Landmark],
-  is_hurried: Bool,
-) -> Bool {
-  if from == to { return false }
-  if not is_hurried and steady.any(landmark => from < landmark <= to or to <= landmark < from) {
-    moves = 0
-    return false
-  }
-
-  moves = (moves + 1) % moves_per_stretch
-  if moves > 0 { return false }
-
-  // A moving landmark may come from another count, which will soon have stopped. That's worth a
-  // wait if there's no steady one to go to.
-  is_hurried or has_one_ahead(steady, from, to) or not has_one_ahead(moving, from, to)
-}
-
-fn has_one_ahead(landmarks: [Landmark], from: i32, to: i32) -> Bool {
-  landmarks.any(landmark => if to > from { landmark >= to } else { landmark <= to })
+  hindsight.guess(origins.influences, before, merged, known.stored[buffer], [], is_hurried)
 }

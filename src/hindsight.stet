@@ -1,4 +1,4 @@
-// Guesses where a growing number will stop, from predictions that are already known to hold.
+// A review's guess at where a growing number will stop, from predictions that are known to hold.
 //
 // A search that's under way has only seen what each step has given so far. Finished predictions say
 // the most that it can ever give, even if they've lost the count itself. If r0 may be any number,
@@ -6,10 +6,12 @@
 // yet to reach, and the whole range of a limit that's still growing.
 
 import ./contents { Contents }
-import ./landmarks { Influences, Landmark, add_neighbors }
+import ./declaration { BufferSize }
+import ./loops { Influences }
 import ./predictions { Predictions }
 import ./routine { Routine }
-import ./value { Value }
+import ./stretch { Landmark, add_neighbors, stretch }
+import ./value { Value, has_all }
 
 // Each stop takes a round, and there are enough rounds for this many at both ends.
 const max_stops = 16
@@ -45,19 +47,34 @@ pub fn Hindsight.new(routine: Routine, known: Predictions) -> Hindsight {
   Hindsight { marks }
 }
 
-// Returns the stops for a number that has grown to `merged`, and can't grow past `limit`. If there
-// are too many, the farthest are kept. Should those all be too far, the next review has a nearer
-// limit, and gets to the others.
-pub fn Hindsight.landmarks(
+// Guesses how far a register or a buffer will grow, now that it has got to `merged`. It's known not
+// to grow past `most`. Its marks are already cut down to a few, so even in a hurry it skips none.
+pub fn Hindsight.guess(
+  self,
+  influences: Influences,
+  before: Value,
+  merged: Value,
+  most: Value?,
+  buffer_sizes: [BufferSize],
+  is_hurried: Bool,
+) -> Value {
+  claim has_all(result, merged)
+
+  stops = if most is some(known) { @stops(influences, merged, known, is_hurried) } else { [] }
+  stretch(before, merged, stops, buffer_sizes)
+}
+
+// If there are too many marks, the farthest are kept. Should those all be too far, the next review
+// has a narrower `most`, and gets to the others.
+fn Hindsight.stops(
   self,
   influences: Influences,
   merged: Value,
-  limit: Value?,
+  most: Value,
   is_hurried: Bool,
 ) -> List<Landmark> {
   claim never panics
 
-  most = limit else return []
   var found = List<Landmark>()
   for at in influences.places {
     if @marks.get(at) is some(marks) { found.extend(marks) }

@@ -1,51 +1,52 @@
-// Guesses where a register that grows in a loop will stop. A wrong guess can only get a safe
-// routine rejected, since the analysis goes on until the ranges really do hold.
+// The rough guesses at where a growing register or buffer will stop, which the blind and the rough
+// analyses use. No guess can get an unsafe routine accepted, since a search goes on until its
+// ranges really do hold.
+//
+// These guesses have to stay as they are, even where they're poor. A routine that they get accepted
+// may be in use, and a guess that's better for one routine can be worse for another. So make any
+// improvement in src/hindsight.stet, where it can't lose a routine that these accept.
 
-import ./instruction { Instruction, Operand, Operation, Register }
-import ./ranges { Ranges }
-import ./value { Value }
+import ./declaration { BufferSize }
+import ./instruction { Operation, Register }
+import ./loops { Loop }
+import ./origins { Origins }
+import ./stretch { Landmark, add_neighbors, stretch }
+import ./value { Value, has_all }
 
-// An i32, or a number that's just outside their range.
-pub type Landmark = Int where -(1 << 31) - 1 <= it <= (1 << 31) + 1
+// An end is stretched when it has moved this often without passing a landmark. Any sooner, and it
+// may only be settling, as a count does a step past its limit if it's tested before its step.
+const moves_per_stretch = 3
 
-// The instructions from a backward jump's target, which is `top`, down to the jump, and the ranges
-// before each.
-pub data Loop { top: Size, instructions: [Instruction], ranges: [Ranges?] }
-  where ranges.size == instructions.size
+type Moves = u8 where it < moves_per_stretch
 
-// What has a hand in a number that's growing.
-pub data Influences {
-  // The positions of the instructions that write it or test it, at any stage on its way.
-  places: List<Int> = [],
+// Guesses how far a register will grow, now that a pass of its loop has taken it to `merged`.
+pub fn guess_roughly(
+  register: Register,
+  before: Value,
+  merged: Value,
+  body: Loop,
+  buffer_sizes: [BufferSize],
+  is_hurried: Bool,
+) -> Value {
+  claim has_all(result, merged)
 
-  // What the loads among them have given so far.
-  loaded: List<Value> = [],
-}
-
-// Whether the loop does arithmetic that can reach this register. If not, it only carries round what
-// comes in from elsewhere, as a wait that's entered at its test does with an outer loop's counter.
-pub fn Loop.computes(self, register: Register) -> Bool {
-  sources = @sources_of(register)
-  @instructions.any(each => each is :compute(into, _, _, _) and sources.has(:register(into)))
-}
-
-// Whether the register may grow as a load picks more and more cells, as when it follows a table's
-// links.
-pub fn Loop.looks_up(self, register: Register) -> Bool {
-  sources = @sources_of(register)
-  @instructions.any(each => each is :load(into, _, _) and sources.has(:register(into)))
+  var landmarks = loop_landmarks(body, register)
+  if is_hurried { keep_farthest(edit landmarks, merged) }
+  stretch(before, merged, landmarks, buffer_sizes)
 }
 
 // Returns the numbers that the loop compares this register with, or uses to cap or reset it. That
 // includes those of the registers that it's computed from.
-pub fn Loop.landmarks(self, register: Register) -> List<Landmark> {
-  sources = @sources_of(register)
+fn loop_landmarks(body: Loop, register: Register) -> List<Landmark> {
+  sources = body.sources_of(register)
   var found = List<Landmark>()
-  for at in @places_that_matter(sources) {
-    ranges = @ranges[at] else continue
-    match @instructions[at] {
+  for at in body.places_that_matter(sources) {
+    ranges = body.ranges[at] else continue
+    match body.instructions[at] {
       :set(_, :number(number)) => add_neighbors(edit found, Value.exactly(number))
       :compute(into, left, operation, right) => {
+        // Only one operand is taken for the cap, so this misses the r5 of `r0 = r5 min r2`. Taking
+        // both would change the rough guesses, so it's left for a review to find.
         cap = if left is :number(_) or right == :register(into) { left } else { right }
         add_caps(edit found, operation, ranges.read(cap))
       }
@@ -60,68 +61,68 @@ pub fn Loop.landmarks(self, register: Register) -> List<Landmark> {
   found
 }
 
-pub fn Loop.influences(self, register: Register) -> Influences {
-  var found = Influences {}
-  for at in @places_that_matter(@sources_of(register)) {
-    found.places.push(@top + at)
-    if @instructions[at] is :load(into, _, _) and @ranges.get(at + 1) is some(some(after)) {
-      found.loaded.push(after.get(into))
-    }
-  }
+// How one buffer has been growing.
+pub type Trend {
+  low_moves: Moves = 0,
+  high_moves: Moves = 0,
 
-  found
+  // Those of its last round.
+  landmarks: Set<Landmark> = Set(),
 }
 
-// Returns where in the loop a source can be limited, whether or not that's reached yet.
-fn Loop.places_that_matter(self, sources: RegisterSet) -> List<Size> {
-  claim every at in result { at < @instructions.size }
+pub fn Trend.new() -> Trend { Trend {} }
 
-  var places = List<Size>()
+// Guesses how far the buffer will grow, or returns none if it's too soon to say.
+pub fn Trend.guess(
+  edit self,
+  before: Value,
+  merged: Value,
+  origins: Origins,
+  is_hurried: Bool,
+) -> Value? {
+  // A landmark that has moved since the last round probably comes from the count itself.
+  var steady = origins.landmarks.filter(landmark => @landmarks.has(landmark))
+  moving = origins.landmarks.filter(landmark => not @landmarks.has(landmark))
+  @landmarks = Set.of(origins.landmarks)
+  if not origins.is_circular and not is_hurried { return none }
 
-  // The nearest instruction below that writes a source, or decides whether one is written.
-  var next_that_matters = @instructions.size
-  for at, instruction in reverse @instructions {
-    // A jump over instructions that don't matter can't limit the register. Each landmark costs a
-    // pass over the loop, so it pays to leave out the likes of `if hour == 6 { water }`.
-    if instruction.target() is some(target) and at < target - @top <= next_that_matters { continue }
+  is_low_due = is_due(edit @low_moves, before.low, merged.low, steady, moving, is_hurried)
+  is_high_due = is_due(edit @high_moves, before.high, merged.high, steady, moving, is_hurried)
+  if not is_low_due and not is_high_due { return none }
 
-    if can_limit(instruction, sources) {
-      // This counts even if it isn't reached yet, since a reset is only reached once the limit is.
-      places.push(at)
-      next_that_matters = at
-    } else if instruction is :branch(_, _, _, _) and @ranges[at] is not none {
-      // Whatever it compares, a branch that's reached may lead to the register's next step.
-      next_that_matters = at
-    }
-  }
-
-  places
+  if is_hurried { keep_farthest(edit steady, merged) }
+  stretched = stretch(before, merged, steady, [])
+  stretched.within(
+    if is_low_due { stretched.low } else { merged.low },
+    if is_high_due { stretched.high } else { merged.high },
+  )
 }
 
-// The register, and those whose values can reach it within one pass of the loop.
-fn Loop.sources_of(self, register: Register) -> RegisterSet {
-  var sources = RegisterSet {}
-  sources.add(:register(register))
-  for instruction in reverse @instructions {
-    if instruction is :set(into, value) and sources.has(:register(into)) { sources.add(value) }
-    if instruction is :compute(into, left, _, right) and sources.has(:register(into)) {
-      sources.add(left)
-      sources.add(right)
-    }
+// Notes an end's move, and returns whether it's time to stretch it.
+fn is_due(
+  edit moves: Moves,
+  from: i32,
+  to: i32,
+  steady: [Landmark],
+  moving: [Landmark],
+  is_hurried: Bool,
+) -> Bool {
+  if from == to { return false }
+  if not is_hurried and steady.any(landmark => from < landmark <= to or to <= landmark < from) {
+    moves = 0
+    return false
   }
 
-  sources
+  moves = (moves + 1) % moves_per_stretch
+  if moves > 0 { return false }
+
+  // A moving landmark may come from another count, which will soon have stopped. That's worth a
+  // wait if there's no steady one to go to.
+  is_hurried or has_one_ahead(steady, from, to) or not has_one_ahead(moving, from, to)
 }
 
-// Whether this instruction can keep a source's number from going on to the next one.
-fn can_limit(instruction: Instruction, sources: RegisterSet) -> Bool {
-  match instruction {
-    :set(into, _) | :compute(into, _, _, _) | :sense(into, _) | :load(into, _, _) =>
-      sources.has(:register(into))
-    :branch(left, _, right, _) => sources.has(:register(left)) or sources.has(right)
-    :jump(_) | :stop => true
-    :drive(_, _) | :store(_, _, _) => false
-  }
+fn has_one_ahead(landmarks: [Landmark], from: i32, to: i32) -> Bool {
+  landmarks.any(landmark => if to > from { landmark >= to } else { landmark <= to })
 }
 
 // The farthest that an operation's result goes, if this operand limits it.
@@ -130,17 +131,21 @@ pub fn add_caps(edit found: List<Landmark>, operation: Operation, cap: Value) {
   if operation is :remainder { found.extend([1 - Int(cap.high), Int(cap.high) - 1]) }
 }
 
-// A counter stops at its limit or its reset, or one away, depending on where its step comes.
-pub fn add_neighbors(edit found: List<Landmark>, limit: Value) {
-  for end in [limit.low, limit.high] { found.extend([Int(end) - 1, end, Int(end) + 1]) }
+// In a hurry, each end skips to the last three landmarks on its side that aren't extreme, which is
+// as many as one comparison gives.
+fn keep_farthest(edit landmarks: List<Landmark>, merged: Value) {
+  var low = Int(merged.low), high = Int(merged.high)
+  for landmark in landmarks {
+    if is_extreme(landmark) { continue }
+    low = min(low, landmark + 2)
+    high = max(high, landmark - 2)
+  }
+
+  landmarks.retain(landmark => landmark <= low or landmark >= high)
 }
 
-type RegisterSet { mask: u32 = 0 }
-
-fn RegisterSet.add(edit self, operand: Operand) {
-  if operand is :register(register) { @mask |= 1 << Int(register) }
-}
-
-fn RegisterSet.has(self, operand: Operand) -> Bool {
-  operand is :register(register) and (@mask >> Int(register)) & 1 == 1
+// Whether this is at an end of the i32s. Any comparison with a reading gives such landmarks, so to
+// hurry to one would skip the register's real limit.
+fn is_extreme(landmark: Landmark) -> Bool {
+  landmark <= i32.min_value() + 1 or landmark >= i32.max_value() - 1
 }

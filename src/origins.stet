@@ -3,9 +3,11 @@
 // rejected.
 
 import ./instruction { Buffer, Operand, Register }
-import ./landmarks { Influences, Landmark, add_caps, add_neighbors }
+import ./landmarks { add_caps }
+import ./loops { Influences }
 import ./ranges { Ranges }
 import ./routine { Routine }
+import ./stretch { Landmark, add_neighbors }
 
 pub data Origins {
   // Whether a number that's loaded from the buffer can go into one that's stored in it.

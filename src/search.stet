@@ -5,7 +5,7 @@ part proofs/search
 
 import ./contents { Contents }
 import ./instruction { Instruction, register_count }
-import ./landmarks { Loop }
+import ./loops { Loop }
 import ./predictions { leads_into }
 import ./ranges { Ranges, admits, includes }
 import ./routine { Routine }

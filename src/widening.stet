@@ -2,7 +2,8 @@
 
 import ./declaration { BufferSize }
 import ./instruction { Register, register_count }
-import ./landmarks { Landmark, Loop }
+import ./landmarks { guess_roughly }
+import ./loops { Loop }
 import ./ranges { Ranges, includes }
 import ./stage { Stage }
 import ./value { Value, has_all }
@@ -11,8 +12,9 @@ import ./value { Value, has_all }
 // merges, which settle a register that the loop only sets to a few values.
 const first_widening_round = 2
 
-// Until this round, an end that moves goes to the nearest landmark. From here on it goes to the
-// farthest, so that a long timetable of comparisons doesn't use up all the rounds.
+// From this round on the guess hurries, so that a long timetable or a long chain of links doesn't
+// use up all the rounds. A rough one skips to the farthest landmarks, and a review's no longer
+// stops at what was looked up.
 const first_hurried_round = 32
 
 // In the last of these rounds, a register's interval and bits allow anything, and can't grow again.
@@ -130,74 +132,7 @@ fn stretch_register(
 
   is_hurried = round >= first_hurried_round
   :review(known, hindsight) =
-    stage else return stretch(before, merged, body.landmarks(register), buffer_sizes, is_hurried)
-  limit = known.before(body.top)?.get(register)
-  landmarks = hindsight.landmarks(body.influences(register), merged, limit, is_hurried)
-  stretch(before, merged, landmarks, buffer_sizes, is_hurried: false)
-}
-
-// Takes each end that has moved on to a landmark, or to a number that safety depends on. A low end
-// never skips 1, for a divisor, or 0, for an index. There may be many buffers, so a high end only
-// tries their ends if no landmark is left.
-pub fn stretch(
-  before: Value,
-  merged: Value,
-  landmarks: [Landmark],
-  buffer_sizes: [BufferSize],
-  is_hurried: Bool,
-) -> Value {
-  claim never panics
-
-  claim every x: i32 {
-    if merged.has(x) { result.has(x) }
-  }
-
-  var low = merged.low, high = merged.high
-  if low < before.low {
-    low = max(
-      next_stop(low, :down, landmarks, is_hurried) else i32.min_value(),
-      next_stop(low, :down, [1, 0], false) else i32.min_value(),
-    )
-  }
-
-  if high > before.high {
-    high = next_stop(high, :up, landmarks, is_hurried)
-      else next_stop(high, :up, buffer_sizes.map(size => Landmark(size - 1)), false)
-      else i32.max_value()
-  }
-
-  // A counter's high bits would become unknown one round at a time, so only its alignment is kept.
-  prove merged.has(merged.low) and merged.bits.trailing().has(merged.low)
-  stretched = Value.of(low, high, merged.bits.trailing())
-    else panic("a wider value has the numbers of a narrower one")
-  merged.merge(stretched)
-}
-
-type Direction = down | up
-
-// This is negative if the landmark lies the other way.
-fn Direction.distance(self, from: i32, to: Landmark) -> Int {
-  if self is :up { to - from } else { from - to }
-}
-
-// Returns the nearest landmark that's at `end` or past it. In a hurry, it skips to the last three
-// that aren't extreme, which is as many as one comparison gives.
-fn next_stop(end: i32, direction: Direction, landmarks: [Landmark], is_hurried: Bool) -> i32? {
-  claim if result is some(stop) { direction.distance(end, stop) >= 0 }
-
-  var least = 0
-  if is_hurried {
-    for landmark in landmarks {
-      if not is_extreme(landmark) { least = max(least, direction.distance(end, landmark) - 2) }
-    }
-  }
-
-  ahead = landmarks.filter(landmark => direction.distance(end, landmark) >= least)
-  i32.of(try ahead.min_by(landmark => direction.distance(end, landmark)))
-}
-
-// Whether this is at an end of the i32s. Any comparison with a reading gives such landmarks, so to
-// hurry to one would skip the register's real limit.
-fn is_extreme(landmark: Landmark) -> Bool {
-  landmark <= i32.min_value() + 1 or landmark >= i32.max_value() - 1
+    stage else return guess_roughly(register, before, merged, body, buffer_sizes, is_hurried)
+  most = known.before(body.top)?.get(register)
+  hindsight.guess(body.influences(register), before, merged, most, buffer_sizes, is_hurried)
 }
