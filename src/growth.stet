@@ -1,8 +1,9 @@
 // Makes what's taken to be stored in a buffer grow in a few large steps, so that the analysis ends
 // even if what's stored depends on what was loaded.
 
+import ./hindsight { buffer_influences }
 import ./instruction { Buffer }
-import ./landmarks { Trend }
+import ./landmarks { Trend, buffer_landmarks }
 import ./origins { Trails }
 import ./ranges { Ranges }
 import ./routine { Routine }
@@ -118,12 +119,15 @@ fn Growth.guess(
   claim @is_laid_out()
 
   known = try @stage.known()
-  origins = @trails.origins(@routine, ranges, known.ranges, buffer)
+  origins = @trails.origins(@routine, ranges, buffer)
   is_hurried = @rounds[buffer] >= first_hurried_round
-  :review(_, hindsight) =
-    @stage else return @trends[buffer].guess(before, merged, origins, is_hurried)
+  :review(_, hindsight) = @stage else {
+    landmarks = buffer_landmarks(origins, @routine, ranges, known)
+    return @trends[buffer].guess(before, merged, landmarks, origins.is_circular, is_hurried)
+  }
 
   // A review's landmarks don't move, so there's no trend to wait for.
   if not origins.is_circular and not is_hurried { return none }
-  hindsight.guess(origins.influences, before, merged, known.stored[buffer], [], is_hurried)
+  influences = buffer_influences(origins, @routine, ranges)
+  hindsight.guess(influences, before, merged, known.stored[buffer], [], is_hurried)
 }

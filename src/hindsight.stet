@@ -7,8 +7,11 @@
 
 import ./contents { Contents }
 import ./declaration { BufferSize }
-import ./loops { Influences }
+import ./instruction { Register }
+import ./loops { Loop }
+import ./origins { Origins }
 import ./predictions { Predictions }
+import ./ranges { Ranges }
 import ./routine { Routine }
 import ./stretch { Landmark, add_neighbors, stretch }
 import ./value { Value, has_all }
@@ -95,4 +98,42 @@ fn Hindsight.stops(
   }
 
   stops
+}
+
+// What has a hand in a number that's growing.
+pub data Influences {
+  // The positions of the instructions that write it or test it, at any point on its way.
+  places: List<Int> = [],
+
+  // What the loads among them have given so far.
+  loaded: List<Value> = [],
+}
+
+pub fn loop_influences(body: Loop, register: Register) -> Influences {
+  var found = Influences {}
+  for at in body.places_that_matter(body.sources_of(register)) {
+    found.places.push(body.top + at)
+    if body.instructions[at] is :load(into, _, _) and body.ranges.get(at + 1) is some(some(after)) {
+      found.loaded.push(after.get(into))
+    }
+  }
+
+  found
+}
+
+// `ranges` are what the search has found so far.
+pub fn buffer_influences(origins: Origins, routine: Routine, ranges: [Ranges?]) -> Influences {
+  proved require origins.fit(routine) and ranges.size > routine.instructions.size
+
+  var found = Influences {}
+  for at in origins.makers {
+    found.places.push(at)
+    :load(into, _, _) = routine.instructions[at] else continue
+    if ranges[at] is not none and ranges[at + 1] is some(after) {
+      found.loaded.push(after.get(into))
+    }
+  }
+
+  for (at, _) in origins.tests { found.places.push(at) }
+  found
 }

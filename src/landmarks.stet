@@ -10,6 +10,9 @@ import ./declaration { BufferSize }
 import ./instruction { Operation, Register }
 import ./loops { Loop }
 import ./origins { Origins }
+import ./predictions { Predictions }
+import ./ranges { Ranges }
+import ./routine { Routine }
 import ./stretch { Landmark, add_neighbors, stretch }
 import ./value { Value, has_all }
 
@@ -61,6 +64,42 @@ fn loop_landmarks(body: Loop, register: Register) -> List<Landmark> {
   found
 }
 
+// Returns the numbers that cap or test what's stored in a buffer, anywhere on its way. `ranges` are
+// what the search has found so far.
+pub fn buffer_landmarks(
+  origins: Origins,
+  routine: Routine,
+  ranges: [Ranges?],
+  known: Predictions,
+) -> List<Landmark> {
+  proved require origins.fit(routine) and ranges.size > routine.instructions.size
+
+  var found = List<Landmark>()
+  for at in origins.makers {
+    :compute(_, left, operation, right) = routine.instructions[at] else continue
+    here = ranges[at] else continue
+    add_caps(edit found, operation, here.read(right))
+    if operation is not :remainder { add_caps(edit found, operation, here.read(left)) }
+  }
+
+  for (at, register) in origins.tests {
+    :branch(left, _, right, _) = routine.instructions[at] else continue
+    here = ranges[at] else continue
+    if left == register { add_neighbors(edit found, here.read(right)) }
+    if right == :register(register) { add_neighbors(edit found, here.get(left)) }
+  }
+
+  // A number may be shifted or scaled after it's limited, so see where the last step can end.
+  for at in origins.last_steps {
+    step = routine.instructions[at]
+    if step.written() is some(into) and known.before(at)?.after(step) is some(widest) {
+      found.extend([widest.get(into).low, widest.get(into).high])
+    }
+  }
+
+  found
+}
+
 // How one buffer has been growing.
 pub type Trend {
   low_moves: Moves = 0,
@@ -77,14 +116,15 @@ pub fn Trend.guess(
   edit self,
   before: Value,
   merged: Value,
-  origins: Origins,
+  landmarks: [Landmark],
+  is_circular: Bool,
   is_hurried: Bool,
 ) -> Value? {
   // A landmark that has moved since the last round probably comes from the count itself.
-  var steady = origins.landmarks.filter(landmark => @landmarks.has(landmark))
-  moving = origins.landmarks.filter(landmark => not @landmarks.has(landmark))
-  @landmarks = Set.of(origins.landmarks)
-  if not origins.is_circular and not is_hurried { return none }
+  var steady = landmarks.filter(landmark => @landmarks.has(landmark))
+  moving = landmarks.filter(landmark => not @landmarks.has(landmark))
+  @landmarks = Set.of(landmarks)
+  if not is_circular and not is_hurried { return none }
 
   is_low_due = is_due(edit @low_moves, before.low, merged.low, steady, moving, is_hurried)
   is_high_due = is_due(edit @high_moves, before.high, merged.high, steady, moving, is_hurried)
@@ -126,7 +166,7 @@ fn has_one_ahead(landmarks: [Landmark], from: i32, to: i32) -> Bool {
 }
 
 // The farthest that an operation's result goes, if this operand limits it.
-pub fn add_caps(edit found: List<Landmark>, operation: Operation, cap: Value) {
+fn add_caps(edit found: List<Landmark>, operation: Operation, cap: Value) {
   if operation is :minimum | :maximum | :bit_and { found.extend([cap.low, cap.high]) }
   if operation is :remainder { found.extend([1 - Int(cap.high), Int(cap.high) - 1]) }
 }

@@ -1,5 +1,4 @@
 import ./listing { assemble }
-import ./ranges { Ranges }
 
 // Takes the whole listing as the loop, with every register at 0 throughout.
 fn landmarks_of_r0(listing: Str) -> List<Int> {

@@ -3,21 +3,11 @@
 
 import ./instruction { Instruction, Operand, Register }
 import ./ranges { Ranges }
-import ./value { Value }
 
 // The instructions from a backward jump's target, which is `top`, down to the jump, and the ranges
 // before each.
 pub data Loop { top: Size, instructions: [Instruction], ranges: [Ranges?] }
   where ranges.size == instructions.size
-
-// What has a hand in a number that's growing.
-pub data Influences {
-  // The positions of the instructions that write it or test it, at any stage on its way.
-  places: List<Int> = [],
-
-  // What the loads among them have given so far.
-  loaded: List<Value> = [],
-}
 
 // Whether the loop does arithmetic that can reach this register. If not, it only carries round what
 // comes in from elsewhere, as a wait that's entered at its test does with an outer loop's counter.
@@ -31,18 +21,6 @@ pub fn Loop.computes(self, register: Register) -> Bool {
 pub fn Loop.looks_up(self, register: Register) -> Bool {
   sources = @sources_of(register)
   @instructions.any(each => each is :load(into, _, _) and sources.has(:register(into)))
-}
-
-pub fn Loop.influences(self, register: Register) -> Influences {
-  var found = Influences {}
-  for at in @places_that_matter(@sources_of(register)) {
-    found.places.push(@top + at)
-    if @instructions[at] is :load(into, _, _) and @ranges.get(at + 1) is some(some(after)) {
-      found.loaded.push(after.get(into))
-    }
-  }
-
-  found
 }
 
 // Returns where in the loop a source can be limited, whether or not that's reached yet.

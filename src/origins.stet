@@ -1,23 +1,30 @@
-// Follows the numbers that are stored in a buffer back to where they're made, to guess where
-// they'll stop growing. As with a loop's landmarks, a wrong guess can only get a safe routine
-// rejected.
+// Follows the numbers that are stored in a buffer back to where they're made. The rough guesses are
+// made from these, and src/landmarks.stet says why they must stay as they are.
 
-import ./instruction { Buffer, Operand, Register }
-import ./landmarks { add_caps }
-import ./loops { Influences }
+import ./instruction { Buffer, Instruction, Operand, Register }
 import ./ranges { Ranges }
 import ./routine { Routine }
-import ./stretch { Landmark, add_neighbors }
 
+// The positions of the instructions that have a hand in what's stored in a buffer.
 pub data Origins {
   // Whether a number that's loaded from the buffer can go into one that's stored in it.
   is_circular: Bool = false,
 
-  // The numbers that cap or test what's stored, anywhere on its way.
-  landmarks: List<Landmark> = [],
+  // Those that write or store it, at any point on its way.
+  makers: List<Size> = [],
 
-  // Unlike the landmarks, these include the tests that haven't been reached yet.
-  influences: Influences = Influences {},
+  // The makers whose result goes straight into a store.
+  last_steps: List<Size> = [],
+
+  // The branches that test it, whether or not they're reached yet, with the register that it's in.
+  tests: List<(Size, Register)> = [],
+}
+
+pub spec fn Origins.fit(self, routine: Routine) -> Bool {
+  end = routine.instructions.size
+  (every at in @makers { at < end })
+    and (every at in @last_steps { at < end })
+    and (every test in @tests { test.0 < end })
 }
 
 // What it takes to follow a routine backward.
@@ -57,64 +64,50 @@ pub fn Trails.new(routine: Routine) -> Trails {
   Trails { entrances, stores }
 }
 
-// `ranges` are those that have been found so far, and `limits` are those that no run can leave.
-pub fn Trails.origins(
-  self,
-  routine: Routine,
-  ranges: [Ranges?],
-  limits: [Ranges?],
-  buffer: Buffer,
-) -> Origins {
-  proved require @fit(routine) and buffer < @stores.size
-  proved require ranges.size == @entrances.size and limits.size == ranges.size
+// The trail ends at an instruction that `ranges` say isn't reached.
+pub fn Trails.origins(self, routine: Routine, ranges: [Ranges?], buffer: Buffer) -> Origins {
+  proved require @fit(routine) and buffer < @stores.size and ranges.size == @entrances.size
   claim never panics
+  claim result.fit(routine)
 
   var origins = Origins {}, buffers = Set.of([buffer])
 
-  // The instructions that have a hand in what's stored. Each is looked at once, in the order found.
-  var makers = Set.of(@stores[buffer])
+  // Each maker is looked at once, in the order found.
+  var found = Set.of(@stores[buffer])
   for next in 0..routine.instructions.size {
-    invariant every maker in makers { maker < routine.instructions.size }
+    invariant every maker in found { maker < routine.instructions.size }
+    invariant origins.fit(routine)
 
-    if next >= makers.size { break }
-    at = makers.key_at(next)
-    origins.influences.places.push(at)
-    here = ranges[at] else continue
-    var inputs = List<Operand>()
-    match routine.instructions[at] {
-      :store(_, _, value) | :set(_, value) => inputs.push(value)
-      :compute(_, left, operation, right) => {
-        inputs.extend([left, right])
-        add_caps(edit origins.landmarks, operation, here.read(right))
-        if operation is not :remainder {
-          add_caps(edit origins.landmarks, operation, here.read(left))
-        }
-      }
-      :load(into, loaded, _) => {
-        if ranges[at + 1] is some(after) { origins.influences.loaded.push(after.get(into)) }
-        origins.is_circular |= loaded == buffer
-        if buffers.add(loaded) { makers.extend(@stores[loaded]) }
-      }
-      else => {}
+    if next >= found.size { break }
+    at = found.key_at(next)
+    origins.makers.push(at)
+    if ranges[at] is none { continue }
+
+    instruction = routine.instructions[at]
+    if instruction is :load(_, loaded, _) {
+      origins.is_circular |= loaded == buffer
+      if buffers.add(loaded) { found.extend(@stores[loaded]) }
     }
 
-    for input in inputs {
+    for input in inputs_of(instruction) {
       :register(register) = input else continue
       (route, writers) = @route_to(routine, at, register)
-      add_tests(edit origins, routine, ranges, register, route)
-      for writer in writers {
-        makers.add(writer)
-
-        // A number may be shifted or scaled after it's limited, so see where the last step can end.
-        if routine.instructions[at] is :store(_, _, _)
-            and limits[writer]?.after(routine.instructions[writer]) is some(widest) {
-          origins.landmarks.extend([widest.get(register).low, widest.get(register).high])
-        }
-      }
+      found.extend(writers)
+      if instruction is :store(_, _, _) { origins.last_steps.extend(writers) }
+      add_tests(edit origins, routine, register, route)
     }
   }
 
   origins
+}
+
+// The operands that go into what an instruction writes or stores. An index isn't one of them.
+fn inputs_of(instruction: Instruction) -> List<Operand> {
+  match instruction {
+    :store(_, _, value) | :set(_, value) => [value]
+    :compute(_, left, _, right) => [left, right]
+    else => []
+  }
 }
 
 // Returns the places from which this register's number can get to `end` without being written over,
@@ -146,22 +139,13 @@ fn Trails.route_to(
 
 // A test can only limit the register if one of its sides leaves the route. That leaves out the
 // likes of `if hour == 6 { water }`, which would each cost a search.
-fn add_tests(
-  edit origins: Origins,
-  routine: Routine,
-  ranges: [Ranges?],
-  register: Register,
-  route: Set<Size>,
-) {
-  proved require ranges.size > routine.instructions.size
-  proved require every at in route { at < routine.instructions.size }
+fn add_tests(edit origins: Origins, routine: Routine, register: Register, route: Set<Size>) {
+  proved require origins.fit(routine) and every at in route { at < routine.instructions.size }
+  claim origins.fit(routine)
 
   for at in route {
     :branch(left, _, right, target) = routine.instructions[at] else continue
     if route.has(at + 1) and route.has(target) { continue }
-    if left == register or right == :register(register) { origins.influences.places.push(at) }
-    here = ranges[at] else continue
-    if left == register { add_neighbors(edit origins.landmarks, here.read(right)) }
-    if right == :register(register) { add_neighbors(edit origins.landmarks, here.get(left)) }
+    if left == register or right == :register(register) { origins.tests.push((at, register)) }
   }
 }

@@ -21,14 +21,14 @@ pub fn needs_review(routine: Routine, rough: Predictions) -> Bool {
   trails = Trails(routine)
   any buffer in 0..rough.stored.size {
     has_run_away(rough.stored[buffer])
-      and is_count(trails.origins(routine, rough.ranges, rough.ranges, buffer), routine)
+      and is_count(trails.origins(routine, rough.ranges, buffer), routine)
   }
 }
 
 // A history or a total of readings feeds itself too, but it has no limit to find.
 fn is_count(origins: Origins, routine: Routine) -> Bool {
   origins.is_circular
-    and not origins.influences.places.any(at => routine.instructions.get(at) is some(:sense(_, _)))
+    and not origins.makers.any(at => routine.instructions.get(at) is some(:sense(_, _)))
 }
 
 // A count that has lost its limit ends within a few steps of an end of the i32s.

@@ -1,6 +1,7 @@
 // Makes the ranges at the top of a loop grow in a few large steps, so that the analysis ends.
 
 import ./declaration { BufferSize }
+import ./hindsight { loop_influences }
 import ./instruction { Register, register_count }
 import ./landmarks { guess_roughly }
 import ./loops { Loop }
@@ -134,5 +135,5 @@ fn stretch_register(
   :review(known, hindsight) =
     stage else return guess_roughly(register, before, merged, body, buffer_sizes, is_hurried)
   most = known.before(body.top)?.get(register)
-  hindsight.guess(body.influences(register), before, merged, most, buffer_sizes, is_hurried)
+  hindsight.guess(loop_influences(body, register), before, merged, most, buffer_sizes, is_hurried)
 }
