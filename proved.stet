@@ -8,20 +8,26 @@ import ./src/analysis { predict_blindly, predict_roughly }
 import ./src/ranges { includes }
 import ./src/verifier { is_safe }
 
+pub type Action = step(i32) | set(Int, Int, i32)
+
 // An accepted routine never indexes outside a buffer or divides by zero, which are the only two
-// faults. There's a reading for each step, so this covers any run of any length.
-pub fn accepted_routine_never_faults(routine: Routine, readings: [i32]) -> Bool {
+// faults, and stays within its predictions. There's an action for each step, with its reading, and
+// for each set that a controller tries in between, so this covers any run of any length.
+pub fn accepted_routine_never_faults(upload: Routine, actions: [Action]) -> Bool {
   claim result
+  claim never panics
+  claim terminates
 
-  accepted = verify(routine) catch _ { return true }
-  var machine = Machine(routine)
-  for reading in readings {
-    invariant machine.routine == routine and is_predicted(machine, accepted.predictions)
-
-    _ = machine.step(reading) catch _ { return false }
+  accepted = verify(upload) catch _ { return true }
+  var machine = Machine(accepted.routine)
+  for action in actions {
+    match action {
+      :step(reading) => _ = machine.step(reading) catch _ { return false }
+      :set(buffer, index, number) => machine.set_cell(buffer, index, number) catch _ {}
+    }
   }
 
-  true
+  is_predicted(machine, accepted.predictions)
 }
 
 // Wherever a run has got to, its registers are within what was predicted there. That holds for a
@@ -72,27 +78,6 @@ pub proof fn table_never_changes(machine: Machine, buffer: Buffer, index: i32) {
   }
 }
 
-pub type Action = step(i32) | set(Int, Int, i32)
-
-// Whatever a controller sets or tries to set, between any two steps, an accepted routine never
-// faults, and stays within its predictions.
-pub fn sets_never_cause_a_fault(upload: Routine, actions: [Action]) -> Bool {
-  claim result
-  claim never panics
-  claim terminates
-
-  accepted = verify(upload) catch _ { return true }
-  var machine = Machine(accepted.routine)
-  for action in actions {
-    match action {
-      :step(reading) => _ = machine.step(reading) catch _ { return false }
-      :set(buffer, index, number) => machine.set_cell(buffer, index, number) catch _ {}
-    }
-  }
-
-  is_predicted(machine, accepted.predictions)
-}
-
 // A number that was read from a cell can be set in that cell of any machine for the same routine,
 // whatever either has been through, and is then what's read there.
 pub fn what_was_read_can_be_set(
@@ -113,35 +98,25 @@ pub fn what_was_read_can_be_set(
   read_back == number
 }
 
-// Knowing what buffers hold never counts against a routine. If it's shown to be safe with every
-// load giving any number, it's accepted.
-pub fn blindly_safe_routine_is_accepted(routine: Routine) -> Bool {
-  claim result or any at in 0..routine.instructions.size {
-    not is_safe(routine, at, predict_blindly(routine).before(at))
-  }
+// A later stage never counts against a routine. If the blind analysis shows it to be safe, or the
+// rough one does, it's accepted.
+pub fn routine_shown_safe_is_accepted(routine: Routine) -> Bool {
+  claim result or has_doubt(routine, predict_blindly(routine))
+  claim result or has_doubt(routine, predict_roughly(routine))
 
-  (blind, predictions) = (predict_blindly(routine), predict(routine))
+  (blind, rough) = (predict_blindly(routine), predict_roughly(routine))
+  predictions = predict(routine)
   _ = verify(routine) catch rejection {
     prove includes(blind.before(rejection.at), predictions.before(rejection.at))
+    prove includes(rough.before(rejection.at), predictions.before(rejection.at))
     return false
   }
 
   true
 }
 
-// Nothing that's done after the rough analysis counts against a routine either.
-pub fn roughly_safe_routine_is_accepted(routine: Routine) -> Bool {
-  claim result or any at in 0..routine.instructions.size {
-    not is_safe(routine, at, predict_roughly(routine).before(at))
-  }
-
-  (rough, predictions) = (predict_roughly(routine), predict(routine))
-  _ = verify(routine) catch rejection {
-    prove includes(rough.before(rejection.at), predictions.before(rejection.at))
-    return false
-  }
-
-  true
+spec fn has_doubt(routine: Routine, predictions: Predictions) -> Bool {
+  any at in 0..routine.instructions.size { not is_safe(routine, at, predictions.before(at)) }
 }
 
 // A gardener isn't sent after the wrong number. If a run really faults, the routine is rejected at

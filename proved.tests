@@ -28,9 +28,8 @@ test "the promises hold for a routine that's accepted, and for one that faults"
   )
 
   readings = List.filled_by(40, at => i32(at))
-  expect accepted_routine_never_faults(routine, readings)
-  expect blindly_safe_routine_is_accepted(routine) == (mask == 7)
-  expect roughly_safe_routine_is_accepted(routine) == (mask == 7)
+  expect accepted_routine_never_faults(routine, readings.map(reading => Action.step(reading)))
+  expect routine_shown_safe_is_accepted(routine) == (mask == 7)
   expect run_stays_within_predictions(routine, readings)
   expect rejection_accounts_for_fault(routine, readings)
   expect controller_never_faults(routine, [3, 0, 40, 40, 40])
@@ -49,7 +48,7 @@ test "the promises about sets hold for a number that's taken, and for one that's
   )
 
   number: i32 = each(0, -1)
-  expect sets_never_cause_a_fault(routine, [
+  expect accepted_routine_never_faults(routine, [
     :step(0),
     :set(0, 0, number),
     :step(0),
