@@ -4,7 +4,7 @@ part proofs/arithmetic
 
 import ./bits { Bits, Distance }
 import ./instruction { Operation }
-import ./value { Value, allows, merge_cases }
+import ./value { Value, allows, span_either }
 
 // A result before it wraps. The product of any two i32s fits.
 type Unwrapped = Int where -(1 << 62) <= it <= 1 << 62
@@ -100,7 +100,7 @@ fn divide(left: Value, right: Value) -> Value? {
     }
   }
 
-  merge_cases(
+  span_either(
     if right.at_most(-1) is some(negative) {
       divide_one_side(left, negative.low, negative.high)
     } else {
@@ -157,7 +157,7 @@ fn minimum(left: Value, right: Value) -> Value? {
     }
   }
 
-  merge_cases(left.at_most(right.high), right.at_most(left.high))
+  span_either(left.at_most(right.high), right.at_most(left.high))
 }
 
 fn maximum(left: Value, right: Value) -> Value? {
@@ -167,7 +167,7 @@ fn maximum(left: Value, right: Value) -> Value? {
     }
   }
 
-  merge_cases(left.at_least(right.low), right.at_least(left.low))
+  span_either(left.at_least(right.low), right.at_least(left.low))
 }
 
 // Masking can't make a number larger, unless it was negative.
@@ -221,7 +221,7 @@ fn shift(value: Value, direction: Direction, by: Value) -> Value? {
     }
 
     if distances.has(i32(distance)) {
-      shifted = merge_cases(shifted, shift_by(value, direction, distance))
+      shifted = span_either(shifted, shift_by(value, direction, distance))
     }
   }
 

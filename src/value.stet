@@ -112,7 +112,8 @@ fn Value.span(self, other: Value) -> Value {
   Value { low: min(@low, other.low), high: max(@high, other.high), bits: @bits.merge(other.bits) }
 }
 
-// Merges as where paths meet, though either may have no number at all.
+// Merges as where paths meet, though either may have no number at all. Use this for numbers that
+// are passed along, as by a store or a load, so that they stay known not to be 0.
 pub fn merge_either(first: Value?, second: Value?) -> Value? {
   claim every x: i32 {
     if allows(first, x) or allows(second, x) { allows(result, x) }
@@ -122,8 +123,10 @@ pub fn merge_either(first: Value?, second: Value?) -> Value? {
   one.merge(second else return one)
 }
 
-// Spans two cases of an operation's result, either of which may be impossible.
-pub fn merge_cases(first: Value?, second: Value?) -> Value? {
+// Spans two cases of an operation's result, either of which may be impossible. Unlike a merge, this
+// never comes to skip 0, so -2 and 2 give -2 to 2 with 0 in it. It's only for arithmetic, where a
+// merge would change the rough predictions.
+pub fn span_either(first: Value?, second: Value?) -> Value? {
   claim every x: i32 {
     if allows(first, x) or allows(second, x) { allows(result, x) }
   }

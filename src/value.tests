@@ -57,9 +57,11 @@ test "0 is only skipped if the interval and the bits would allow it" {
 expect not between(0, 8, "?0").covers(between(1, 2))
 expect not between(0, 8).covers(between(1, 9)) and not between(0, 8).covers(between(-1, 1))
 expect not nonzero(-9, 9).covers(between(0, 1)) and nonzero(-9, 9).covers(between(-9, 9, "?1"))
-expect merge_cases(none, between(1, 2)) == between(1, 2)
-expect merge_cases(between(1, 2), none) == between(1, 2)
-expect merge_cases(between(1, 2), between(5, 6)) == between(1, 6)
+expect span_either(none, between(1, 2)) == between(1, 2)
+expect span_either(between(1, 2), none) == between(1, 2)
+expect span_either(between(1, 2), between(5, 6)) == between(1, 6)
+expect span_either(between(-2, -1), between(1, 2)) == between(-2, 2)
+expect merge_either(between(-2, -1), between(1, 2)) == nonzero(-2, 2)
 
 expect "{Value.exactly(-3)}" == "-3"
 expect "{Value.anything()}" == "any number"
