@@ -220,8 +220,8 @@ pub fn Machine.step(edit self, reading: i32) -> Command? fails Fault {
     }
     :sense(into, _) => @registers[Int(into)] = reading
     :drive(actuator, level) => command = Command { actuator, level: @read(level) }
-    :load(into, buffer, index) => @registers[Int(into)] = @number_in(@cell(buffer, index))
-    :store(buffer, index, value) => @cells[@cell(buffer, index)] = @read(value)
+    :load(into, buffer, index) => @registers[Int(into)] = @number_in(@accessed_cell(buffer, index))
+    :store(buffer, index, value) => @cells[@accessed_cell(buffer, index)] = @read(value)
     :jump(target) => next = target
     :branch(left, condition, right, target) => {
       if condition.holds(@registers[Int(left)], @read(right)) { next = target }
@@ -293,18 +293,24 @@ fn Machine.number_in(self, cell: (Buffer, i32)) -> i32 {
   @cells.get(cell) else @routine.buffers[cell.0].starting_number(cell.1)
 }
 
-// The cell that the controller names. Its numbers may be a gardener's, so they can be anything.
+// The cell that the controller names. Its numbers may be a gardener's, so they can be anything, and
+// a bad one is no fault of the routine's.
 fn Machine.named_cell(self, buffer: Int, index: Int) -> (Buffer, i32) fails CellError {
-  size = @routine.buffer_sizes.get(buffer) else fail :unknown_buffer(buffer)
-  if not 0 <= index < size { fail :outside_buffer(buffer, index) }
-  (buffer, i32(index))
+  if not 0 <= buffer < @routine.buffer_sizes.size { fail :unknown_buffer(buffer) }
+  @cell(buffer, index) else fail :outside_buffer(buffer, index)
 }
 
-// The cell that an instruction names.
-fn Machine.cell(self, buffer: Buffer, operand: Operand) -> (Buffer, i32) fails Fault {
+// The cell that a load or a store uses. Its buffer is known to exist, and a bad index is a fault.
+fn Machine.accessed_cell(self, buffer: Buffer, operand: Operand) -> (Buffer, i32) fails Fault {
   require buffer < @routine.buffer_sizes.size
 
   index = @read(operand)
-  if not 0 <= index < @routine.buffer_sizes[buffer] { fail :outside_buffer(buffer, index) }
-  (buffer, index)
+  @cell(buffer, index) else fail :outside_buffer(buffer, index)
+}
+
+// Returns none if the index is outside the buffer.
+fn Machine.cell(self, buffer: Buffer, index: Int) -> (Buffer, i32)? {
+  require buffer < @routine.buffer_sizes.size
+
+  if 0 <= index < @routine.buffer_sizes[buffer] { (buffer, i32(index)) } else { none }
 }
