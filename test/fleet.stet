@@ -43,7 +43,7 @@ fn gardeners_routine(edit rng: Rng, jobs: Size, is_careless: Bool) -> Routine {
       1 => add_weekly_peak(edit builder, scratch, week)
       2 => add_lookup(edit builder, scratch, history)
       3 => add_ratio(edit builder, scratch)
-      else => add_appointment(edit builder, i32(rng.below(1440)))
+      else => add_appointment(edit builder, i32(rng.below(minutes_per_day)))
     }
   }
 
@@ -55,7 +55,7 @@ fn gardeners_routine(edit rng: Rng, jobs: Size, is_careless: Bool) -> Routine {
   builder.update(slot, :add, :number(1))
   builder.update(slot, :remainder, :number(hours_per_day))
   builder.update(minute, :add, :number(1))
-  builder.branch(minute, :not_equal, :number(1440), top)
+  builder.branch(minute, :not_equal, :number(minutes_per_day), top)
   builder.set(minute, :number(0))
   builder.jump(top)
   builder.finish()

@@ -6,8 +6,7 @@ import greenhouse { Builder, Machine, Routine }
 const minutes_per_week = 10_080
 const history = 0
 
-// The ticket says "well under a second", and it takes a few milliseconds. Analyzing the routine
-// for each cell would take seconds.
+// This takes a few milliseconds, and would take seconds if the routine were analyzed for each cell.
 const time_limit = 500ms
 
 // Keeps a week of readings from 1 to 100, among a few hundred instructions of other jobs.
