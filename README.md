@@ -192,7 +192,7 @@ Where the proofs stop:
 - That the predictions are tight enough to accept ordinary routines. That includes the rules for guarding a division, which src/nonzero.tests holds against a separate model, the rule for loads, which greenhouse.tests holds against another, and that a count in a cell keeps its limit. src/unwidened.tests holds random counts, clocks and tables of states against a model that never widens.
 - That the rough analysis accepts all that the package did before it had reviews. A test checks that it gives that version's ranges for 2,000 random routines.
 - That the analysis with every load giving any number accepts all that the package did before it had tables. The tests from then still check it, and when tables were added, the two gave the same ranges for 60,000 random routines.
-- The speed. test/fleet.stet allows 5 seconds for each of two batches of 3,000 routines (safe, and full of tangled loops), and for one routine of 320,000 instructions. It allows 10 for 3,000 unsafe ones, 12 for 3,000 with tables, and 20 for 3,000 that are only accepted on review. test/history.stet allows half a second for setting 10,080 cells, or refusing them all. A routine that's designed to be slow may take longer than these. No test measures memory.
+- The speed. test/fleet.stet allows 5 seconds for each of three batches of 3,000 routines (safe, unsafe, and full of tangled loops), and for one routine of 320,000 instructions. It allows 12 for 3,000 with tables, and 20 for 3,000 that are only accepted on review. test/history.stet allows half a second for setting 10,080 cells, or refusing them all. A routine that's designed to be slow may take longer than these. No test measures memory.
 - That each operation and comparison means what this page says, and that `run` asks a sensor just once for each `sense`. src/model.tests holds the interpreter against a separate model for these.
 - That `run` passes on a fault or the failure of a `sense`, and that a controller gets its own error back unchanged.
 - That what's predicted to be stored in a buffer is just the merge of its stores, where no buffer feeds itself, and which `CellError` a read or a set fails with.

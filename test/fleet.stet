@@ -6,15 +6,13 @@ import random { Rng }
 
 const fleet_size = 3000
 
-// The spec says "in seconds". Most batches take under two, and the one with tables takes three.
-// They take twice that under `stet test --scripts`.
+// The spec says "in seconds". In a build, most batches take one or two, and the lamps, which need
+// several reviews, take three. They take twice that or more under `stet test --scripts`.
 const time_limit = 5s
 const time_limit_with_tables = 12s
-
-// A routine is reviewed before it's turned away, which nearly doubles its time. The lamps need
-// several reviews.
-const time_limit_with_review = 10s
 const time_limit_with_lamps = 20s
+
+const max_timings = 3
 
 const usual_jobs = 60
 const minute = Register.r0
@@ -214,9 +212,7 @@ fn routine_with_lamps(edit rng: Rng) -> Routine {
 
 // Returns whether that many of the routines are accepted, and in time.
 fn passes(title: Str, routines: [Routine], expected: Size, limit: Duration = time_limit) -> Bool {
-  start = Clock.monotonic()
-  accepted = routines.count(routine => is_accepted(routine))
-  took = Clock.monotonic() - start
+  (accepted, took) = time_batch(routines, limit)
   size = routines.sum(routine => routine.instructions.size) / routines.size
   Console.print(
     "{title}: {routines.size} of about {size} instructions in {took.ms()} ms, {accepted} accepted"
@@ -225,6 +221,27 @@ fn passes(title: Str, routines: [Routine], expected: Size, limit: Duration = tim
   if accepted != expected { Log.line("{title}: {expected} should have been accepted") }
   if took > limit { Log.line("{title}: that's over the limit of {limit}") }
   accepted == expected and took <= limit
+}
+
+// Returns how many routines are accepted, and how long that takes. A busy machine can only add
+// time, so a batch that's over its limit is timed again, and each routine's fastest time counts.
+fn time_batch(routines: [Routine], limit: Duration) -> (Int, Duration) {
+  var fastest = List<Duration>(), accepted = 0, took = 0s
+  for timing in 0..max_timings {
+    accepted = 0
+    took = 0s
+    for at, routine in routines {
+      start = Clock.monotonic()
+      accepted += Int(is_accepted(routine))
+      time = Clock.monotonic() - start
+      if timing == 0 { fastest.push(time) } else { fastest[at] = min(fastest[at], time) }
+      took += fastest[at]
+    }
+
+    if took <= limit { break }
+  }
+
+  (accepted, took)
 }
 
 fn is_accepted(routine: Routine) -> Bool {
@@ -242,7 +259,7 @@ fn main() -> u8 {
   lamps = List.filled_by(fleet_size, _ => routine_with_lamps(edit rng))
 
   var is_right = passes("careful routines", careful, fleet_size)
-  is_right &= passes("careless routines", careless, 0, time_limit_with_review)
+  is_right &= passes("careless routines", careless, 0)
   is_right &= passes("tangled routines", tangled, fleet_size)
   is_right &= passes("routines with tables", tables, fleet_size, time_limit_with_tables)
   is_right &= passes("routines with lamps", lamps, fleet_size, time_limit_with_lamps)
