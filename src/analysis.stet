@@ -89,6 +89,8 @@ fn try_until_steady(routine: Routine, take first: Stage) -> Predictions {
   for _ in 0..routine.buffers.size {
     // Each try's answer holds by itself, so it's safe to stop after any of them.
     invariant best.hold_for(routine)
+
+    // Each stays within the last, and so within what the stage began with.
     invariant (old first).known() is some(known) and best.are_within(known)
 
     if not routine.instructions.any(each => loads_news(each, contents.stored, best.stored)) {

@@ -134,6 +134,7 @@ fn stretch_register(
   is_hurried = round >= first_hurried_round
   :review(known, hindsight) =
     stage else return guess_roughly(register, before, merged, body, buffer_sizes, is_hurried)
+
   most = known.before(body.top)?.get(register)
   hindsight.guess(loop_influences(body, register), before, merged, most, buffer_sizes, is_hurried)
 }
