@@ -83,10 +83,15 @@ pub fn widen(
     (before, round) = (known.values[at], rounds[at])
     if before.covers(arriving.values[at]) { continue }
     has_grown = true
+    spec zeros_before = zeros_left(known)
+    spec rounds_before = rounds_left(rounds)
 
     // A register can only gain 0 once. If that took a round, it would be stretched too early.
     if before.filled().covers(arriving.values[at]) {
       known.values[at] = before.filled()
+
+      // The one number that it has gained is 0.
+      prove zeros_left(known) < zeros_before
       continue
     }
 
@@ -106,6 +111,9 @@ pub fn widen(
     } else {
       wider.without_zero() else panic("a wider value has the numbers of a narrower one")
     }
+
+    // Saying which of the two counts has gone down spares the prover a long search.
+    prove rounds_left(rounds) < rounds_before and zeros_left(known) <= zeros_before
   }
 
   has_grown
