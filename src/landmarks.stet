@@ -73,6 +73,7 @@ pub fn buffer_landmarks(
   known: Predictions,
 ) -> List<Landmark> {
   proved require origins.fit(routine) and ranges.size > routine.instructions.size
+  proved require known.hold_for(routine)
 
   var found = List<Landmark>()
   for at in origins.makers {
@@ -92,7 +93,7 @@ pub fn buffer_landmarks(
   // A number may be shifted or scaled after it's limited, so see where the last step can end.
   for at in origins.last_steps {
     step = routine.instructions[at]
-    if step.written() is some(into) and known.before(at)?.after(step) is some(widest) {
+    if step.written() is some(into) and known.ranges[at]?.after(step) is some(widest) {
       found.extend([widest.get(into).low, widest.get(into).high])
     }
   }
@@ -120,12 +121,12 @@ pub fn Trend.guess(
   is_circular: Bool,
   is_hurried: Bool,
 ) -> Value? {
-  // A landmark that has moved since the last round probably comes from the count itself.
-  var steady = landmarks.filter(landmark => @landmarks.has(landmark))
-  moving = landmarks.filter(landmark => not @landmarks.has(landmark))
-  @landmarks = Set.of(landmarks)
+  last_round = replace(edit @landmarks, Set.of(landmarks))
   if not is_circular and not is_hurried { return none }
 
+  // A landmark that has moved since the last round probably comes from the count itself.
+  var steady = landmarks.filter(landmark => last_round.has(landmark))
+  moving = landmarks.filter(landmark => not last_round.has(landmark))
   is_low_due = is_due(edit @low_moves, before.low, merged.low, steady, moving, is_hurried)
   is_high_due = is_due(edit @high_moves, before.high, merged.high, steady, moving, is_hurried)
   if not is_low_due and not is_high_due { return none }

@@ -92,8 +92,11 @@ pub fn Trails.origins(self, routine: Routine, ranges: [Ranges?], buffer: Buffer)
     for input in inputs_of(instruction) {
       :register(register) = input else continue
       (route, writers) = @route_to(routine, at, register)
-      found.extend(writers)
-      if instruction is :store(_, _, _) { origins.last_steps.extend(writers) }
+      for writer in writers {
+        found.add(writer)
+        if instruction is :store(_, _, _) { origins.last_steps.push(writer) }
+      }
+
       add_tests(edit origins, routine, register, route)
     }
   }
@@ -124,6 +127,9 @@ fn Trails.route_to(
 
   var route = Set.of([end]), writers = List<Size>()
   for next in 0..routine.instructions.size {
+    // The route only has instructions, so each of its places has a list of entrances.
+    invariant every at in route { at < routine.instructions.size }
+
     if next >= route.size { break }
     for from in @entrances[route.key_at(next)] {
       if routine.instructions[from].written() == register {
