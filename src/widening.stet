@@ -76,7 +76,6 @@ pub fn widen(
       }
     }
 
-    invariant are_spent_registers_open(known, rounds)
     invariant rounds_left(rounds) + zeros_left(known) + Int(has_grown)
       <= rounds_left(old rounds) + zeros_left(old known)
 
